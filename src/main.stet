@@ -1,0 +1,51 @@
+// The command line, and all of the program's input and output.
+import cli
+import io
+import system
+import ./trace { Event }
+
+const error_code: u8 = 2
+
+// Imitates a private allocation trace. For any file, - means standard input or output.
+type Command =
+  | replay(trace: cli.FileOrDash)  // measure one trace
+
+Command is cli.Cli
+
+type BadLine { file: Text, number: Int, problem: trace.Problem }
+
+BadLine is Shown {
+  fn text(self) -> LogLine { "{@file}, line {@number}: {@problem.message}" }
+}
+
+// Reads a trace once, from start to end, so it may be a pipe.
+fn read_trace(file: cli.FileOrDash, handle: fn(Event)) -> trace.Totals {
+  var reader = trace.Reader(), number = 0
+  io.reader_or_stdin(file.path()).each_line(line => {
+    number += 1
+    event = reader.read_line(line) catch problem {
+      fail BadLine { file: file.text(), number, problem }
+    }
+
+    if event is some(found) { handle(found) }
+  })
+
+  if reader.totals.unmatched_frees > 0 {
+    Log.line("heapsynth: {file.text()}: unmatched frees skipped: {reader.totals.unmatched_frees}")
+  }
+
+  reader.totals
+}
+
+fn run(command: Command) -> u8 {
+  match command {
+    :replay(file) => Console.print("peak live bytes  {read_trace(file, _ => {}).peak_live_bytes}")
+  }
+
+  0
+}
+
+fn main() -> u8 {
+  command = cli.read<Command>("heapsynth") catch e { return cli.report(e) }
+  run(command) catch e { io.report(error_code, "heapsynth: {e}") }
+}
