@@ -2,6 +2,8 @@
 import cli
 import io
 import system
+import ./replay { Replay, Usage }
+import ./report
 import ./trace { Event }
 
 const error_code: u8 = 2
@@ -37,9 +39,15 @@ fn read_trace(file: cli.FileOrDash, handle: fn(Event)) -> trace.Totals {
   reader.totals
 }
 
+fn measure(file: cli.FileOrDash) -> Usage {
+  var heaps = Replay()
+  totals = read_trace(file, event => heaps.apply(event))
+  heaps.usage(totals)
+}
+
 fn run(command: Command) -> u8 {
   match command {
-    :replay(file) => Console.print("peak live bytes  {read_trace(file, _ => {}).peak_live_bytes}")
+    :replay(file) => io.write_stdout(report.usage_table(measure(file)))
   }
 
   0

@@ -13,7 +13,20 @@ fn refusal(message: Str) -> CommandResult {
 }
 
 test "replay measures a file or standard input" with scenarios {
-  expected = CommandResult { stdout: "peak live bytes  500\n" }
+  // In first fit, the blocks take 112 + 208 + 112 + 304 bytes, and one sample of four has a hole.
+  // By class, they take slabs of 256 x 112, 128 x 224 and 64 x 320 bytes, and the second is given
+  // back before the third is made. The samples have 255, 382, 381 and 317 holes, with 28,560,
+  // 57,008, 56,896 and 48,608 bytes.
+  measures = """
+    peak live bytes               500
+    first-fit peak use            736
+    first-fit bytes in holes       52
+    first-fit mean hole size      208
+    size-class peak use        57,344
+    size-class bytes in holes  47,768
+    size-class mean hole size     144
+    """
+  expected = CommandResult { stdout: "{measures}\n" }
   with_tool(() => {
     expect run_command("replay holed") == expected
     expect run_command("replay -", input: holed) == expected
