@@ -1,18 +1,28 @@
 // The command line, and all of the program's input and output.
 import cli
+import error
 import io
 import system
+import ./comparison { Tolerance }
 import ./replay { Replay, Usage }
 import ./report
 import ./trace { Event }
 
+const mismatch_code: u8 = 1
 const error_code: u8 = 2
 
 // Imitates a private allocation trace. For any file, - means standard input or output.
 type Command =
   | replay(trace: cli.FileOrDash)  // measure one trace
+  // replay two traces
+  | compare(original: cli.FileOrDash, imitation: cli.FileOrDash, CompareOptions)
+
+data CompareOptions {
+  tolerance: Tolerance = 10,  // how far a measure may be from the original's
+}
 
 Command is cli.Cli
+CompareOptions is cli.Cli { tolerance as "-t --tolerance PERCENT" }
 
 type BadLine { file: Text, number: Int, problem: trace.Problem }
 
@@ -45,9 +55,20 @@ fn measure(file: cli.FileOrDash) -> Usage {
   heaps.usage(totals)
 }
 
+fn compare(original: cli.FileOrDash, imitation: cli.FileOrDash, tolerance: Tolerance) -> u8 {
+  if original.file() is none and imitation.file() is none {
+    fail error.other("only one of the traces can be standard input")
+  }
+
+  compared = comparison.compare(measure(original), measure(imitation), tolerance)
+  io.write_stdout(report.comparison_table(compared, tolerance))
+  if compared.mismatch_count() == 0 { 0 } else { mismatch_code }
+}
+
 fn run(command: Command) -> u8 {
   match command {
     :replay(file) => io.write_stdout(report.usage_table(measure(file)))
+    :compare(original, imitation, options) => return compare(original, imitation, options.tolerance)
   }
 
   0

@@ -49,3 +49,48 @@ test "a trace that can't be read is refused, without quoting it" with scenarios 
       == refusal("\"-\", line 2: this address is allocated already, so a free is missing")
   })
 }
+
+test "compare marks each measure that's outside the tolerance" with scenarios {
+  // This block fits the hole in first fit, and in the other heap it takes a slab like the freed
+  // one.
+  refilled = holed.replace("300", "193")
+  table = """
+    measure                       original  imitation  difference
+    peak live bytes                    500        400      20.00%  ok
+    first-fit peak use                 736        432      41.31%  MISMATCH
+    first-fit bytes in holes            52          0     100.00%  MISMATCH
+    first-fit mean hole size           208          0     100.00%  MISMATCH
+    first-fit holes under 256 B    100.00%      0.00%     100.00%  MISMATCH
+    size-class peak use             57,344     57,344       0.00%  ok
+    size-class bytes in holes       47,768     49,840       4.34%  ok
+    size-class mean hole size          144        143       0.70%  ok
+    size-class holes under 256 B    95.28%    100.00%       4.72%  ok
+
+    MISMATCH: 4 measures outside 20%
+    """
+  with_tool(() => {
+    expect run_command("compare holed - -t 20", input: refilled)
+      == CommandResult { exit_code: 1, stdout: "{table}\n" }
+    expect run_command("compare holed - -t 99.99", input: refilled).exit_code == 1
+    expect run_command("compare holed - -t 100", input: refilled).exit_code == 0
+    expect run_command("compare - holed", input: refilled).stdout.contains("infinite  MISMATCH")
+  })
+}
+
+test "a trace matches itself with no tolerance" with scenarios {
+  with_tool(() => {
+    outcome = run_command("compare holed holed -t 0")
+    expect outcome.exit_code == 0
+    expect outcome.stdout.ends_with("\nmatch: every measure is within 0%\n")
+  })
+}
+
+test "compare refuses a tolerance that makes no sense, or one input for both" with scenarios {
+  with_tool(() => {
+    for tolerance in ["-1", "NaN", "0.001"] {
+      expect run_command("compare holed holed -t {tolerance}").exit_code == 2
+    }
+
+    expect run_command("compare - -") == refusal("only one of the traces can be standard input")
+  })
+}

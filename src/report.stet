@@ -1,35 +1,68 @@
-// The tables that show a replay's measures.
+// The tables that show a replay's measures, and a comparison's.
 import unicode
-import ./replay { Usage }
+import ./comparison { Comparison, HeapComparison, Measure, Tolerance, Unit }
+import ./replay { HeapUsage, Usage }
 
-// The measures that are a number of bytes.
-table Amount            | title: Str {
-  peak_live             | "peak live bytes"
-  first_fit_peak        | "first-fit peak use"
-  first_fit_hole_bytes  | "first-fit bytes in holes"
-  first_fit_hole_size   | "first-fit mean hole size"
-  size_class_peak       | "size-class peak use"
-  size_class_hole_bytes | "size-class bytes in holes"
-  size_class_hole_size  | "size-class mean hole size"
-}
-
-fn Amount.bytes(self, usage: Usage) -> Size {
-  match self {
-    :peak_live => usage.peak_live_bytes
-    :first_fit_peak => usage.first_fit.peak_bytes
-    :first_fit_hole_bytes => usage.first_fit.holes.mean_total_bytes
-    :first_fit_hole_size => usage.first_fit.holes.mean_size
-    :size_class_peak => usage.size_class.peak_bytes
-    :size_class_hole_bytes => usage.size_class.holes.mean_total_bytes
-    :size_class_hole_size => usage.size_class.holes.mean_size
-  }
-}
+type Row = List<Text>
 
 pub fn usage_table(usage: Usage) -> Text {
-  rows = Amount.all.map(amount => amount_cells(amount, usage))
+  var rows: List<Row> = [["peak live bytes", usage.peak_live_bytes.with_commas()]]
+  rows.append(usage_rows("first-fit", usage.first_fit))
+  rows.append(usage_rows("size-class", usage.size_class))
   unicode.format_table(rows, [:left, :right])
 }
 
-fn amount_cells(amount: Amount, usage: Usage) -> List<Text> {
-  [amount.title, amount.bytes(usage).with_commas()]
+fn usage_rows(heap: Str, usage: HeapUsage) -> List<Row> {
+  [
+    ["{heap} peak use", usage.peak_bytes.with_commas()],
+    ["{heap} bytes in holes", usage.holes.mean_total_bytes.with_commas()],
+    ["{heap} mean hole size", usage.holes.mean_size.with_commas()],
+  ]
+}
+
+pub fn comparison_table(compared: Comparison, tolerance: Tolerance) -> Text {
+  var rows: List<Row> = [["measure", "original", "imitation", "difference"]]
+  rows.push(measure_row("peak live bytes", compared.peak_live))
+  rows.append(comparison_rows("first-fit", compared.first_fit))
+  rows.append(comparison_rows("size-class", compared.size_class))
+
+  limit = "{tolerance.text().without_trailing_zeros()}%"
+  verdict = match compared.mismatch_count() {
+    0 => "match: every measure is within {limit}"
+    count => "MISMATCH: {count.with_noun("measure")} outside {limit}"
+  }
+
+  "{unicode.format_table(rows, [:left, :right, :right, :right])}\n{verdict}\n"
+}
+
+fn comparison_rows(heap: Str, compared: HeapComparison) -> List<Row> {
+  [
+    measure_row("{heap} peak use", compared.peak),
+    measure_row("{heap} bytes in holes", compared.hole_bytes),
+    measure_row("{heap} mean hole size", compared.hole_size),
+    measure_row("{heap} holes", compared.hole_shares),
+  ]
+}
+
+fn measure_row(title: Str, measure: Measure) -> Row {
+  Measure { unit, original, imitation, is_mismatch } = measure
+  difference = comparison.difference(unit, original, imitation)
+  [
+    if unit is :share_below(band) { "{title} under {u64(1) << band} B" } else { title },
+    amount_text(unit, original),
+    amount_text(unit, imitation),
+    if difference is some(hundredths) { percent_text(hundredths) } else { "infinite" },
+    if is_mismatch { "MISMATCH" } else { "ok" },
+  ]
+}
+
+fn amount_text(unit: Unit, amount: Size) -> Text {
+  match unit {
+    :bytes => amount.with_commas()
+    :share_below(_) => percent_text((amount + 50) / 100)
+  }
+}
+
+fn percent_text(hundredths: i128) -> Text {
+  "{hundredths / 100}.{Int(hundredths % 100).zero_pad(2)}%"
 }
