@@ -1,0 +1,66 @@
+// The model: all that leaves the company. It's saved as JSON, so that they can read it first.
+//
+// Time is counted in allocations. A block's birth is the number of allocations before it, and its
+// death is the number before its free, so the shortest lifetime is 1.
+import json { Json }
+import ./histogram { Count, Histogram, Value }
+
+pub data Model { phases: List<Phase> }
+  where 1 <= count_blocks(phases) <= histogram.max_value, "must have from 1 to 2^48 blocks"
+
+// A stretch of the trace in which the mix of sizes and lifetimes stays about the same.
+pub data Phase { start: Value, families: List<Family>, cohorts: List<Cohort> }
+  where cohorts.all(cohort => cohort.fits(families.size)), "has a cohort whose family is missing"
+
+// Group deaths of about the same size. A group is the blocks that are freed with no allocation
+// between them.
+pub data Family { group_sizes: Histogram }
+
+// Blocks that were born in one phase, and that die in the same way.
+pub data Cohort {
+  births: Histogram,
+  runs: Count,  // How many stretches of consecutive allocations they came in.
+  sizes: Histogram,
+  fate: Fate,
+}
+
+pub type Fate =
+  | survive            // They're never freed.
+  | mass_death(Value)  // They're all freed at this moment, and maybe other cohorts are too.
+  | expire(Expiry)
+
+pub data Expiry {
+  due: Due,
+  family: Size?,  // A position in the phase's list, or none if they die alone.
+}
+
+pub type Due =
+  | after(lifetimes: Histogram)
+  | during(deaths: Histogram)  // For blocks that live through much of the trace.
+
+pub Model is Json { is_saved = true }
+
+pub fn Model.allocations(self) -> Count { Int(count_blocks(@phases)) }
+
+pub fn Cohort.blocks(self) -> Int { histogram.total(@births) }
+
+pub fn Cohort.family(self) -> Size? {
+  if @fate is :expire(expiry) { expiry.family } else { none }
+}
+
+fn Cohort.fits(self, family_count: Size) -> Bool {
+  if @family() is some(family) { family < family_count } else { true }
+}
+
+fn count_blocks(phases: [Phase]) -> i128 {
+  phases.sum(phase => phase.cohorts.sum(cohort => i128(cohort.blocks())))
+}
+
+// Each phase and each cohort starts a line.
+pub fn encode(model: Model) -> Text {
+  var text = json.encode(model)
+  for opening in [`{"start"`, `{"births"`] { text = text.replace(opening, "\n{opening}") }
+  text + "\n"
+}
+
+pub fn decode(bytes: [u8]) -> Model { json.decode_strict<Model>(bytes) }
