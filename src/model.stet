@@ -5,6 +5,9 @@
 import json { Json }
 import ./histogram { Count, Histogram, Value }
 
+// A lifetime is long if this many of them would fill the trace.
+pub const long_lives_per_trace = 16
+
 pub data Model { phases: List<Phase> }
   where 1 <= count_blocks(phases) <= histogram.max_value, "must have from 1 to 2^48 blocks"
 

@@ -1,0 +1,135 @@
+// Generates a workload from a model.
+//
+// A round plays every phase once, and has two clocks. Births and mass deaths happen in the order of
+// their times in the original trace. Lifetimes are counted in the allocations that are written, so
+// that a block which lived for one allocation still does.
+import random { Rng }
+import ../model { Model }
+import ./deaths { Doomed, LoneQueue }
+import ./source { Lifetimes, Run, Source }
+import ./writer { LiveBlock, Writer }
+
+const flush_bytes = 1 << 16
+
+// Plays as many whole rounds as fit, and then a shortened one. A round's survivors are freed before
+// the next begins, as if the program were restarted, so that the peak doesn't grow with the length.
+pub fn generate<E>(recipe: Model, seed: u64, allocations: Size, write: fn([u8]) fails E)
+    uses nothing {
+  var out = Writer(), survivors = List<LiveBlock>()
+  full_length = recipe.allocations()
+  for start in 0..allocations by full_length {
+    for block in take survivors { out.free(block) }
+
+    scale = Scale { length: min(allocations - start, full_length), full_length }
+    var round = Round(recipe, scale, random.stream(seed, start / full_length))
+    while round.step(edit out) {
+      if out.pending.size >= flush_bytes { out.flush(write) }
+    }
+
+    survivors = round.finish(edit out)
+  }
+
+  if out.allocations != allocations { panic("the cohorts' shares add up to the whole") }
+  out.flush(write)
+}
+
+type Scale { length: Int, full_length: Int }
+
+fn Scale.shrink(self, amount: Int) -> Int {
+  amount.mul_div(@length, @full_length, :half_up) else panic("a share of an amount fits")
+}
+
+// In a shortened round, short lifetimes stay as they were, and long ones shrink with the phases.
+fn Scale.shrink_lifetime(self, lifetime: Int) -> Int {
+  longest_kept = max(@length / model.long_lives_per_trace, 1)
+  if lifetime <= longest_kept { lifetime } else { max(@shrink(lifetime), longest_kept) }
+}
+
+// A cohort as it's being played. `held` has its live blocks, unless they expire.
+type Player { source: Source, held: List<LiveBlock> = [] }
+
+// The next thing that one player does, at a time in the original trace.
+type Turn { time: Int, action: Action, player: Size }
+type Action = free_held | allocate(length: Int)
+
+// A death at time t comes before the birth at t.
+fn is_earlier(a: Turn, b: Turn) -> Bool {
+  (a.time, a.action is :allocate(_), a.player) < (b.time, b.action is :allocate(_), b.player)
+}
+
+type Round {
+  scale: Scale,
+  rng: Rng,
+  players: List<Player> = [],
+  agenda: Heap<Turn> = Heap(),
+  loners: LoneQueue = LoneQueue(),
+}
+
+fn Round.new(recipe: Model, scale: Scale, take rng: Rng) -> Round {
+  var round = Round { scale, rng }, blocks_before = 0
+  for phase in recipe.phases {
+    for cohort in phase.cohorts {
+      // Rounding the running total, and not each count, makes the counts add up exactly.
+      count = scale.shrink(blocks_before + cohort.blocks()) - scale.shrink(blocks_before)
+      blocks_before += cohort.blocks()
+      if count == 0 { continue }
+
+      round.players.push(Player { source: Source(cohort, count) })
+      round.schedule(round.players.size - 1)
+    }
+  }
+
+  round
+}
+
+fn Round.schedule(edit self, player: Size) {
+  edit cohort = @players[player].source
+  if cohort.next_run(edit @rng) is some(run) {
+    @agenda.push(Turn { time: run.start, action: :allocate(run.length), player }, is_earlier)
+  } else if cohort.ending is :mass_death(moment) {
+    @agenda.push(Turn { time: moment, action: :free_held, player }, is_earlier)
+  }
+}
+
+// Returns false when there's nothing left to do.
+fn Round.step(edit self, edit out: Writer) -> Bool {
+  turn = @agenda.pop(is_earlier) else return false
+  match turn.action {
+    :free_held => for block in take replace(edit @players[turn.player].held, []) { out.free(block) }
+    :allocate(length) => {
+      @allocate_run(turn.player, Run { start: turn.time, length }, edit out)
+      @schedule(turn.player)
+    }
+  }
+
+  true
+}
+
+// Neighbors in a run died together, so they share a lifetime, which is that of the middle one.
+fn Round.allocate_run(edit self, index: Size, run: Run, edit out: Writer) {
+  edit player = @players[index]
+  lifetime: Int? = if edit player.source.ending is :expire(lifetimes) {
+    @scale.shrink_lifetime(lifetimes.draw(run.start, edit @rng))
+  } else {
+    none
+  }
+
+  middle_birth = out.allocations + run.length / 2
+  for _ in 0..run.length {
+    block = out.allocate(player.source.draw_size(edit @rng))
+    match lifetime {
+      none => player.held.push(block)
+      some(span) => @loners.add(Doomed { due: middle_birth + span, block })
+    }
+
+    @loners.free_due(out.allocations, edit out)
+  }
+}
+
+// Frees the blocks that were due after the end, and returns those that are never freed.
+fn Round.finish(take self, edit out: Writer) -> List<LiveBlock> {
+  @loners.free_due(Int.max_value(), edit out)
+  var survivors = List<LiveBlock>()
+  for player in take @players { survivors.append(take player.held) }
+  survivors
+}

@@ -1,0 +1,75 @@
+import ../audit
+import ../histogram { Bin, Histogram, Value }
+import ../model { Cohort, Expiry, Family, Fate, Phase }
+
+const small: Str = embed "../../test/data/small.model"
+
+fn generated(recipe: Model, seed: u64, allocations: Size) -> Text {
+  var bytes = List<u8>()
+  generate(recipe, seed, allocations, piece => bytes.extend(piece))
+  bytes.into_text() else panic("a trace is ASCII")
+}
+
+fn always_is(value: Value) -> Histogram { [Bin { low: value, mean: value, high: value, count: 1 }] }
+
+// A thousand blocks, which each live for `lifetime`.
+fn steady(lifetime: Value, take families: List<Family> = []) -> Model {
+  family: Size? = if families.is_empty() { none } else { 0 }
+  cohort = Cohort {
+    births: [Bin { low: 0, mean: 500, high: 999, count: 1000 }],
+    runs: 1000,
+    sizes: always_is(8),
+    fate: :expire(Expiry { due: :after(always_is(lifetime)), family }),
+  }
+
+  Model { phases: [Phase { start: 0, families, cohorts: [cohort] }] }
+}
+
+type FewBlocks = Int where 1 <= it <= 40
+
+// Any cohorts at all, made small enough that a short workload has several rounds.
+fn model_of(drafts: [(Cohort, FewBlocks)], family: Family) -> Model {
+  var phases = model.decode(small).phases
+  for (draft, count) in drafts {
+    fate: Fate = if draft.fate is :expire(expiry) {
+      :expire(Expiry { ..expiry, family: expiry.family.map(_ => 0) })
+    } else {
+      draft.fate
+    }
+
+    cohort = Cohort { ..draft, fate, births: draft.births.map(bin => Bin { ..bin, count }) }
+    phases.push(Phase { start: 0, families: [family], cohorts: [cohort, cohort] })
+  }
+
+  Model { phases }
+}
+
+test "any model gives a valid trace of the right length, and gives it again" (
+  drafts: List<(Cohort, FewBlocks)>,
+  family: Family,
+  seed: u64,
+  length: u8,
+) {
+  recipe = model_of(drafts, family)
+  text = generated(recipe, seed, length)
+  expect audit.lives(text).size == length
+  expect generated(model.decode(model.encode(recipe)), seed, length) == text
+}
+
+test "another seed gives another trace" {
+  recipe = model.decode(small)
+  expect generated(recipe, 1, 16) != generated(recipe, 2, 16)
+}
+
+test "a mass death happens at its moment, and survivors last until the next round" (seed: u64) {
+  lives = audit.lives(generated(model.decode(small), seed, 32))
+  expect lives.filter(life => life.size == 4096).map(life => life.death) == [16, none]
+
+  moments = lives[..16].filter(life => 100 <= life.size <= 200).filter_map(life => life.death)
+  expect moments == [moments[0]; 3] and 9 <= moments[0] <= 13
+}
+
+test "a shorter workload keeps short lifetimes, and shrinks long ones" {
+  expect audit.lives(generated(steady(5), 1, 200))[0].death == 5
+  expect audit.lives(generated(steady(500), 1, 200))[0].death == 100
+}
