@@ -18,6 +18,7 @@ pub data Phase { start: Value, families: List<Family>, cohorts: List<Cohort> }
 // Group deaths of about the same size. A group is the blocks that are freed with no allocation
 // between them.
 pub data Family { group_sizes: Histogram }
+  where group_sizes.all(bin => bin.low >= 1), "has an empty group"
 
 // Blocks that were born in one phase, and that die in the same way.
 pub data Cohort {

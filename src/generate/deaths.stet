@@ -1,10 +1,14 @@
 // Holds live blocks until it's time to free them.
+import random { Rng }
+import ../histogram { Histogram, Urn }
 import ./writer { LiveBlock, Writer }
 
 pub data Doomed { due: Int, block: LiveBlock }
 
 // Ties go by id, so that a seed's trace doesn't depend on how Heap breaks them.
 fn is_sooner(a: Doomed, b: Doomed) -> Bool { (a.due, a.block.id) < (b.due, b.block.id) }
+
+fn is_later(a: Doomed, b: Doomed) -> Bool { is_sooner(b, a) }
 
 // Frees each block as soon as it's due.
 pub type LoneQueue { waiting: Heap<Doomed> = Heap() }
@@ -16,6 +20,57 @@ pub fn LoneQueue.add(edit self, take doomed: Doomed) { @waiting.push(doomed, is_
 pub fn LoneQueue.free_due(edit self, now: Int, edit out: Writer) {
   while @waiting.peek() is some(first) and first.due <= now {
     out.free(pop(edit @waiting, is_sooner).block)
+  }
+}
+
+// Frees one family's blocks in groups. It draws a size, chooses that many of the blocks that are
+// due first, and frees them when they're due on average. So grouping doesn't change the mean
+// lifetime, and a block with long to live isn't taken just to fill a group.
+pub type GroupQueue {
+  group_sizes: Urn,
+  unfreed: Int,  // This includes the members that aren't born yet.
+  group_size: Int = 0,
+  chosen: Heap<Doomed> = Heap(),  // The one that's due last is on top.
+  chosen_due_total: i128 = 0,
+  waiting: Heap<Doomed> = Heap(),
+}
+
+pub fn GroupQueue.new(take group_sizes: Histogram) -> GroupQueue {
+  GroupQueue { group_sizes: Urn(group_sizes), unfreed: 0 }
+}
+
+// Call this for all the members before adding any, so that the last group knows when it's whole.
+pub fn GroupQueue.enroll(edit self, members: Int) { @unfreed += members }
+
+pub fn GroupQueue.add(edit self, take doomed: Doomed, edit rng: Rng) {
+  if @chosen.peek() is some(last) and is_sooner(doomed, last) {
+    @chosen_due_total += doomed.due - last.due
+    @waiting.push(@chosen.replace_first(doomed, is_later), is_sooner)
+  } else {
+    @waiting.push(doomed, is_sooner)
+  }
+
+  @choose(edit rng)
+}
+
+pub fn GroupQueue.is_due(self, now: Int) -> Bool {
+  0 < @group_size == @chosen.size and @chosen_due_total <= i128(now) * @group_size
+}
+
+pub fn GroupQueue.free_group(edit self, edit rng: Rng, edit out: Writer) {
+  @unfreed -= @chosen.size
+  for doomed in take replace(edit @chosen, Heap()).into_list() { out.free(doomed.block) }
+  @group_size = 0
+  @chosen_due_total = 0
+  @choose(edit rng)
+}
+
+fn GroupQueue.choose(edit self, edit rng: Rng) {
+  if @group_size == 0 { @group_size = min(@group_sizes.draw(edit rng), @unfreed) }
+  while @chosen.size < @group_size {
+    doomed = @waiting.pop(is_sooner) else return
+    @chosen_due_total += doomed.due
+    @chosen.push(doomed, is_later)
   }
 }
 

@@ -5,7 +5,7 @@
 // that a block which lived for one allocation still does.
 import random { Rng }
 import ../model { Model }
-import ./deaths { Doomed, LoneQueue }
+import ./deaths { Doomed, GroupQueue, LoneQueue }
 import ./source { Lifetimes, Run, Source }
 import ./writer { LiveBlock, Writer }
 
@@ -46,7 +46,7 @@ fn Scale.shrink_lifetime(self, lifetime: Int) -> Int {
 }
 
 // A cohort as it's being played. `held` has its live blocks, unless they expire.
-type Player { source: Source, held: List<LiveBlock> = [] }
+type Player { source: Source, family: Size?, held: List<LiveBlock> = [] }
 
 // The next thing that one player does, at a time in the original trace.
 type Turn { time: Int, action: Action, player: Size }
@@ -63,18 +63,24 @@ type Round {
   players: List<Player> = [],
   agenda: Heap<Turn> = Heap(),
   loners: LoneQueue = LoneQueue(),
+  families: List<GroupQueue> = [],  // Those of all the phases.
 }
 
 fn Round.new(recipe: Model, scale: Scale, take rng: Rng) -> Round {
   var round = Round { scale, rng }, blocks_before = 0
   for phase in recipe.phases {
+    first_family = round.families.size
+    for family in phase.families { round.families.push(GroupQueue(family.group_sizes)) }
+
     for cohort in phase.cohorts {
       // Rounding the running total, and not each count, makes the counts add up exactly.
       count = scale.shrink(blocks_before + cohort.blocks()) - scale.shrink(blocks_before)
       blocks_before += cohort.blocks()
       if count == 0 { continue }
 
-      round.players.push(Player { source: Source(cohort, count) })
+      family: Size? = if cohort.family() is some(at) { first_family + at } else { none }
+      if family is some(at) { round.families[at].enroll(count) }
+      round.players.push(Player { source: Source(cohort, count), family })
       round.schedule(round.players.size - 1)
     }
   }
@@ -105,7 +111,8 @@ fn Round.step(edit self, edit out: Writer) -> Bool {
   true
 }
 
-// Neighbors in a run died together, so they share a lifetime, which is that of the middle one.
+// Neighbors in a run died together, so they share a lifetime. A family gathers its members into
+// groups by itself, and other runs are due all at once.
 fn Round.allocate_run(edit self, index: Size, run: Run, edit out: Writer) {
   edit player = @players[index]
   lifetime: Int? = if edit player.source.ending is :expire(lifetimes) {
@@ -116,19 +123,28 @@ fn Round.allocate_run(edit self, index: Size, run: Run, edit out: Writer) {
 
   middle_birth = out.allocations + run.length / 2
   for _ in 0..run.length {
+    birth = out.allocations
     block = out.allocate(player.source.draw_size(edit @rng))
-    match lifetime {
-      none => player.held.push(block)
-      some(span) => @loners.add(Doomed { due: middle_birth + span, block })
+    match (lifetime, player.family) {
+      (none, _) => player.held.push(block)
+      (some(span), none) => @loners.add(Doomed { due: middle_birth + span, block })
+      (some(span), some(at)) => @families[at].add(Doomed { due: birth + span, block }, edit @rng)
     }
 
     @loners.free_due(out.allocations, edit out)
+    for edit family in @families {
+      if family.is_due(out.allocations) { family.free_group(edit @rng, edit out) }
+    }
   }
 }
 
 // Frees the blocks that were due after the end, and returns those that are never freed.
 fn Round.finish(take self, edit out: Writer) -> List<LiveBlock> {
   @loners.free_due(Int.max_value(), edit out)
+  for edit family in @families {
+    while family.is_due(Int.max_value()) { family.free_group(edit @rng, edit out) }
+  }
+
   var survivors = List<LiveBlock>()
   for player in take @players { survivors.append(take player.held) }
   survivors

@@ -73,3 +73,19 @@ test "a shorter workload keeps short lifetimes, and shrinks long ones" {
   expect audit.lives(generated(steady(5), 1, 200))[0].death == 5
   expect audit.lives(generated(steady(500), 1, 200))[0].death == 100
 }
+
+test "a family that fills and empties in turn makes a sawtooth" {
+  lives = audit.lives(generated(steady(5, [Family { group_sizes: always_is(10) }]), 1, 995))
+  for life in lives { expect life.death == min(life.birth / 10 * 10 + 10, 995) }
+}
+
+test "dying in groups leaves the mean lifetime as it was" {
+  lives = audit.lives(generated(steady(50, [Family { group_sizes: always_is(11) }]), 1, 1000))
+  for life in lives[..880] { expect life.death == life.birth / 11 * 11 + 5 + 50 }
+}
+
+test "only survivors are left at the end" (seed: u64, length: u8) {
+  for life in audit.lives(generated(model.decode(small), seed, length)) {
+    expect life.death is not none or life.size == 4096
+  }
+}
