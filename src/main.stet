@@ -2,8 +2,11 @@
 import cli
 import error
 import io
+import json
 import system
 import ./comparison { Tolerance }
+import ./generate/generator
+import ./model { Model }
 import ./replay { Replay, Usage }
 import ./report
 import ./trace { Event }
@@ -13,15 +16,28 @@ const error_code: u8 = 2
 
 // Imitates a private allocation trace. For any file, - means standard input or output.
 type Command =
+  // make a new trace from a model
+  | generate(model: cli.FileOrDash, GenerateOptions)
   | replay(trace: cli.FileOrDash)  // measure one trace
   // replay two traces
   | compare(original: cli.FileOrDash, imitation: cli.FileOrDash, CompareOptions)
+
+data GenerateOptions {
+  allocations: Size?,    // how many blocks to allocate (default: as many as the original)
+  seed: u64 = 1,         // the same model and seed give the same trace
+  out: cli.FileOrDash?,  // where to write the trace (default: standard output)
+}
 
 data CompareOptions {
   tolerance: Tolerance = 10,  // how far a measure may be from the original's
 }
 
 Command is cli.Cli
+
+GenerateOptions is cli.Cli {
+  allocations as "-n --allocations", seed as "-s --seed", out as "-o --out"
+}
+
 CompareOptions is cli.Cli { tolerance as "-t --tolerance PERCENT" }
 
 type BadLine { file: Text, number: Int, problem: trace.Problem }
@@ -49,6 +65,33 @@ fn read_trace(file: cli.FileOrDash, handle: fn(Event)) -> trace.Totals {
   reader.totals
 }
 
+type BadModel { file: Text, reason: json.Error }
+
+BadModel is Shown {
+  fn text(self) -> LogLine { "{@file} isn't a model: {@reason}" }
+}
+
+fn read_model(file: cli.FileOrDash) -> Model {
+  bytes = io.reader_or_stdin(file.path()).read_all()
+  model.decode(bytes) catch reason { fail BadModel { file: file.text(), reason } }
+}
+
+fn refuse_to_overwrite(input: Path?, output: Path?) {
+  if input is some(source) and output is some(target) and io.is_same_file(source, target) {
+    fail error.other("the output would overwrite the input")
+  }
+}
+
+fn generate(file: cli.FileOrDash, options: GenerateOptions) {
+  refuse_to_overwrite(file.path(), options.out?.path())
+  recipe = read_model(file)
+  allocations = options.allocations else recipe.allocations()
+  io.save_or_print(
+    options.out?.path(),
+    add => generator.generate(recipe, options.seed, allocations, add),
+  )
+}
+
 fn measure(file: cli.FileOrDash) -> Usage {
   var heaps = Replay()
   totals = read_trace(file, event => heaps.apply(event))
@@ -67,6 +110,7 @@ fn compare(original: cli.FileOrDash, imitation: cli.FileOrDash, tolerance: Toler
 
 fn run(command: Command) -> u8 {
   match command {
+    :generate(file, options) => generate(file, options)
     :replay(file) => io.write_stdout(report.usage_table(measure(file)))
     :compare(original, imitation, options) => return compare(original, imitation, options.tolerance)
   }

@@ -1,11 +1,14 @@
 // These tests run the real main on a simulated machine.
-import server/scenarios { CommandResult, run_command }
+import server/scenarios { CommandResult, read_file, run_command }
+import ./audit
 
 // Frees the middle one of three blocks, and then allocates one that's too large for the hole.
 const holed = "a 0x10 100\na 0x20 200\na 0x30 100\nf 0x20\na 0x40 300\n"
 
+const small: Str = embed "../test/data/small.model"
+
 fn with_tool(scene: fn()) {
-  scenarios.run(main, autostart: false, files: [("holed", holed)], scene)
+  scenarios.run(main, autostart: false, files: [("holed", holed), ("small", small)], scene)
 }
 
 fn refusal(message: Str) -> CommandResult {
@@ -92,5 +95,29 @@ test "compare refuses a tolerance that makes no sense, or one input for both" wi
     }
 
     expect run_command("compare - -") == refusal("only one of the traces can be standard input")
+  })
+}
+
+test "generate writes the same trace to a file or to standard output" with scenarios {
+  with_tool(() => {
+    printed = run_command("generate - --seed 9 -n 40", input: small).stdout
+    expect audit.lives(printed).size == 40
+    expect run_command("generate small -s 9 -n 40 -o out") == CommandResult {}
+    expect read_file("out") == printed
+    expect run_command("generate small -n 40").stdout != printed
+    expect audit.lives(run_command("generate small").stdout).size == 16
+    expect run_command("generate small -n 0") == CommandResult {}
+  })
+}
+
+test "generate refuses a bad model or length, and won't overwrite its model" with scenarios {
+  with_tool(() => {
+    expect run_command("generate -", input: `{"phases":[]}`)
+      == refusal("\"-\" isn't a model: must have from 1 to 2^48 blocks")
+    expect run_command("generate holed -o out").exit_code == 2 and read_file("out") is none
+    expect run_command("generate small -n -1").exit_code == 2
+    expect run_command("generate small -o ./small")
+      == refusal("the output would overwrite the input")
+    expect read_file("small") == small
   })
 }
