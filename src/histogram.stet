@@ -43,6 +43,23 @@ pub fn Bin.value_at(self, share: F64) -> Value {
   @low + offset.to_int_clamped(0, @high - @low)
 }
 
+// Returns how many of the bin's values are less than this one. It's the inverse of `value_at`.
+pub fn Bin.count_below(self, value: Int) -> F64 {
+  if value <= @low { return 0.0 }
+  if value > @high { return F64(@count) }
+
+  (lower, upper) = @side_widths()
+  lower_share = upper / (lower + upper)
+  offset = F64(value - @low)
+  share = if offset < lower {
+    lower_share * offset / lower
+  } else {
+    lower_share + (1.0 - lower_share) * (offset - lower) / upper
+  }
+
+  share * F64(@count)
+}
+
 pub type Histogram = List<Bin> where 1 <= it.size <= max_bins
 
 pub fn total(bins: [Bin]) -> Int { bins.sum(bin => bin.count) }

@@ -1,0 +1,63 @@
+// Summaries of values that can be merged, and how they become a histogram with few bins.
+import ../histogram { Bin, Histogram, Value }
+
+// Bins that are this alike are merged even if there's room for both.
+const negligible_share = 0.01
+
+pub data Tally { low: Value, high: Value, sum: F64, weight: F64 } where low <= high
+
+pub fn Tally.new(value: Value, weight: F64 = 1.0) -> Tally {
+  Tally { low: value, high: value, sum: F64(value) * weight, weight }
+}
+
+pub fn Tally.plus(self, other: Tally) -> Tally {
+  Tally {
+    low: min(@low, other.low),
+    high: max(@high, other.high),
+    sum: @sum + other.sum,
+    weight: @weight + other.weight,
+  }
+}
+
+// Rounding errors in the sum can put the quotient just outside the range.
+pub fn Tally.mean(self) -> Value { (@sum / @weight).round().to_int_clamped(@low, @high) }
+
+// A weight under a half, such as one phase's part of a group, still counts as one.
+fn Tally.bin(self) -> Bin {
+  count = @weight.round().to_int() else panic("a weight is at most the number of blocks")
+  Bin { low: @low, mean: @mean(), high: @high, count: max(count, 1) }
+}
+
+// Merges neighbors until there are at most `max_bins`, each time choosing the pair whose merge
+// changes the distribution least. So common values keep bins of their own, and gaps stay empty.
+pub fn summarize(take tallies: List<Tally>, max_bins: Int) -> Histogram {
+  require not tallies.is_empty()
+
+  tallies.sort_by_int(tally => tally.mean())
+  var errors = List.filled_by(tallies.size - 1, at => merge_error(tallies[at], tallies[at + 1]))
+  while errors.find_min_by(error => error) is some(at) {
+    merged = tallies[at].plus(tallies[at + 1])
+    if tallies.size <= max_bins and errors[at] > negligible_share * merged.weight { break }
+
+    tallies[at] = merged
+    _ = tallies.remove(at + 1)
+    _ = errors.remove(at)
+    for near in max(at - 1, 0)..min(at + 1, errors.size) {
+      errors[near] = merge_error(tallies[near], tallies[near + 1])
+    }
+  }
+
+  tallies.map(tally => tally.bin())
+}
+
+// Returns the most values that a merge would move across an edge or a mean.
+fn merge_error(first: Tally, second: Tally) -> F64 {
+  (lower, upper, merged) = (first.bin(), second.bin(), first.plus(second).bin())
+  var worst = 0.0
+  for value in [lower.mean, lower.high + 1, upper.low, upper.mean] {
+    moved = lower.count_below(value) + upper.count_below(value) - merged.count_below(value)
+    worst = max(worst, moved.abs())
+  }
+
+  worst
+}
