@@ -57,6 +57,8 @@ pub fn Reader.read_line(edit self, line: [u8]) -> Event? fails Problem {
   :allocate(@allocate(address, size))
 }
 
+pub fn Reader.live_blocks(self) -> List<Block> { @live.values() }
+
 fn Reader.allocate(edit self, address: u64, size: BlockSize) -> Block fails Problem {
   // All that a block tells of its line is the size, and its place among the allocations.
   claim if succeeds {

@@ -1,0 +1,106 @@
+// Counts of blocks that are alike in birth, size, lifetime and the size of the group they died in.
+//
+// The trace's length isn't known until it ends, so time is cut into a fixed number of windows,
+// which double in width whenever they run out. That bounds the number of cells.
+import ./tally { Tally }
+
+const max_windows = 128
+
+// Deaths are kept in eras of four windows.
+const era_bits = 2
+
+pub data Cell {
+  births: Tally,
+  deaths: Tally,
+  sizes: Tally,
+  lifetimes: Tally,
+  group_sizes: Tally,  // Each group has a weight of 1, which its blocks share.
+  runs: Int,
+}
+
+pub fn Cell.absorb(edit self, other: Cell) {
+  @births = @births.plus(other.births)
+  @deaths = @deaths.plus(other.deaths)
+  @sizes = @sizes.plus(other.sizes)
+  @lifetimes = @lifetimes.plus(other.lifetimes)
+  @group_sizes = @group_sizes.plus(other.group_sizes)
+  @runs += other.runs
+}
+
+pub fn combined(parts: [Cell]) -> Cell {
+  require not parts.is_empty()
+
+  var whole = parts[0]
+  for cell in parts[1..] { whole.absorb(cell) }
+  whole
+}
+
+pub fn Cell.blocks(self) -> F64 { @births.weight }
+
+// There are four grades to each doubling. As with a heap's classes, a power of two ends its grade.
+pub fn Cell.size_grade(self) -> Int { grade(max(@sizes.low - 1, 0), 2) }
+
+// There are two grades to each doubling.
+pub fn Cell.lifetime_grade(self) -> Int { grade(@lifetimes.low, 1) }
+
+pub fn Cell.group_grade(self) -> Int { @group_sizes.low.bit_width() }
+
+// A logarithm that has 2^fraction_bits steps to each doubling, and is exact for small values.
+fn grade(value: Int, fraction_bits: Int) -> Int {
+  shift = max(value.bit_width() - fraction_bits - 1, 0)
+  (shift << fraction_bits) + (value >> shift)
+}
+
+// Blocks of different tiers are never in one cohort. The first tier has the sizes under 512 bytes,
+// and each of the others reaches 8 times as far as the last.
+pub fn size_tier(size: Int) -> Int { ((size >> 9).bit_width() + 2) / 3 }
+
+pub type Windows { bits: Int = 0 }
+
+pub fn Windows.width(self) -> Int { 1 << @bits }
+
+pub fn Windows.birth_window(self, cell: Cell) -> Int { cell.births.low >> @bits }
+
+pub fn Windows.death_era(self, cell: Cell) -> Int { cell.deaths.low >> (@bits + era_bits) }
+
+// Each part fits in a byte.
+fn Windows.key(self, cell: Cell) -> Int {
+  var key = 0
+  for part in [
+    @birth_window(cell),
+    @death_era(cell),
+    cell.size_grade(),
+    cell.lifetime_grade(),
+    cell.group_grade(),
+  ] {
+    key = (key << 8) | u8(part)
+  }
+
+  key
+}
+
+pub type CellTable { pub readonly windows: Windows = Windows {}, cells: Map<Int, Cell> = Map() }
+
+pub fn CellTable.new() -> CellTable { CellTable {} }
+
+pub fn CellTable.add(edit self, cell: Cell) {
+  @cover(cell.deaths.high)
+  @merge(cell)
+}
+
+// Makes the windows wide enough to reach this time.
+pub fn CellTable.cover(edit self, now: Int) {
+  if now > max_windows * @windows.width() { @widen(now) }
+}
+
+pub fn CellTable.list(self) -> List<Cell> { @cells.values() }
+
+fn CellTable.merge(edit self, cell: Cell) {
+  key = @windows.key(cell)
+  if edit @cells.get(key) is some(existing) { existing.absorb(cell) } else { @cells[key] = cell }
+}
+
+fn CellTable.widen(edit self, now: Int) {
+  while now > max_windows * @windows.width() { @windows.bits += 1 }
+  for _, cell in replace(edit @cells, Map()) { @merge(cell) }
+}

@@ -1,0 +1,130 @@
+// The one pass over a trace. It gathers the frees into groups, and counts each group's blocks in
+// cells. The largest groups are kept apart, since a heap's peak often depends on just when they
+// die.
+import ../trace { Block, Event }
+import ./cells { Cell, CellTable, Windows, size_tier }
+import ./tally { Tally }
+
+const max_mass_deaths = 64
+
+// A mass death frees at least this percentage of the peak.
+const min_mass_death_percent = 1
+
+pub data MassDeath { moment: Int, bytes: Int, cells: List<Cell> }
+
+// Each block of the trace is counted in exactly one of these cells.
+pub data Findings {
+  allocations: Int,
+  peak_live_bytes: Int,
+  windows: Windows,
+  expired: List<Cell>,
+  mass_deaths: List<MassDeath>,
+  survivors: List<Cell>,  // These are counted as if they died at the end.
+}
+
+pub fn Findings.each_cell(self, visit: fn(Cell)) {
+  for cell in @expired { visit(cell) }
+  for death in @mass_deaths {
+    for cell in death.cells { visit(cell) }
+  }
+
+  for cell in @survivors { visit(cell) }
+}
+
+pub type Survey {
+  now: Int = 0,
+  dying: List<Block> = [],  // The blocks that were freed since the last allocation.
+  ordinary: CellTable = CellTable(),
+  largest_ordinary_bytes: Int = 0,
+  candidates: Heap<MassDeath> = Heap(),  // The largest groups so far, with the smallest on top.
+}
+
+pub fn Survey.new() -> Survey { Survey {} }
+
+pub fn Survey.observe(edit self, event: Event) {
+  match event {
+    :allocate(_) => {
+      @close_group()
+      @now += 1
+    }
+    :free(block) => @dying.push(block)
+  }
+}
+
+pub fn Survey.finish(take self, take survivors: List<Block>, peak_live_bytes: Int) -> Findings {
+  @close_group()
+
+  // A group has to stand out from the ordinary ones. If some of many equal groups kept their own
+  // moments, the rest would be spread over those moments too, and the two would add up.
+  floor = max(2 * @largest_ordinary_bytes, peak_live_bytes * min_mass_death_percent / 100)
+  while @candidates.peek() is some(smallest) and smallest.bytes < floor { @demote_smallest() }
+
+  surviving = tabulate(edit survivors, @now)
+  @ordinary.cover(@now)
+  Findings {
+    allocations: @now,
+    peak_live_bytes,
+    windows: @ordinary.windows,
+    expired: @ordinary.list(),
+    mass_deaths: (take @candidates).into_list(),
+    survivors: surviving,
+  }
+}
+
+fn Survey.close_group(edit self) {
+  if @dying.is_empty() { return }
+
+  bytes = @dying.sum(block => block.size)
+  if bytes <= @largest_ordinary_bytes {
+    count_group(edit @dying, @now, edit @ordinary)
+  } else {
+    @candidates.push(
+      MassDeath { moment: @now, bytes, cells: tabulate(edit @dying, @now) },
+      is_smaller,
+    )
+    if @candidates.size > max_mass_deaths { @demote_smallest() }
+  }
+
+  @dying.clear()
+}
+
+fn Survey.demote_smallest(edit self) {
+  smallest = @candidates.pop(is_smaller) else panic("the caller saw a candidate")
+  @largest_ordinary_bytes = smallest.bytes
+  for cell in smallest.cells { @ordinary.add(cell) }
+}
+
+fn is_smaller(a: MassDeath, b: MassDeath) -> Bool { (a.bytes, a.moment) < (b.bytes, b.moment) }
+
+fn tabulate(edit group: [Block], death: Int) -> List<Cell> {
+  var counts = CellTable()
+  count_group(edit group, death, edit counts)
+  counts.list()
+}
+
+// Blocks that were born one after another, and die together, leave one large hole. So they're
+// counted as a run, and all get the lifetime of the middle one.
+fn count_group(edit group: [Block], death: Int, edit counts: CellTable) {
+  group.sort_by_int(block => block.birth)
+  group_sizes = Tally(group.size, 1.0 / F64(group.size))
+  var start = 0
+  for end in 1..=group.size {
+    if end < group.size and group[end].birth == group[end - 1].birth + 1 { continue }
+
+    run = group[start..end]
+    lifetimes = Tally(death - run[run.size / 2].birth)
+    for at, block in run {
+      starts_run = at == 0 or size_tier(block.size) != size_tier(run[at - 1].size)
+      counts.add(Cell {
+        births: Tally(block.birth),
+        deaths: Tally(death),
+        sizes: Tally(block.size),
+        lifetimes,
+        group_sizes,
+        runs: Int(starts_run),
+      })
+    }
+
+    start = end
+  }
+}
