@@ -6,6 +6,8 @@ import json
 import system
 import ./comparison { Tolerance }
 import ./generate/generator
+import ./learn/condense
+import ./learn/survey { Survey }
 import ./model { Model }
 import ./replay { Replay, Usage }
 import ./report
@@ -16,11 +18,17 @@ const error_code: u8 = 2
 
 // Imitates a private allocation trace. For any file, - means standard input or output.
 type Command =
+  // condense a trace into a model
+  | learn(trace: cli.FileOrDash, LearnOptions)
   // make a new trace from a model
   | generate(model: cli.FileOrDash, GenerateOptions)
   | replay(trace: cli.FileOrDash)  // measure one trace
   // replay two traces
   | compare(original: cli.FileOrDash, imitation: cli.FileOrDash, CompareOptions)
+
+data LearnOptions {
+  out: cli.FileOrDash?,  // where to write the model (default: standard output)
+}
 
 data GenerateOptions {
   allocations: Size?,    // how many blocks to allocate (default: as many as the original)
@@ -33,6 +41,8 @@ data CompareOptions {
 }
 
 Command is cli.Cli
+
+LearnOptions is cli.Cli { out as "-o --out" }
 
 GenerateOptions is cli.Cli {
   allocations as "-n --allocations", seed as "-s --seed", out as "-o --out"
@@ -47,7 +57,7 @@ BadLine is Shown {
 }
 
 // Reads a trace once, from start to end, so it may be a pipe.
-fn read_trace(file: cli.FileOrDash, handle: fn(Event)) -> trace.Totals {
+fn read_trace(file: cli.FileOrDash, handle: fn(Event)) -> trace.Reader {
   var reader = trace.Reader(), number = 0
   io.reader_or_stdin(file.path()).each_line(line => {
     number += 1
@@ -62,7 +72,7 @@ fn read_trace(file: cli.FileOrDash, handle: fn(Event)) -> trace.Totals {
     Log.line("heapsynth: {file.text()}: unmatched frees skipped: {reader.totals.unmatched_frees}")
   }
 
-  reader.totals
+  reader
 }
 
 type BadModel { file: Text, reason: json.Error }
@@ -82,6 +92,16 @@ fn refuse_to_overwrite(input: Path?, output: Path?) {
   }
 }
 
+fn learn(file: cli.FileOrDash, options: LearnOptions) {
+  refuse_to_overwrite(file.path(), options.out?.path())
+  var pass = Survey()
+  reader = read_trace(file, event => pass.observe(event))
+  if reader.totals.allocations == 0 { fail error.other("the trace has no allocations") }
+
+  learned = condense.condense(pass.finish(reader.live_blocks(), reader.totals.peak_live_bytes))
+  io.save_or_print(options.out?.path(), add => add(model.encode(learned)))
+}
+
 fn generate(file: cli.FileOrDash, options: GenerateOptions) {
   refuse_to_overwrite(file.path(), options.out?.path())
   recipe = read_model(file)
@@ -94,8 +114,8 @@ fn generate(file: cli.FileOrDash, options: GenerateOptions) {
 
 fn measure(file: cli.FileOrDash) -> Usage {
   var heaps = Replay()
-  totals = read_trace(file, event => heaps.apply(event))
-  heaps.usage(totals)
+  reader = read_trace(file, event => heaps.apply(event))
+  heaps.usage(reader.totals)
 }
 
 fn compare(original: cli.FileOrDash, imitation: cli.FileOrDash, tolerance: Tolerance) -> u8 {
@@ -110,6 +130,7 @@ fn compare(original: cli.FileOrDash, imitation: cli.FileOrDash, tolerance: Toler
 
 fn run(command: Command) -> u8 {
   match command {
+    :learn(file, options) => learn(file, options)
     :generate(file, options) => generate(file, options)
     :replay(file) => io.write_stdout(report.usage_table(measure(file)))
     :compare(original, imitation, options) => return compare(original, imitation, options.tolerance)

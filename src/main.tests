@@ -1,5 +1,6 @@
 // These tests run the real main on a simulated machine.
-import server/scenarios { CommandResult, read_file, run_command }
+import random
+import server/scenarios { CommandResult, check_all_or_nothing, read_file, run_command }
 import ./audit
 
 // Frees the middle one of three blocks, and then allocates one that's too large for the hole.
@@ -120,4 +121,71 @@ test "generate refuses a bad model or length, and won't overwrite its model" wit
       == refusal("the output would overwrite the input")
     expect read_file("small") == small
   })
+}
+
+// There are few names, so that a trace often uses one again.
+type Name = Int where 0 <= it < 6
+type Step = allocate(Name, trace.BlockSize) | free(Name)
+
+// Writes the steps as a trace, with addresses and labels that the seed chooses.
+fn disguised(steps: [Step], seed: u64) -> Text {
+  var rng = random.new(seed), live = Set<Name>()
+  addresses = List.filled_by(6, _ => rng.next())
+  var text = "# {rng.next()}\na {rng.next()} 1\n"
+  for step in steps {
+    match step {
+      :allocate(name, size) => if not live.has(name) {
+        live.add(name)
+        text.add("a 0x{addresses[name].hex(1)} {size} site_{rng.below(3)}\n")
+      }
+      :free(name) => {
+        live.swap_remove(name)
+        text.add("f {addresses[name]} {rng.next()}\n")
+      }
+    }
+  }
+
+  text
+}
+
+test "other addresses and labels give the very same model" (steps: List<Step>) with scenarios {
+  with_tool(() => {
+    first = run_command("learn -", input: disguised(steps, 1))
+    expect first.exit_code == 0 and run_command("learn -", input: disguised(steps, 2)) == first
+  })
+}
+
+fn size_allocated_by(line: Str) -> Int? {
+  ["a", _, size, ..] = line.words().list() else return none
+  size.to_int()
+}
+
+test "any trace can be learned, imitated and compared" (steps: List<Step>, repeats: u8)
+    with scenarios {
+  original = disguised(List.filled(Int(repeats) % 16 + 1, steps).flat_map(part => part), 1)
+  sizes = original.lines().filter_map(size_allocated_by).sorted()
+  with_tool(() => {
+    expect run_command("learn - -o model", input: original).exit_code == 0
+    expect run_command("generate model -o imitation") == CommandResult {}
+    lives = audit.lives(read_file("imitation") else panic("it was written"))
+    expect lives.size == sizes.size
+    expect lives.all(life => sizes[0] <= life.size <= sizes[sizes.size - 1])
+
+    outcome = run_command("compare - imitation", input: original)
+    expect outcome.exit_code == if outcome.stdout.contains("MISMATCH") { 1 } else { 0 }
+  })
+}
+
+test "learn leaves the old file alone if it can't make a model" with scenarios {
+  with_tool(() => {
+    expect run_command("learn - -o small", input: "# empty\n")
+      == refusal("the trace has no allocations")
+    expect run_command("learn - -o small", input: "a 1 1\na 2").exit_code == 2
+    expect run_command("learn holed -o holed") == refusal("the output would overwrite the input")
+    expect read_file("small") == small and read_file("holed") == holed
+  })
+}
+
+test "whatever fails, the model is the old one or the new one" with scenarios {
+  with_tool(() => check_all_or_nothing("learn holed -o small", reads: ["generate small"]))
 }

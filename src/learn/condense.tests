@@ -1,0 +1,35 @@
+import ../histogram { Bin }
+import ./surveying { batch, findings_of }
+
+fn learned(text: Str) -> Model { condense(findings_of(text)) }
+
+fn exactly(value: Int, count: Int) -> Histogram {
+  [Bin { low: value, mean: value, high: value, count }]
+}
+
+test "a survivor, a family and a mass death each get a cohort" {
+  [phase] = learned("a 999 16\n" + batch(10, 16).repeat(100) + batch(25, 16)).phases
+    else panic("there's one phase")
+  expect phase.families == [Family { group_sizes: exactly(10, 100) }]
+  expect phase.cohorts.map(cohort => (cohort.blocks(), cohort.runs))
+    == [(1000, 100), (25, 1), (1, 1)]
+  expect phase.cohorts[0].fate == :expire(Expiry { due: :after(exactly(5, 1000)), family: 0 })
+  expect phase.cohorts[1].fate == :mass_death(1026) and phase.cohorts[2].fate == :survive
+}
+
+test "groups of near sizes are one family, and those of far sizes aren't" {
+  for (larger, count) in [(9, 1), (40, 2)] {
+    found = findings_of((batch(3, 8) + batch(7, 8) + batch(larger, 8)).repeat(70))
+    expect Families(found.expired).count == count
+  }
+}
+
+test "a large block keeps its own lifetime" {
+  text = ("a 999 100000\nf 999\n" + batch(40, 16)).repeat(70)
+  for phase in learned(text).phases {
+    for cohort in phase.cohorts {
+      :expire(Expiry { due: :after([lifetimes]), .. }) = cohort.fate else panic("they all expire")
+      expect lifetimes.mean == if cohort.sizes[0].low == 16 { 20 } else { 1 }
+    }
+  }
+}
