@@ -1,7 +1,8 @@
 // These tests run the real main on a simulated machine.
 import random
-import server/scenarios { CommandResult, check_all_or_nothing, read_file, run_command }
+import server/scenarios { CommandResult, check_all_or_nothing, read_file, run_command, write_file }
 import ./audit
+import ./workloads
 
 // Frees the middle one of three blocks, and then allocates one that's too large for the hole.
 const holed = "a 0x10 100\na 0x20 200\na 0x30 100\nf 0x20\na 0x40 300\n"
@@ -188,4 +189,21 @@ test "learn leaves the old file alone if it can't make a model" with scenarios {
 
 test "whatever fails, the model is the old one or the new one" with scenarios {
   with_tool(() => check_all_or_nothing("learn holed -o small", reads: ["generate small"]))
+}
+
+// Learns the trace, and returns what `generate` makes of it with these options.
+fn imitate(original: Str, options: Str) -> Text {
+  learned = run_command("learn -", input: original)
+  generated = run_command("generate - {options}", input: learned.stdout)
+  expect learned.exit_code == 0 and generated.exit_code == 0
+  generated.stdout
+}
+
+// With evenly spaced births, this queue's imitation had half of the original's bytes in holes.
+test "an imitation has the holes that come from chance clusters of large blocks" with scenarios {
+  original = workloads.message_queue()
+  with_tool(() => {
+    write_file("imitation", imitate(original, "-s 1"))
+    expect run_command("compare - imitation -t 20", input: original).exit_code == 0
+  })
 }

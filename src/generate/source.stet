@@ -3,6 +3,9 @@ import random { Rng }
 import ../histogram { Histogram, Urn }
 import ../model { Cohort }
 
+const min_batches = 16
+const max_runs_per_batch = 4096
+
 pub type Source {
   births: Histogram,
   sizes: Urn,
@@ -11,6 +14,8 @@ pub type Source {
   ranks_per_block: F64,  // How many of the original's blocks each of these stands for.
   born: Int = 0,
   runs_left: Int,
+  runs_per_batch: Int,
+  planned: List<Run> = [],  // The next one is last. `born` and `runs_left` treat these as done.
 }
 
 // A cohort's Fate, ready to draw from.
@@ -39,18 +44,34 @@ pub fn Source.new(cohort: Cohort, count: Int) -> Source {
     count,
     ranks_per_block: F64(cohort.blocks()) / F64(count),
     runs_left: min(runs, count),
+    runs_per_batch: min(runs.ceil_div(min_batches), max_runs_per_batch),
   }
 }
 
-// The runs' lengths add up to exactly `count`. Each starts somewhere in its own share of the
-// births, so the number born so far never drifts from the original's.
+// The runs' lengths add up to exactly `count`.
 pub fn Source.next_run(edit self, edit rng: Rng) -> Run? {
-  if @runs_left == 0 { return none }
-  length = draw_run_length(@count - @born, @runs_left, edit rng)
-  rank = (F64(@born) + rng.float() * F64(length)) * @ranks_per_block
-  @born += length
-  @runs_left -= 1
-  Run { start: histogram.value_at_rank(@births, rank), length }
+  if @planned.is_empty() { @plan_batch(edit rng) }
+  @planned.pop()
+}
+
+// A batch's runs start at independent times within its share of the births. Evenly spaced runs
+// would lack the chance clusters that make a heap's peaks and holes, and with no batches the number
+// born so far would drift from the original's.
+fn Source.plan_batch(edit self, edit rng: Rng) {
+  first = @born
+  for _ in 0..min(@runs_per_batch, @runs_left) {
+    length = draw_run_length(@count - @born, @runs_left, edit rng)
+    @planned.push(Run { start: 0, length })
+    @born += length
+    @runs_left -= 1
+  }
+
+  for edit run in @planned {
+    rank = (F64(first) + rng.float() * F64(@born - first)) * @ranks_per_block
+    run.start = histogram.value_at_rank(@births, rank)
+  }
+
+  @planned.sort_by_int(run => -run.start)
 }
 
 // Returns from 1 to about twice the mean, with that mean.

@@ -1,0 +1,48 @@
+// Made-up programs, whose traces the tests imitate.
+import random { Rng }
+
+type Program { rng: Rng, text: Text = "", now: Int = 0, deaths: Map<Int, List<Int>> = Map() }
+
+fn Program.allocate(edit self, size: Int, lifetime: Int? = none) -> Int {
+  id = @now
+  @now += 1
+  @text.add("a {id} {size}\n")
+  if lifetime is some(span) { @deaths.get_or_insert(id + span, []).push(id) }
+  if @deaths.swap_remove(@now) is some(due) { @free(due) }
+  id
+}
+
+fn Program.free(edit self, ids: [Int]) {
+  for id in ids { @text.add("f {id}\n") }
+}
+
+// A queue of 500 messages, of which one in four is large.
+pub fn message_queue() -> Text {
+  var program = Program { rng: random.new(1) }
+  for _ in 0..40_000 {
+    _ = program.allocate([24, 48, 100, 1500][program.rng.below(4)], 500)
+  }
+
+  program.text
+}
+
+// The first fifth loads a table. The next two churn through buffers, and then drop the table. The
+// last two serve requests, which each free their blocks at once, and leak a little.
+pub fn three_phases() -> Text {
+  var program = Program { rng: random.new(1) }
+  entries = List.filled_by(4000, _ => program.allocate(program.rng.between(64, 127)))
+  for _ in 0..8000 {
+    _ = program.allocate(program.rng.between(200, 3000), program.rng.between(1, 500))
+  }
+
+  program.free(entries)
+
+  while program.now < 20_000 {
+    _ = program.allocate(40)
+    request =
+      List.filled_by(program.rng.between(30, 60), _ => program.allocate(program.rng.between(8, 48)))
+    program.free(request)
+  }
+
+  program.text
+}
