@@ -21,3 +21,27 @@ pub fn lives(trace: Str) -> List<Life> {
 
   found
 }
+
+pub fn sizes(blocks: [Life]) -> List<Int> { blocks.map(life => life.size) }
+
+pub fn lifetimes(blocks: [Life]) -> List<Int> {
+  blocks.filter_map(life => life.death.map(death => death - life.birth))
+}
+
+// For each freed block, how many were freed at the same time.
+pub fn group_sizes(blocks: [Life]) -> List<Int> {
+  deaths = blocks.filter_map(life => life.death)
+  var counts = Map<Int, Int>()
+  for death in deaths { counts.increment(death) }
+  deaths.map(death => counts[death])
+}
+
+// The largest difference, in percentage points, between the two samples' shares below a limit.
+pub fn distance(first: [Int], second: [Int], limits: [Int]) -> Int {
+  gaps = limits.map(limit => (percent_below(first, limit) - percent_below(second, limit)).abs())
+  gaps.max() else panic("there's a limit")
+}
+
+fn percent_below(values: [Int], limit: Int) -> Int {
+  100 * values.count(value => value < limit) / values.size
+}

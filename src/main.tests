@@ -207,3 +207,36 @@ test "an imitation has the holes that come from chance clusters of large blocks"
     expect run_command("compare - imitation -t 20", input: original).exit_code == 0
   })
 }
+
+test "sizes, lifetimes, group deaths and phases are similar at any length" with scenarios {
+  set_time_limit(120s)
+  (length, rounds) = each((10_000, 1), (20_000, 1), (40_000, 2))
+  text = workloads.three_phases()
+  original = audit.lives(text)
+  limits = List.filled_by(12, i => 8 << i)
+  with_tool(() => {
+    imitation = audit.lives(imitate(text, "-n {length}"))
+    expect audit.distance(audit.group_sizes(original), audit.group_sizes(imitation), limits[..8])
+      <= 3
+    expect audit.distance(audit.lifetimes(original), audit.lifetimes(imitation), limits[..9]) <= 3
+
+    // Each fifth of each round has the sizes of the same fifth of the original.
+    for at, part in imitation.chunks(length / rounds / 5).list() {
+      counterpart = original[at % 5 * 4000..][..4000]
+      expect audit.distance(audit.sizes(counterpart), audit.sizes(part), limits) <= 3
+    }
+  })
+}
+
+test "a phased trace's imitation matches it, and another program doesn't" with scenarios {
+  set_time_limit(120s)
+  original = workloads.three_phases()
+  with_tool(() => {
+    write_file("original", original)
+    expect model.decode(run_command("learn original").stdout).phases.map(phase => phase.start)
+      == [0, 4096, 12_032]
+    outcome = run_command("compare original -", input: imitate(original, "-s 1"))
+    expect outcome.stdout.ends_with("match: every measure is within 10%\n")
+    expect run_command("compare original -", input: workloads.message_queue()).exit_code == 1
+  })
+}

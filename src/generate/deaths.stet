@@ -5,7 +5,7 @@ import ./writer { LiveBlock, Writer }
 
 pub data Doomed { due: Int, block: LiveBlock }
 
-// Ties go by id, so that a seed's trace doesn't depend on how Heap breaks them.
+// Ties go by id, so that neighbors end up in the same group.
 fn is_sooner(a: Doomed, b: Doomed) -> Bool { (a.due, a.block.id) < (b.due, b.block.id) }
 
 fn is_later(a: Doomed, b: Doomed) -> Bool { is_sooner(b, a) }

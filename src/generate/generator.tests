@@ -56,6 +56,14 @@ test "any model gives a valid trace of the right length, and gives it again" (
   expect generated(model.decode(model.encode(recipe)), seed, length) == text
 }
 
+// People share a model and a seed in place of a trace, so a change to this needs announcing.
+test "a seed's trace stays as it is" {
+  expect generated(model.decode(small), 7, 16).lines().join(",")
+    == "a 1 4096,a 2 145,a 3 113,a 4 167,a 5 24,a 6 8,f 6,a 7 24,a 8 777,a 9 24,a 10 32,"
+      + "f 2,f 3,f 4,a 11 32,f 10,f 9,f 7,f 5,a 12 8,f 12,a 13 24,a 14 24,a 15 24,"
+      + "f 8,f 15,f 14,f 13,f 11,a 16 8,f 16"
+}
+
 test "another seed gives another trace" {
   recipe = model.decode(small)
   expect generated(recipe, 1, 16) != generated(recipe, 2, 16)
