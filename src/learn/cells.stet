@@ -27,14 +27,6 @@ pub fn Cell.absorb(edit self, other: Cell) {
   @runs += other.runs
 }
 
-pub fn combined(parts: [Cell]) -> Cell {
-  require not parts.is_empty()
-
-  var whole = parts[0]
-  for cell in parts[1..] { whole.absorb(cell) }
-  whole
-}
-
 pub fn Cell.blocks(self) -> F64 { @births.weight }
 
 // There are four grades to each doubling. As with a heap's classes, a power of two ends its grade.
@@ -79,7 +71,11 @@ fn Windows.key(self, cell: Cell) -> Int {
   key
 }
 
-pub type CellTable { pub readonly windows: Windows = Windows {}, cells: Map<Int, Cell> = Map() }
+pub type CellTable {
+  pub readonly windows: Windows = Windows {},
+  cells: List<Cell> = [],
+  positions: Map<Int, Size> = Map(),
+}
 
 pub fn CellTable.new() -> CellTable { CellTable {} }
 
@@ -93,14 +89,23 @@ pub fn CellTable.cover(edit self, now: Int) {
   if now > max_windows * @windows.width() { @widen(now) }
 }
 
-pub fn CellTable.list(self) -> List<Cell> { @cells.values() }
+pub fn CellTable.into_cells(take self) -> List<Cell> { take @cells }
 
 fn CellTable.merge(edit self, cell: Cell) {
-  key = @windows.key(cell)
-  if edit @cells.get(key) is some(existing) { existing.absorb(cell) } else { @cells[key] = cell }
+  at = @positions.get_or_insert(@windows.key(cell), @cells.size)
+  if at < @cells.size { @cells[at].absorb(cell) } else { @cells.push(cell) }
 }
 
+// The cells are merged in place, since they can be most of the program's memory.
 fn CellTable.widen(edit self, now: Int) {
   while now > max_windows * @windows.width() { @windows.bits += 1 }
-  for _, cell in replace(edit @cells, Map()) { @merge(cell) }
+
+  @positions.clear()
+  for old_position in 0..@cells.size {
+    (cell, kept) = (@cells[old_position], @positions.size)
+    at = @positions.get_or_insert(@windows.key(cell), kept)
+    if at < kept { @cells[at].absorb(cell) } else { @cells[at] = cell }
+  }
+
+  @cells.truncate(@positions.size)
 }

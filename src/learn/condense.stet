@@ -2,13 +2,12 @@
 //
 // Within a cohort, the generator draws births, sizes and lifetimes independently. So how they
 // depend on each other is kept only by the way that the blocks are divided into cohorts.
-import ../histogram { Histogram }
 import ../model { Cohort, Expiry, Family, Fate, Model, Phase }
-import ./cells { Cell, Windows, combined, size_tier }
-import ./families { Families }
+import ./cells { Cell, Windows, size_tier }
+import ./families { Families, GroupCounts }
 import ./phases
 import ./survey { Findings }
-import ./tally { Tally, summarize }
+import ./tally { Bins }
 
 // At most this many cohorts have a narrow range of lifetimes or deaths, and each has to account for
 // at least this share of the blocks or of the peak. The others are pooled.
@@ -21,7 +20,6 @@ const max_other_bins = 8
 
 // What the cells of one cohort have in common.
 type CohortKey { phase: Int, ending: Ending, family: Size?, size_tier: Int }
-type Division = Map<CohortKey, List<Cell>>
 
 type Ending =
   | survive
@@ -33,42 +31,76 @@ type Ending =
 pub fn condense(found: Findings) -> Model uses nothing {
   require found.allocations >= 1
 
-  starts = phases.find_starts(found)
-  var expired = List.filled(starts.size, List<Cell>())
-  for cell in found.expired { expired[phase_of(cell, starts)].push(cell) }
-
-  var described = List<Phase>(), division = Division()
-  for phase, members in expired {
-    kin = Families(members)
-    described.push(Phase {
-      start: starts[phase],
-      families: describe_families(kin, members),
-      cohorts: [],
-    })
-
-    for cell in members {
-      place(cell, expiry_of(cell, found), kin.find(cell), starts, edit division)
-    }
+  outline = Outline(found)
+  drafts = draft_cohorts(found, outline)
+  Model {
+    phases: List.filled_by(outline.starts.size, phase => Phase {
+      start: outline.starts[phase],
+      families: describe_families(found, outline, phase),
+      cohorts: drafts.filter_map((key, draft) => if key.phase == phase {
+        draft.cohort(key)
+      } else {
+        none
+      }),
+    }),
   }
-
-  division = pool_minor_cohorts(division, found)
-  for death in found.mass_deaths {
-    for cell in death.cells {
-      place(cell, :mass_death(death.moment), none, starts, edit division)
-    }
-  }
-
-  for cell in found.survivors { place(cell, :survive, none, starts, edit division) }
-
-  for key, members in division {
-    described[key.phase].cohorts.push(describe_cohort(key, members, found.windows))
-  }
-
-  Model { phases: described }
 }
 
-fn phase_of(cell: Cell, starts: [Int]) -> Int {
-  starts.partition_point(start => start <= cell.births.low) - 1
+// Where each phase starts, and its families.
+type Outline { starts: List<Int>, families: List<Families> = [] }
+
+fn Outline.new(found: Findings) -> Outline {
+  var outline = Outline { starts: phases.find_starts(found) }
+  var counts = List.filled(outline.starts.size, GroupCounts())
+  for cell in found.expired { counts[outline.phase_of(cell)].add(cell) }
+  outline.families = counts.map(groups => Families(groups))
+  outline
+}
+
+fn Outline.phase_of(self, cell: Cell) -> Int {
+  @starts.partition_point(start => start <= cell.births.low) - 1
+}
+
+fn Outline.key(self, cell: Cell, ending: Ending) -> CohortKey {
+  phase = @phase_of(cell)
+  family = if ending is :survive | :mass_death(_) { none } else { @families[phase].find(cell) }
+  CohortKey { phase, ending, family, size_tier: size_tier(cell.sizes.mean()) }
+}
+
+fn describe_families(found: Findings, outline: Outline, phase: Int) -> List<Family> {
+  var sizes = List.filled(outline.families[phase].count, Bins())
+  for cell in found.expired {
+    if outline.phase_of(cell) == phase and outline.families[phase].find(cell) is some(family) {
+      sizes[family].add(cell.group_sizes, cell.group_grade())
+    }
+  }
+
+  sizes.map(bins => Family { group_sizes: bins.summary(max_other_bins) })
+}
+
+fn draft_cohorts(found: Findings, outline: Outline) -> Map<CohortKey, Draft> {
+  detailed = choose_detailed(found, outline)
+  var drafts = Map<CohortKey, Draft>()
+  for cell in found.expired {
+    var key = outline.key(cell, expiry_of(cell, found))
+    if not detailed.has(key) {
+      key.ending = :pooled(cell.lifetime_grade() / pooled_lifetime_grades)
+    }
+
+    add_to_draft(edit drafts, key, cell, found.windows)
+  }
+
+  for death in found.mass_deaths {
+    for cell in death.cells {
+      add_to_draft(edit drafts, outline.key(cell, :mass_death(death.moment)), cell, found.windows)
+    }
+  }
+
+  for cell in found.survivors {
+    add_to_draft(edit drafts, outline.key(cell, :survive), cell, found.windows)
+  }
+
+  drafts
 }
 
 fn expiry_of(cell: Cell, found: Findings) -> Ending {
@@ -76,35 +108,16 @@ fn expiry_of(cell: Cell, found: Findings) -> Ending {
   if is_long { :during(found.windows.death_era(cell)) } else { :after(cell.lifetime_grade()) }
 }
 
-fn place(cell: Cell, ending: Ending, family: Size?, starts: [Int], edit division: Division) {
-  key = CohortKey {
-    phase: phase_of(cell, starts),
-    ending,
-    family,
-    size_tier: size_tier(cell.sizes.mean()),
+fn choose_detailed(found: Findings, outline: Outline) -> Set<CohortKey> {
+  var totals = Map<CohortKey, Cell>()
+  for cell in found.expired {
+    key = outline.key(cell, expiry_of(cell, found))
+    if edit totals.get(key) is some(total) { total.absorb(cell) } else { totals[key] = cell }
   }
 
-  division.get_or_insert(key, []).push(cell)
-}
-
-fn pool_minor_cohorts(take division: Division, found: Findings) -> Division {
-  scores = Map.of_pairs(division.map((key, members) => (key, importance(combined(members), found))))
-  var ranked = division.into_list(), pooled = Division()
-  ranked.sort_by(entry => -scores[entry.0])
-  for rank, (key, members) in take ranked {
-    is_minor = rank >= max_detailed_cohorts or scores[key] < min_importance
-    for cell in members {
-      ending: Ending = if is_minor {
-        :pooled(cell.lifetime_grade() / pooled_lifetime_grades)
-      } else {
-        key.ending
-      }
-
-      pooled.get_or_insert(CohortKey { ..key, ending }, []).push(cell)
-    }
-  }
-
-  pooled
+  var keys = totals.keys().filter(key => importance(totals[key], found) >= min_importance)
+  keys.sort_by(key => -importance(totals[key], found))
+  Set.of(keys.first_items(max_detailed_cohorts))
 }
 
 // The larger of a cohort's share of the blocks and, by Little's law, its share of the peak.
@@ -115,61 +128,43 @@ fn importance(cohort: Cell, found: Findings) -> F64 {
   max(cohort.blocks() / F64(found.allocations), share_of_peak)
 }
 
-fn describe_families(kin: Families, expired: [Cell]) -> List<Family> {
-  List.filled_by(kin.count, family => {
-    members = expired.filter(cell => kin.find(cell) == family)
-    Family {
-      group_sizes: histogram_of(
-        members,
-        max_other_bins,
-        cell => (cell.group_grade(), cell.group_sizes),
-      ),
+// A cohort in the making. `dues` has its lifetimes or its deaths, if it expires.
+type Draft { births: Bins = Bins(), sizes: Bins = Bins(), dues: Bins = Bins(), runs: Int = 0 }
+
+fn add_to_draft(edit drafts: Map<CohortKey, Draft>, key: CohortKey, cell: Cell, windows: Windows) {
+  edit draft = drafts.get_or_insert(key, Draft {})
+  draft.runs += cell.runs
+  draft.sizes.add(cell.sizes, cell.size_grade())
+
+  window = windows.birth_window(cell)
+  match key.ending {
+    // These all end at one moment, so their ages place the last births more finely than windows do.
+    :survive | :mass_death(_) => draft.births.add(cell.births, window, cell.lifetime_grade())
+    :after(_) | :pooled(_) => {
+      draft.births.add(cell.births, window)
+      draft.dues.add(cell.lifetimes, cell.lifetime_grade())
     }
-  })
+    :during(era) => {
+      draft.births.add(cell.births, window)
+      draft.dues.add(cell.deaths, era)
+    }
+  }
 }
 
-fn describe_cohort(key: CohortKey, members: [Cell], windows: Windows) -> Cohort {
-  fate = describe_fate(key, members, windows)
-
-  // If they all die at one moment, their lifetimes place the last births more finely than windows
-  // do.
-  births = histogram_of(members, max_other_bins, cell => {
-    age = if fate is :expire(_) { 0 } else { cell.lifetime_grade() }
-    ((windows.birth_window(cell), age), cell.births)
-  })
-
+fn Draft.cohort(self, key: CohortKey) -> Cohort {
   Cohort {
-    births,
-    runs: max(members.sum(cell => cell.runs), 1),  // Its only run may have begun in another cohort.
-    sizes: histogram_of(members, max_size_bins, cell => (cell.size_grade(), cell.sizes)),
-    fate,
+    births: @births.summary(max_other_bins),
+    runs: max(@runs, 1),  // Its only run may have begun in another cohort.
+    sizes: @sizes.summary(max_size_bins),
+    fate: @fate(key.ending, key.family),
   }
 }
 
-fn describe_fate(key: CohortKey, members: [Cell], windows: Windows) -> Fate {
-  due: model.Due = match key.ending {
-    :survive => return :survive
-    :mass_death(moment) => return :mass_death(moment)
-    :after(_) | :pooled(_) =>
-      :after(histogram_of(members, max_other_bins, cell => (cell.lifetime_grade(), cell.lifetimes)))
-    :during(_) =>
-      :during(histogram_of(members, max_other_bins, cell => (windows.death_era(cell), cell.deaths)))
+fn Draft.fate(self, ending: Ending, family: Size?) -> Fate {
+  match ending {
+    :survive => :survive
+    :mass_death(moment) => :mass_death(moment)
+    :after(_) | :pooled(_) => :expire(Expiry { due: :after(@dues.summary(max_other_bins)), family })
+    :during(_) => :expire(Expiry { due: :during(@dues.summary(max_other_bins)), family })
   }
-
-  :expire(Expiry { due, family: key.family })
-}
-
-// `pick` gives one of a cell's tallies, and the bin that it starts in.
-fn histogram_of<K: Key + Plain>(
-  members: [Cell],
-  max_bins: Int,
-  pick: fn(Cell) -> (K, Tally),
-) -> Histogram {
-  var bins = Map<K, Tally>()
-  for cell in members {
-    (key, values) = pick(cell)
-    bins[key] = if bins.get(key) is some(earlier) { earlier.plus(values) } else { values }
-  }
-
-  summarize(bins.values(), max_bins)
 }

@@ -1,4 +1,4 @@
-import ../histogram { Bin }
+import ../histogram { Bin, Histogram }
 import ./surveying { batch, findings_of }
 
 fn learned(text: Str) -> Model { condense(findings_of(text)) }
@@ -19,8 +19,8 @@ test "a survivor, a family and a mass death each get a cohort" {
 
 test "groups of near sizes are one family, and those of far sizes aren't" {
   for (larger, count) in [(9, 1), (40, 2)] {
-    found = findings_of((batch(3, 8) + batch(7, 8) + batch(larger, 8)).repeat(70))
-    expect Families(found.expired).count == count
+    text = (batch(3, 8) + batch(7, 8) + batch(larger, 8)).repeat(70)
+    expect learned(text).phases.map(phase => phase.families.size) == [count]
   }
 }
 

@@ -11,17 +11,22 @@ const reach = 2
 
 const grade_count = 64
 
+// How many of one phase's blocks died in groups of each grade.
+pub type GroupCounts { blocks: [F64; grade_count] = [0.0; grade_count] }
+
+pub fn GroupCounts.new() -> GroupCounts { GroupCounts {} }
+
+pub fn GroupCounts.add(edit self, cell: Cell) {
+  if cell.group_sizes.low >= min_group_size { @blocks[cell.group_grade()] += cell.blocks() }
+}
+
 pub type Families {
   pub readonly count: Size = 0,
   by_grade: [Size?; grade_count] = [none; grade_count],
 }
 
-pub fn Families.new(expired: [Cell]) -> Families {
-  var unclaimed = [0.0; grade_count], families = Families {}
-  for cell in expired {
-    if cell.group_sizes.low >= min_group_size { unclaimed[cell.group_grade()] += cell.blocks() }
-  }
-
+pub fn Families.new(counts: GroupCounts) -> Families {
+  var unclaimed = counts.blocks, families = Families {}
   while unclaimed.find_max_by(blocks => blocks) is some(summit) and unclaimed[summit] > 0.0 {
     for grade in descend(unclaimed, summit, -1)..=descend(unclaimed, summit, 1) {
       families.by_grade[grade] = families.count

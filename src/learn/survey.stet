@@ -65,7 +65,7 @@ pub fn Survey.finish(take self, take survivors: List<Block>, peak_live_bytes: In
     allocations: @now,
     peak_live_bytes,
     windows: @ordinary.windows,
-    expired: @ordinary.list(),
+    expired: (take @ordinary).into_cells(),
     mass_deaths: (take @candidates).into_list(),
     survivors: surviving,
   }
@@ -99,7 +99,7 @@ fn is_smaller(a: MassDeath, b: MassDeath) -> Bool { (a.bytes, a.moment) < (b.byt
 fn tabulate(edit group: [Block], death: Int) -> List<Cell> {
   var counts = CellTable()
   count_group(edit group, death, edit counts)
-  counts.list()
+  counts.into_cells()
 }
 
 // Blocks that were born one after another, and die together, leave one large hole. So they're

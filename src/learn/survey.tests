@@ -1,5 +1,10 @@
-import ./cells { combined }
 import ./surveying { batch, findings_of }
+
+fn combined(parts: [Cell]) -> Cell {
+  var whole = parts[0]
+  for cell in parts[1..] { whole.absorb(cell) }
+  whole
+}
 
 test "equal groups are ordinary, and one that stands out is a mass death" {
   found = findings_of("a 999 7\n" + batch(10, 16).repeat(100) + batch(50, 16))

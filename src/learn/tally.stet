@@ -28,9 +28,24 @@ fn Tally.bin(self) -> Bin {
   Bin { low: @low, mean: @mean(), high: @high, count: max(count, 1) }
 }
 
+// A histogram in the making, which has a bin for each key.
+pub type Bins { tallies: Map<(Int, Int), Tally> = Map() }
+
+pub fn Bins.new() -> Bins { Bins {} }
+
+pub fn Bins.add(edit self, values: Tally, key: Int, subkey: Int = 0) {
+  if edit @tallies.get((key, subkey)) is some(bin) {
+    bin = bin.plus(values)
+  } else {
+    @tallies[(key, subkey)] = values
+  }
+}
+
+pub fn Bins.summary(self, max_bins: Int) -> Histogram { summarize(@tallies.values(), max_bins) }
+
 // Merges neighbors until there are at most `max_bins`, each time choosing the pair whose merge
 // changes the distribution least. So common values keep bins of their own, and gaps stay empty.
-pub fn summarize(take tallies: List<Tally>, max_bins: Int) -> Histogram {
+fn summarize(take tallies: List<Tally>, max_bins: Int) -> Histogram {
   require not tallies.is_empty()
 
   tallies.sort_by_int(tally => tally.mean())
