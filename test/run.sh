@@ -18,9 +18,21 @@ expect_text() {
   grep -qF -- "$2" "$1" || { echo "expected '$2' in $1, but got: $(cat "$1")"; exit 1; }
 }
 
-printf 'a 0x10 100\nf 0x10\n' > tiny
-expect_exit 0 "$PROGRAM" replay tiny
-expect_text out 'peak live bytes'
+awk -v allocations=100000 -f "$(dirname "$0")/../examples/server.awk" > original
+expect_exit 0 "$PROGRAM" learn original -o model
+if grep -E '0x|7f3a|config|request|cache|report' model; then
+  echo 'the model has an address or a label'
+  exit 1
+fi
+
+expect_exit 0 "$PROGRAM" generate model --seed 7 -o imitation
+expect_exit 0 "$PROGRAM" generate model --seed 7
+cmp imitation out
+
+expect_exit 0 "$PROGRAM" compare original imitation
+expect_text out 'match: every measure is within 10%'
+expect_exit 1 "$PROGRAM" compare original imitation --tolerance 0.1
+expect_text out MISMATCH
 
 expect_exit 2 "$PROGRAM" replay missing
 expect_text err 'no such file or folder'
