@@ -26,6 +26,11 @@ pub fn compare(original: Usage, imitation: Usage, tolerance: Tolerance) -> Compa
       and heaps_agree(original.first_fit, imitation.first_fit, tolerance)
       and heaps_agree(original.size_class, imitation.size_class, tolerance))
 
+  // Each measure has its own figures and its own verdict.
+  claim is_judged(result.peak_live, original.peak_live_bytes, imitation.peak_live_bytes, tolerance)
+  claim is_heap_judged(result.first_fit, original.first_fit, imitation.first_fit, tolerance)
+  claim is_heap_judged(result.size_class, original.size_class, imitation.size_class, tolerance)
+
   // A perfect imitation never fails.
   claim if original == imitation { result.mismatch_count() == 0 }
 
@@ -85,6 +90,7 @@ fn compare_heaps(
   tolerance: Tolerance,
 ) -> HeapComparison {
   claim (result.mismatch_count() == 0) == heaps_agree(original, imitation, tolerance)
+  claim is_heap_judged(result, original, imitation, tolerance)
 
   HeapComparison {
     peak: compare_bytes(original.peak_bytes, imitation.peak_bytes, tolerance),
@@ -140,4 +146,23 @@ spec fn heaps_agree(original: HeapUsage, imitation: HeapUsage, tolerance: Tolera
     and bytes_agree(original.holes.mean_total_bytes, imitation.holes.mean_total_bytes, tolerance)
     and bytes_agree(original.holes.mean_size, imitation.holes.mean_size, tolerance)
     and distributions_agree(original.holes, imitation.holes, tolerance)
+}
+
+spec fn is_judged(measure: Measure, original: Int, imitation: Int, tolerance: Tolerance) -> Bool {
+  measure.original == original
+    and measure.imitation == imitation
+    and measure.is_mismatch == not bytes_agree(original, imitation, tolerance)
+}
+
+spec fn is_heap_judged(
+  compared: HeapComparison,
+  original: HeapUsage,
+  imitation: HeapUsage,
+  tolerance: Tolerance,
+) -> Bool {
+  (real, copied) = (original.holes, imitation.holes)
+  is_judged(compared.peak, original.peak_bytes, imitation.peak_bytes, tolerance)
+    and is_judged(compared.hole_bytes, real.mean_total_bytes, copied.mean_total_bytes, tolerance)
+    and is_judged(compared.hole_size, real.mean_size, copied.mean_size, tolerance)
+    and compared.hole_shares.is_mismatch == not distributions_agree(real, copied, tolerance)
 }
