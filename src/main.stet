@@ -22,18 +22,19 @@ type Command =
   | learn(trace: cli.FileOrDash, LearnOptions)
   // make a new trace from a model
   | generate(model: cli.FileOrDash, GenerateOptions)
-  | replay(trace: cli.FileOrDash)  // measure one trace
-  // replay two traces
+  // measure one trace's peak use and holes
+  | replay(trace: cli.FileOrDash)
+  // say how closely two traces agree in each heap
   | compare(original: cli.FileOrDash, imitation: cli.FileOrDash, CompareOptions)
 
 data LearnOptions {
-  out: cli.FileOrDash?,  // where to write the model (default: standard output)
+  out: cli.FileOrDash?,  // save the model here, and don't print it
 }
 
 data GenerateOptions {
   allocations: Size?,    // how many blocks to allocate (default: as many as the original)
   seed: u64 = 1,         // the same model and seed give the same trace
-  out: cli.FileOrDash?,  // where to write the trace (default: standard output)
+  out: cli.FileOrDash?,  // save the trace here, and don't print it
 }
 
 data CompareOptions {
