@@ -11,5 +11,18 @@
 3. The same model and seed give the same trace.
 4. Any measure outside the chosen tolerance is reported as a mismatch, and no other is.
 5. A workload has exactly as many allocations as were asked for.
-6. The trace is read once, and neither memory nor the model grows with its length.
+6. The trace is read once, and is never held in memory. The model stays small however long the trace is.
 7. A simulated heap never gives the same bytes to two live blocks, and never loses any.
+
+## Other rules
+- A workload that's longer than the original plays whole rounds, and then a shortened one. Blocks that the original never freed are freed between rounds, and are left live after the last.
+- A shortened round keeps lifetimes of up to a sixteenth of its length. Longer ones shrink with it, so its peak can be lower.
+- A generated trace's addresses are 1, 2, 3 and so on, and none is used twice.
+- Fewer than four blocks that die together aren't modeled as a group, unless they were born together or are a mass death.
+- Up to 64 groups are mass deaths, which keep their exact moments. Each frees at least 1% of the peak, and twice the bytes of the 65th largest group.
+- A phase is at least 1/64 of the trace, and starts on a grid of at most 128 equal windows.
+- A block of 0 bytes is allowed, and takes 16 in each heap. Blocks have no headers.
+- A trace is refused if a block is over 2^48 bytes, or if over 2^56 are live. `learn` also refuses one with no allocations.
+- A message about a bad line gives its number, and never its text.
+- A difference that equals the tolerance is allowed. If only the original has 0 bytes for a measure, that's a mismatch at any tolerance.
+- `--out` replaces its file all at once or not at all, and refuses the file that's named as the input.

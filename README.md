@@ -1,3 +1,61 @@
 # heapsynth
 
-Condenses a private allocation trace into a small model, and generates new traces from that model.
+Condenses a private allocation trace into a small model, and generates new traces with similar sizes, lifetimes, phases and group deaths. You can share the model, which has none of the trace's addresses or labels.
+
+    stet build -o tmp/heapsynth
+    awk -f examples/server.awk > tmp/private.trace                        # 47 MB, made up
+    tmp/heapsynth learn tmp/private.trace -o tmp/server.model             # 50 KB
+    tmp/heapsynth generate tmp/server.model --seed 7 -o tmp/imitation.trace
+    tmp/heapsynth compare tmp/private.trace tmp/imitation.trace --tolerance 10
+
+```
+measure                        original  imitation  difference
+peak live bytes               3,859,491  3,962,274       2.67%  ok
+first-fit peak use            4,265,856  4,374,272       2.55%  ok
+first-fit bytes in holes        149,438    154,878       3.65%  ok
+first-fit mean hole size            237        234       1.27%  ok
+first-fit holes under 32 B       17.44%     16.37%       1.07%  ok
+size-class peak use           4,747,264  4,812,800       1.39%  ok
+size-class bytes in holes       361,843    359,254       0.72%  ok
+size-class mean hole size           253        249       1.59%  ok
+size-class holes under 128 B     67.91%     69.81%       1.90%  ok
+
+match: every measure is within 10%
+```
+
+`generate --allocations N` makes a workload of any length, and `replay TRACE` measures one trace by itself. Any file can be `-`, for a pipe. The exit code is 1 for a mismatch, and 2 for bad input.
+
+## Traces
+    # A comment
+    a 0x7f3a0010 48 an optional label
+    f 0x7f3a0010
+
+`a` allocates that many bytes, and `f` frees them. An address is a 64-bit number, in decimal or in hex after `0x`. Write a realloc as a free and an allocation. A free that matches nothing is skipped with a warning, and allocating a live address is an error.
+
+## The model
+Time is counted in allocations, and a *group* is the blocks that are freed with no allocation between them. `learn` finds up to 12 phases, and divides each one's blocks into *cohorts*, which have histograms of their births, sizes and lifetimes. A cohort's blocks die alone, in groups of some usual size, all at one moment, or never. The file is JSON, and src/model.stet describes it. Read it before you share it, since it can show the exact size and time of a single block.
+
+Peaks are imitated better than holes. On a trace of CPython parsing its own library, the peaks and the bytes in holes were within 2%, but the mean hole sizes were 24% and 34% too small. The model doesn't keep exact orders, so a program that slowly unwinds a stack, or frees every second block, can get very different holes. Run `compare` before you rely on a model.
+
+## The heaps
+- **First fit** rounds blocks up to 16 bytes, uses the lowest hole that fits, and joins holes that touch.
+- **Size class** has jemalloc's classes from 16 bytes to 14 KB, in slabs of 4 KB pages. Larger blocks get whole pages. Each free slot is a hole, and so is each run of free pages.
+
+Peak use is the furthest that a heap's end reached. Holes are averaged over the moments just after each allocation. The "holes under" row shows the power of two at which the two traces' hole sizes differ most. Its difference is in percentage points, and the others are percentages of the original.
+
+## Speed
+On a 740 MB trace of 30 million allocations, `learn` took 7 seconds and 90 MB, and `generate` and `replay` took 11 seconds each. Memory grows with the live blocks and with how varied they are. One with every size up to 1 MB and every lifetime took `learn` 900 MB.
+
+## What's proved, and what's tested
+Proved, for calls that return:
+- Given two replays' measures, each is marked as a mismatch exactly when it's outside the tolerance, and the verdict is a match exactly when none is. Taking the measures and printing them are only tested.
+- The trace writer gives each block a new id, and writes a free with its block's id. The compiler checks that each free uses up a token that only an allocation makes, so a generated free matches one earlier live allocation. That the generator uses one writer, and passes on all of its text, is only tested.
+
+Only tested:
+- Changing a trace's addresses and labels leaves its model the same, byte for byte. (The events that a model is learned from have no field for either.)
+- The same model and seed give the same trace. (The compiler checks that the generator can't reach a clock, a file or outside randomness.)
+- Imitations resemble their originals, and phases are found where they are.
+- The first-fit heap agrees with a plain version. In the size-class heap, blocks don't overlap and no bytes are lost.
+- A long trace can be piped in, and gives a small model. Memory was measured by hand.
+
+Checked on every run: a workload has exactly as many allocations as were asked for.
