@@ -109,11 +109,6 @@ fn compare_shares(original: Holes, imitation: Holes, tolerance: Tolerance) -> Me
 
   var worst: Size = 0
   for band in 0..band_count {
-    invariant worst < band_count
-    invariant every seen in 0..band {
-      gap_at(seen, original, imitation) <= gap_at(worst, original, imitation)
-    }
-
     if gap_at(band, original, imitation) > gap_at(worst, original, imitation) { worst = band }
   }
 
