@@ -22,6 +22,8 @@
 - Up to 64 groups are mass deaths, which keep their exact moments. Each frees at least 1% of the peak, and twice the bytes of the 65th largest group.
 - A phase is at least 1/64 of the trace, and starts on a grid of at most 128 equal windows.
 - A block of 0 bytes is allowed, and takes 16 in each heap. Blocks have no headers.
+- A slab has the fewest pages that its slots fill exactly, and is given back as soon as it's empty.
+- Each class lists its slabs that have a free slot, and a block takes the lowest free slot of the last. A slab joins the end of the list when it's made, or when it stops being full. When one is given back, the last takes its place.
 - A trace is refused if a block is over 2^48 bytes, or if over 2^56 are live. `learn` also refuses one with no allocations.
 - A message about a bad line gives its number, and never its text.
 - A difference that equals the tolerance is allowed. If only the original has 0 bytes for a measure, that's a mismatch at any tolerance.

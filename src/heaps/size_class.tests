@@ -1,9 +1,5 @@
 import random
-
-const classes = [
-  16, 32, 48, 64, 80, 96, 112, 128, 160, 192, 224, 256, 320, 384, 448, 512, 640, 768, 896, 1024,
-  1280, 1536, 1792, 2048, 2560, 3072, 3584, 4096, 5120, 6144, 7168, 8192, 10_240, 12_288, 14_336,
-]
+import ./plain { PlainSizeClass, classes }
 
 fn room_for(size: Int) -> Int {
   classes.first_where(class => class >= size) else size.round_up(4096)
@@ -29,6 +25,35 @@ test "a slab fills, and a freed slot is used before a new slab is" {
   expect heap.peak_bytes() == 3 * 4096
   _ = heap.allocate(48, edit census)
   expect heap.peak_bytes() == 6 * 4096
+}
+
+test "the slab that opened last is used first, and takes the place of one that's given back" {
+  var heap = SizeClassHeap(), census = Census()
+  places = List.filled_by(8, _ => heap.allocate(2048, edit census))  // These fill four slabs.
+  for at in [2, 0, 6, 4, 3] { heap.free(places[at], 2048, edit census) }
+  expect List.filled_by(3, _ => heap.allocate(2048, edit census))
+    == [places[6], places[0], places[4]]
+}
+
+test "gives the plain version's addresses" {
+  var rng = random.new(each(0..4)), heap = SizeClassHeap(), plain = PlainSizeClass()
+  var census = Census(), live = List<(Place, Size)>()
+
+  // Few sizes with few slots to a slab leave many slabs open in one class, and 16 and 48 use all of
+  // a slab's bitmap.
+  sizes = each([1024, 2048, 3000, 4096], [16, 48, 14_336, 14_337], [0, 0, 0, 640])
+  for step in 0..2400 {
+    if live.is_empty() or rng.chance(if step % 1600 < 1000 { 0.8 } else { 0.3 }) {
+      size = sizes[rng.below(4)]
+      place = heap.allocate(size, edit census)
+      expect heap.address(place) == plain.allocate(size)
+      live.push((place, size))
+    } else {
+      (place, size) = live.swap_remove(rng.below(live.size))
+      plain.free(heap.address(place), size)
+      heap.free(place, size, edit census)
+    }
+  }
 }
 
 test "live blocks never overlap, and every other byte is in a hole" {
