@@ -1,5 +1,5 @@
 // Decides whether an imitation's measures are close enough to the original's.
-import ./heaps/census { Holes, band_count, whole_share }
+import ./heaps/census { Amount, Holes, band_count, whole_share }
 import ./replay { HeapUsage, Usage }
 
 pub type Percent = Decimal(2)
@@ -8,7 +8,7 @@ pub type Tolerance = Percent where it >= 0
 // A share is that of the holes that are under 2^band bytes.
 pub type Unit = bytes | share_below(band: Size)
 
-pub data Measure { unit: Unit, original: Size, imitation: Size, is_mismatch: Bool }
+pub data Measure { unit: Unit, original: Amount, imitation: Amount, is_mismatch: Bool }
 
 pub data HeapComparison {
   peak: Measure,
@@ -59,7 +59,7 @@ fn HeapComparison.mismatch_count(self) -> Int {
 
 // Returns how far apart the two are, in hundredths of a percent, or none if only the original is 0
 // bytes. It's rounded up, so that a mismatch is never shown with a difference that was allowed.
-pub fn difference(unit: Unit, original: Size, imitation: Size) -> i128? {
+pub fn difference(unit: Unit, original: Amount, imitation: Amount) -> i128? {
   gap = (imitation - original).abs()
   if gap == 0 { return 0 }
   base = if unit is :bytes { original } else { whole_share }
@@ -67,7 +67,7 @@ pub fn difference(unit: Unit, original: Size, imitation: Size) -> i128? {
   (i128(gap) * 10_000 + base - 1) / base
 }
 
-fn judge(unit: Unit, original: Size, imitation: Size, tolerance: Tolerance) -> Measure {
+fn judge(unit: Unit, original: Amount, imitation: Amount, tolerance: Tolerance) -> Measure {
   claim result.original == original and result.imitation == imitation
   claim result.is_mismatch
     == not if unit is :bytes {
@@ -80,7 +80,7 @@ fn judge(unit: Unit, original: Size, imitation: Size, tolerance: Tolerance) -> M
   Measure { unit, original, imitation, is_mismatch: not is_close }
 }
 
-fn compare_bytes(original: Size, imitation: Size, tolerance: Tolerance) -> Measure {
+fn compare_bytes(original: Amount, imitation: Amount, tolerance: Tolerance) -> Measure {
   judge(:bytes, original, imitation, tolerance)
 }
 

@@ -38,6 +38,20 @@ test "replay measures a file or standard input" with scenarios {
   })
 }
 
+// The most live bytes allowed, and then a block of 0 bytes, which still takes room.
+fn largest_heap() -> Text {
+  List.filled_by(256, name => "a {name} {trace.max_block_size}\n").join("") + "a 256 0\n"
+}
+
+test "a heap can reach past the limit on live bytes" with scenarios {
+  with_tool(() => {
+    write_file("largest", largest_heap())
+    expect run_command("replay largest").stdout.lines()[1].ends_with(" 72,057,594,037,927,952")
+    expect run_command("compare largest largest -t 0").exit_code == 0
+    expect run_command("compare holed largest").exit_code == 1
+  })
+}
+
 test "unmatched frees get a warning" with scenarios {
   with_tool(() => {
     expect run_command("replay -", input: "f 1\n{holed}f 2\n") == CommandResult {

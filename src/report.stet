@@ -56,7 +56,7 @@ fn measure_row(title: Str, measure: Measure) -> Row {
   ]
 }
 
-fn amount_text(unit: Unit, amount: Size) -> Text {
+fn amount_text(unit: Unit, amount: Int) -> Text {
   match unit {
     :bytes => amount.with_commas()
     :share_below(_) => percent_text((amount + 50) / 100)

@@ -8,9 +8,12 @@ pub const band_count = 64
 // Shares are in parts per million.
 pub const whole_share = 1_000_000
 
+// Padding and holes can take a heap past the largest Size.
+pub type Amount = Int where it >= 0
+
 pub data Holes {
-  mean_total_bytes: Size,
-  mean_size: Size,
+  mean_total_bytes: Amount,
+  mean_size: Amount,
   shares_below: [Size; band_count],  // For each b, the share of holes that are under 2^b bytes.
 }
 
@@ -64,4 +67,4 @@ pub fn Census.holes(self) -> Holes {
   holes
 }
 
-fn divide_up(total: i128, count: i128) -> Size { Int((total + count - 1) / count) }
+fn divide_up(total: i128, count: i128) -> Int { Int((total + count - 1) / count) }
