@@ -26,5 +26,6 @@
 - Each class lists its slabs that have a free slot, and a block takes the lowest free slot of the last. A slab joins the end of the list when it's made, or when it stops being full. When one is given back, the last takes its place.
 - A trace is refused if a block is over 2^48 bytes, or if over 2^56 are live. `learn` also refuses one with no allocations.
 - A message about a bad line gives its number, and never its text.
+- Means and shares are judged exactly, and rounded only to be shown: a mean up to a whole byte, a share to the nearest 0.01%, and a difference up to the next 0.01%. So two figures can look equal and still be a mismatch.
 - A difference that equals the tolerance is allowed. If only the original has 0 bytes for a measure, that's a mismatch at any tolerance.
 - `--out` replaces its file all at once or not at all, and refuses the file that's named as the input.

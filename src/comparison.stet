@@ -1,5 +1,7 @@
 // Decides whether an imitation's measures are close enough to the original's.
-import ./heaps/census { Amount, Holes, band_count, whole_share }
+import big { Integer }
+import ./fraction { Fraction, Total, whole }
+import ./heaps/census { Holes, band_count }
 import ./replay { HeapUsage, Usage }
 
 pub type Percent = Decimal(2)
@@ -8,7 +10,7 @@ pub type Tolerance = Percent where it >= 0
 // A share is that of the holes that are under 2^band bytes.
 pub type Unit = bytes | share_below(band: Size)
 
-pub data Measure { unit: Unit, original: Amount, imitation: Amount, is_mismatch: Bool }
+pub data Measure { unit: Unit, original: Fraction, imitation: Fraction, is_mismatch: Bool }
 
 pub data HeapComparison {
   peak: Measure,
@@ -22,12 +24,17 @@ pub data Comparison { peak_live: Measure, first_fit: HeapComparison, size_class:
 pub fn compare(original: Usage, imitation: Usage, tolerance: Tolerance) -> Comparison {
   // A workload passes only if nothing that was measured is too far off, and then it always does.
   claim (result.mismatch_count() == 0)
-    == (bytes_agree(original.peak_live_bytes, imitation.peak_live_bytes, tolerance)
+    == (bytes_agree(whole(original.peak_live_bytes), whole(imitation.peak_live_bytes), tolerance)
       and heaps_agree(original.first_fit, imitation.first_fit, tolerance)
       and heaps_agree(original.size_class, imitation.size_class, tolerance))
 
   // Each measure has its own figures and its own verdict.
-  claim is_judged(result.peak_live, original.peak_live_bytes, imitation.peak_live_bytes, tolerance)
+  claim is_judged(
+    result.peak_live,
+    whole(original.peak_live_bytes),
+    whole(imitation.peak_live_bytes),
+    tolerance,
+  )
   claim is_heap_judged(result.first_fit, original.first_fit, imitation.first_fit, tolerance)
   claim is_heap_judged(result.size_class, original.size_class, imitation.size_class, tolerance)
 
@@ -59,29 +66,50 @@ fn HeapComparison.mismatch_count(self) -> Int {
 
 // Returns how far apart the two are, in hundredths of a percent, or none if only the original is 0
 // bytes. It's rounded up, so that a mismatch is never shown with a difference that was allowed.
-pub fn difference(unit: Unit, original: Amount, imitation: Amount) -> i128? {
-  gap = (imitation - original).abs()
-  if gap == 0 { return 0 }
-  base = if unit is :bytes { original } else { whole_share }
-  if base == 0 { return none }
-  (i128(gap) * 10_000 + base - 1) / base
+pub fn difference(unit: Unit, original: Fraction, imitation: Fraction) -> i128? {
+  claim (result is none) == (unit is :bytes and original.total == 0 and imitation.total > 0)
+
+  // It's the least tolerance at which they'd agree.
+  claim if result is some(least) {
+    least >= 0
+      and agree_within(unit, original, imitation, least)
+      and (least == 0 or not agree_within(unit, original, imitation, least - 1))
+  }
+
+  gap = scaled_gap(original, imitation)
+  if gap.is_zero() { return 0 }
+  base = product(if unit is :bytes { original.total } else { original.count }, imitation.count)
+  hundredths = try gap.mul_int(10_000).div_rounded(base, :ceiling)
+  hundredths.to_i128() else panic("that would take a trace of 2^50 allocations")
 }
 
-fn judge(unit: Unit, original: Amount, imitation: Amount, tolerance: Tolerance) -> Measure {
-  claim result.original == original and result.imitation == imitation
-  claim result.is_mismatch
-    == not if unit is :bytes {
-      bytes_agree(original, imitation, tolerance)
-    } else {
-      shares_agree(original, imitation, tolerance)
-    }
+// Returns the distance between two fractions, times both of their counts.
+fn scaled_gap(first: Fraction, second: Fraction) -> Integer {
+  claim result.value() == distance(first.total * second.count, second.total * first.count)
 
-  is_close = difference(unit, original, imitation) is some(found) and found <= tolerance.units
+  product(first.total, second.count).sub(product(second.total, first.count)).abs()
+}
+
+fn product(first: i128, second: i128) -> Integer {
+  Integer.from_i128(first).mul(Integer.from_i128(second))
+}
+
+fn judge(unit: Unit, original: Fraction, imitation: Fraction, tolerance: Tolerance) -> Measure {
+  claim result.original == original and result.imitation == imitation
+  claim result.is_mismatch == not agree_within(unit, original, imitation, tolerance.units)
+
+  least = difference(unit, original, imitation)
+  proof if least is some(found) {
+    wider_agrees(unit, original, imitation, found, tolerance.units)
+    wider_agrees(unit, original, imitation, tolerance.units, found - 1)
+  }
+
+  is_close = least is some(found) and found <= tolerance.units
   Measure { unit, original, imitation, is_mismatch: not is_close }
 }
 
-fn compare_bytes(original: Amount, imitation: Amount, tolerance: Tolerance) -> Measure {
-  judge(:bytes, original, imitation, tolerance)
+fn compare_bytes(original: Total, imitation: Total, tolerance: Tolerance) -> Measure {
+  judge(:bytes, whole(original), whole(imitation), tolerance)
 }
 
 fn compare_heaps(
@@ -92,13 +120,12 @@ fn compare_heaps(
   claim (result.mismatch_count() == 0) == heaps_agree(original, imitation, tolerance)
   claim is_heap_judged(result, original, imitation, tolerance)
 
+  (real, copied) = (original.holes, imitation.holes)
   HeapComparison {
     peak: compare_bytes(original.peak_bytes, imitation.peak_bytes, tolerance),
-    hole_bytes: compare_bytes(
-      original.holes.mean_total_bytes, imitation.holes.mean_total_bytes, tolerance,
-    ),
-    hole_size: compare_bytes(original.holes.mean_size, imitation.holes.mean_size, tolerance),
-    hole_shares: compare_shares(original.holes, imitation.holes, tolerance),
+    hole_bytes: judge(:bytes, real.mean_total_bytes, copied.mean_total_bytes, tolerance),
+    hole_size: judge(:bytes, real.mean_size, copied.mean_size, tolerance),
+    hole_shares: compare_shares(real, copied, tolerance),
   }
 }
 
@@ -107,43 +134,85 @@ fn compare_heaps(
 fn compare_shares(original: Holes, imitation: Holes, tolerance: Tolerance) -> Measure {
   claim result.is_mismatch == not distributions_agree(original, imitation, tolerance)
 
-  var worst: Size = 0
+  worst = widest_band(original, imitation)
+  judge(:share_below(worst), original.share_below(worst), imitation.share_below(worst), tolerance)
+}
+
+fn widest_band(original: Holes, imitation: Holes) -> Size {
+  claim is_widest(result, original, imitation)
+
+  var worst: Size = 0, widest = Integer.from_int(0)
   for band in 0..band_count {
-    if gap_at(band, original, imitation) > gap_at(worst, original, imitation) { worst = band }
+    invariant worst < band_count
+    invariant widest.value() == if band == 0 { 0 } else { gap_at(worst, original, imitation) }
+    invariant band > 0 or worst == 0
+    invariant every done in 0..band { gap_at(done, original, imitation) <= widest.value() }
+
+    gap = scaled_gap(original.share_below(band), imitation.share_below(band))
+    if gap.compare(widest) > 0 { (worst, widest) = (band, gap) }
   }
 
-  judge(:share_below(worst), original.shares_below[worst], imitation.shares_below[worst], tolerance)
+  worst
 }
 
-fn gap_at(band: Int, original: Holes, imitation: Holes) -> Int {
-  (original.shares_below[band] - imitation.shares_below[band]).abs()
+// Bytes may be off by a percentage of the original, and a share by as many percentage points. Each
+// side is multiplied by both counts, so nothing is rounded.
+spec fn agree_within(unit: Unit, original: Fraction, imitation: Fraction, hundredths: Int) -> Bool {
+  (real, copied) = (original.total * imitation.count, imitation.total * original.count)
+  allowed = hundredths * if unit is :bytes { real } else { original.count * imitation.count }
+  real * 10_000 - allowed <= copied * 10_000 <= real * 10_000 + allowed
 }
 
-// Bytes may be off by a percentage of the original, and a share by as many percentage points.
-spec fn bytes_agree(original: Int, imitation: Int, tolerance: Tolerance) -> Bool {
-  original * (10_000 - tolerance.units)
-    <= imitation * 10_000
-    <= original * (10_000 + tolerance.units)
+proof fn wider_agrees(unit: Unit, original: Fraction, imitation: Fraction, narrow: Int, wide: Int) {
+  claim if narrow <= wide and agree_within(unit, original, imitation, narrow) {
+    agree_within(unit, original, imitation, wide)
+  }
 }
 
-spec fn shares_agree(original: Int, imitation: Int, tolerance: Tolerance) -> Bool {
-  original - tolerance.units * 100 <= imitation <= original + tolerance.units * 100
+spec fn bytes_agree(original: Fraction, imitation: Fraction, tolerance: Tolerance) -> Bool {
+  agree_within(:bytes, original, imitation, tolerance.units)
+}
+
+spec fn distance(first: Int, second: Int) -> Int { max(first - second, second - first) }
+
+spec fn share(holes: Holes, band: Int) -> Fraction {
+  require 0 <= band < band_count
+
+  Fraction { total: holes.counts_below[band], count: holes.count }
+}
+
+spec fn gap_at(band: Int, original: Holes, imitation: Holes) -> Int {
+  require 0 <= band < band_count
+
+  (real, copied) = (original.counts_below[band], imitation.counts_below[band])
+  distance(real * imitation.count, copied * original.count)
+}
+
+spec fn is_widest(band: Int, original: Holes, imitation: Holes) -> Bool {
+  0 <= band < band_count and every other in 0..band_count {
+    gap_at(other, original, imitation) <= gap_at(band, original, imitation)
+  }
 }
 
 spec fn distributions_agree(original: Holes, imitation: Holes, tolerance: Tolerance) -> Bool {
   every band in 0..band_count {
-    shares_agree(original.shares_below[band], imitation.shares_below[band], tolerance)
+    agree_within(:share_below(band), share(original, band), share(imitation, band), tolerance.units)
   }
 }
 
 spec fn heaps_agree(original: HeapUsage, imitation: HeapUsage, tolerance: Tolerance) -> Bool {
-  bytes_agree(original.peak_bytes, imitation.peak_bytes, tolerance)
+  bytes_agree(whole(original.peak_bytes), whole(imitation.peak_bytes), tolerance)
     and bytes_agree(original.holes.mean_total_bytes, imitation.holes.mean_total_bytes, tolerance)
     and bytes_agree(original.holes.mean_size, imitation.holes.mean_size, tolerance)
     and distributions_agree(original.holes, imitation.holes, tolerance)
 }
 
-spec fn is_judged(measure: Measure, original: Int, imitation: Int, tolerance: Tolerance) -> Bool {
+spec fn is_judged(
+  measure: Measure,
+  original: Fraction,
+  imitation: Fraction,
+  tolerance: Tolerance,
+) -> Bool {
   measure.original == original
     and measure.imitation == imitation
     and measure.is_mismatch == not bytes_agree(original, imitation, tolerance)
@@ -156,7 +225,7 @@ spec fn is_heap_judged(
   tolerance: Tolerance,
 ) -> Bool {
   (real, copied) = (original.holes, imitation.holes)
-  is_judged(compared.peak, original.peak_bytes, imitation.peak_bytes, tolerance)
+  is_judged(compared.peak, whole(original.peak_bytes), whole(imitation.peak_bytes), tolerance)
     and is_judged(compared.hole_bytes, real.mean_total_bytes, copied.mean_total_bytes, tolerance)
     and is_judged(compared.hole_size, real.mean_size, copied.mean_size, tolerance)
     and compared.hole_shares.is_mismatch == not distributions_agree(real, copied, tolerance)

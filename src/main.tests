@@ -71,7 +71,7 @@ test "a trace that can't be read is refused, without quoting it" with scenarios 
 
 test "compare marks each measure that's outside the tolerance" with scenarios {
   // This block fits the hole in first fit, and in the other heap it takes a slab like the freed
-  // one.
+  // one. The mean hole sizes there are 191,072 / 1,335 and 199,360 / 1,399.
   refilled = holed.replace("300", "193")
   table = """
     measure                       original  imitation  difference
@@ -82,7 +82,7 @@ test "compare marks each measure that's outside the tolerance" with scenarios {
     first-fit holes under 256 B    100.00%      0.00%     100.00%  MISMATCH
     size-class peak use             57,344     57,344       0.00%  ok
     size-class bytes in holes       47,768     49,840       4.34%  ok
-    size-class mean hole size          144        143       0.70%  ok
+    size-class mean hole size          144        143       0.44%  ok
     size-class holes under 256 B    95.28%    100.00%       4.72%  ok
 
     MISMATCH: 4 measures outside 20%

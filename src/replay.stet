@@ -1,12 +1,15 @@
 // Replays a trace in both heaps at once, and measures them.
-import ./heaps/census { Amount, Census, Holes }
+import ./heaps/census { Census, Holes }
 import ./heaps/first_fit { FirstFitHeap }
 import ./heaps/size_class { Place, SizeClassHeap }
 import ./trace { Event }
 
 const first_fit_alignment = 16
 
-pub data HeapUsage { peak_bytes: Amount, holes: Holes }
+// Padding and holes can take a heap past the largest Size.
+type HeapBytes = Int where it >= 0
+
+pub data HeapUsage { peak_bytes: HeapBytes, holes: Holes }
 pub data Usage { peak_live_bytes: Size, first_fit: HeapUsage, size_class: HeapUsage }
 
 type Placement { first_fit: Int, size_class: Place }

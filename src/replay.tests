@@ -1,4 +1,5 @@
 import random
+import ./fraction { Fraction }
 import ./heaps/plain { PlainFirstFit, PlainSizeClass }
 
 // Counts every hole that was there just after an allocation, by its size.
@@ -9,14 +10,15 @@ fn plain_holes(seen: Sightings, samples: Int) -> Holes {
   count = max(entries.sum(entry => entry.value), 1)
   bytes = entries.sum(entry => entry.key * entry.value)
   var holes = Holes {
-    mean_total_bytes: bytes.ceil_div(max(samples, 1)),
-    mean_size: bytes.ceil_div(count),
-    shares_below: [0; 64],
+    mean_total_bytes: Fraction { total: bytes, count: max(samples, 1) },
+    mean_size: Fraction { total: bytes, count },
+    count,
+    counts_below: [0; 64],
   }
 
   for band in 0..64 {
-    below = entries.filter(entry => entry.key >> band == 0).sum(entry => entry.value)
-    holes.shares_below[band] = (below * 1_000_000).ceil_div(count)
+    holes.counts_below[band] =
+      entries.filter(entry => entry.key >> band == 0).sum(entry => entry.value)
   }
 
   holes

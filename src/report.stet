@@ -1,6 +1,7 @@
 // The tables that show a replay's measures, and a comparison's.
 import unicode
 import ./comparison { Comparison, HeapComparison, Measure, Tolerance, Unit }
+import ./fraction { Fraction }
 import ./replay { HeapUsage, Usage }
 
 type Row = List<Text>
@@ -15,8 +16,8 @@ pub fn usage_table(usage: Usage) -> Text {
 fn usage_rows(heap: Str, usage: HeapUsage) -> List<Row> {
   [
     ["{heap} peak use", usage.peak_bytes.with_commas()],
-    ["{heap} bytes in holes", usage.holes.mean_total_bytes.with_commas()],
-    ["{heap} mean hole size", usage.holes.mean_size.with_commas()],
+    ["{heap} bytes in holes", usage.holes.mean_total_bytes.rounded_up().with_commas()],
+    ["{heap} mean hole size", usage.holes.mean_size.rounded_up().with_commas()],
   ]
 }
 
@@ -56,10 +57,10 @@ fn measure_row(title: Str, measure: Measure) -> Row {
   ]
 }
 
-fn amount_text(unit: Unit, amount: Int) -> Text {
+fn amount_text(unit: Unit, amount: Fraction) -> Text {
   match unit {
-    :bytes => amount.with_commas()
-    :share_below(_) => percent_text((amount + 50) / 100)
+    :bytes => amount.rounded_up().with_commas()
+    :share_below(_) => percent_text((amount.total * 20_000 + amount.count) / (2 * amount.count))
   }
 }
 

@@ -1,20 +1,20 @@
 // Counts a heap's holes as if they were all listed after every allocation, at a constant cost for
 // each change. A hole counts once for each sample that it's there for, which is the number of the
 // sample at which it closed, less the number of the one at which it opened.
+import ../fraction { Divisor, Fraction, Total }
 
 // Band b has the holes from 2^(b-1) up to 2^b - 1 bytes.
 pub const band_count = 64
 
-// Shares are in parts per million.
-pub const whole_share = 1_000_000
-
-// Padding and holes can take a heap past the largest Size.
-pub type Amount = Int where it >= 0
-
 pub data Holes {
-  mean_total_bytes: Amount,
-  mean_size: Amount,
-  shares_below: [Size; band_count],  // For each b, the share of holes that are under 2^b bytes.
+  mean_total_bytes: Fraction,
+  mean_size: Fraction,
+  count: Divisor,                     // It's 1 if there never was a hole, so that each share is 0.
+  counts_below: [Total; band_count],  // For each b, how many of them are under 2^b bytes.
+}
+
+pub fn Holes.share_below(self, band: Int) -> Fraction {
+  Fraction { total: @counts_below[band], count: @count }
 }
 
 // A level that rises and falls, whose sum over all the samples so far can be worked out.
@@ -50,21 +50,18 @@ fn Census.change(edit self, size: Int, count: Int) {
 
 pub fn Census.take_sample(edit self) { @samples += 1 }
 
-// The means are rounded up, so they're 0 only if there never was a hole.
 pub fn Census.holes(self) -> Holes {
-  var holes = Holes { mean_total_bytes: 0, mean_size: 0, shares_below: [0; band_count] }
-  count = @counts.sum(gauge => gauge.sum(@samples))
-  if count == 0 { return holes }
-
-  holes.mean_total_bytes = divide_up(@bytes.sum(@samples), @samples)
-  holes.mean_size = divide_up(@bytes.sum(@samples), count)
-  var below = i128(0)
+  var counts_below: [Total; band_count] = [0; band_count], seen = i128(0)
   for band, gauge in @counts {
-    below += gauge.sum(@samples)
-    holes.shares_below[band] = divide_up(below * whole_share, count)
+    seen += gauge.sum(@samples)
+    counts_below[band] = seen
   }
 
-  holes
+  (total, count) = (@bytes.sum(@samples), max(seen, 1))
+  Holes {
+    mean_total_bytes: Fraction { total, count: max(@samples, 1) },
+    mean_size: Fraction { total, count },
+    count,
+    counts_below,
+  }
 }
-
-fn divide_up(total: i128, count: i128) -> Int { Int((total + count - 1) / count) }

@@ -13,15 +13,11 @@ test "matches a list of the holes at every sample" (steps: List<u8?>) {
   }
 
   holes = census.holes()
-  if seen.is_empty() {
-    expect holes == Holes { mean_total_bytes: 0, mean_size: 0, shares_below: [0; band_count] }
-    return
-  }
-
-  expect holes.mean_total_bytes == seen.sum().ceil_div(steps.size)
-  expect holes.mean_size == seen.sum().ceil_div(seen.size)
-  for band in 0..10 {
-    below = seen.count(size => size < 1 << band)
-    expect holes.shares_below[band] == (below * whole_share).ceil_div(seen.size)
+  count = max(seen.size, 1)
+  expect holes.mean_total_bytes == Fraction { total: seen.sum(), count: max(steps.size, 1) }
+  expect holes.mean_size == Fraction { total: seen.sum(), count }
+  for band in 0..band_count {
+    expect holes.share_below(band)
+      == Fraction { total: seen.count(size => size >> band == 0), count }
   }
 }

@@ -1,4 +1,5 @@
 import random
+import ../fraction { Fraction }
 import ./plain { PlainFirstFit }
 
 test "gives the plain version's addresses, peak and holes" {
@@ -22,8 +23,8 @@ test "gives the plain version's addresses, peak and holes" {
   }
 
   expect heap.peak_bytes == plain.peak_bytes
-  expect census.holes().mean_total_bytes == seen.sum().ceil_div(samples)
-  expect census.holes().mean_size == seen.sum().ceil_div(seen.size)
+  expect census.holes().mean_total_bytes == Fraction { total: seen.sum(), count: samples }
+  expect census.holes().mean_size == Fraction { total: seen.sum(), count: seen.size }
 
   for (address, size) in live { heap.free(address, size, edit census) }
   expect heap.end == 0

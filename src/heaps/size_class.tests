@@ -1,4 +1,5 @@
 import random
+import ../fraction { Fraction }
 import ./plain { PlainSizeClass, classes }
 
 fn room_for(size: Int) -> Int {
@@ -79,7 +80,7 @@ test "live blocks never overlap, and every other byte is in a hole" {
     }
   }
 
-  expect census.holes().mean_total_bytes == free_bytes.ceil_div(samples)
+  expect census.holes().mean_total_bytes == Fraction { total: free_bytes, count: samples }
   for (place, size) in live { heap.free(place, size, edit census) }
   expect heap.pages.end == 0
 }
