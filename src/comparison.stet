@@ -7,8 +7,10 @@ import ./replay { HeapUsage, Usage }
 pub type Percent = Decimal(2)
 pub type Tolerance = Percent where it >= 0
 
+type Band = Int where 0 <= it < band_count
+
 // A share is that of the holes that are under 2^band bytes.
-pub type Unit = bytes | share_below(band: Size)
+pub type Unit = bytes | share_below(band: Band)
 
 pub data Measure { unit: Unit, original: Fraction, imitation: Fraction, is_mismatch: Bool }
 
@@ -23,20 +25,10 @@ pub data Comparison { peak_live: Measure, first_fit: HeapComparison, size_class:
 
 pub fn compare(original: Usage, imitation: Usage, tolerance: Tolerance) -> Comparison {
   // A workload passes only if nothing that was measured is too far off, and then it always does.
-  claim (result.mismatch_count() == 0)
-    == (bytes_agree(whole(original.peak_live_bytes), whole(imitation.peak_live_bytes), tolerance)
-      and heaps_agree(original.first_fit, imitation.first_fit, tolerance)
-      and heaps_agree(original.size_class, imitation.size_class, tolerance))
+  claim (result.mismatch_count() == 0) == usages_agree(original, imitation, tolerance)
 
   // Each measure has its own figures and its own verdict.
-  claim is_judged(
-    result.peak_live,
-    whole(original.peak_live_bytes),
-    whole(imitation.peak_live_bytes),
-    tolerance,
-  )
-  claim is_heap_judged(result.first_fit, original.first_fit, imitation.first_fit, tolerance)
-  claim is_heap_judged(result.size_class, original.size_class, imitation.size_class, tolerance)
+  claim is_comparison_of(result, original, imitation, tolerance)
 
   // A perfect imitation never fails.
   claim if original == imitation { result.mismatch_count() == 0 }
@@ -54,6 +46,8 @@ pub fn compare(original: Usage, imitation: Usage, tolerance: Tolerance) -> Compa
 }
 
 pub fn Comparison.mismatch_count(self) -> Int {
+  claim result == @measures().count(measure => measure.is_mismatch)
+
   Int(@peak_live.is_mismatch) + @first_fit.mismatch_count() + @size_class.mismatch_count()
 }
 
@@ -95,7 +89,7 @@ fn product(first: i128, second: i128) -> Integer {
 }
 
 fn judge(unit: Unit, original: Fraction, imitation: Fraction, tolerance: Tolerance) -> Measure {
-  claim result.original == original and result.imitation == imitation
+  claim result.unit == unit and result.original == original and result.imitation == imitation
   claim result.is_mismatch == not agree_within(unit, original, imitation, tolerance.units)
 
   least = difference(unit, original, imitation)
@@ -132,18 +126,17 @@ fn compare_heaps(
 // Compares two distributions of hole sizes where they're furthest apart, as the Kolmogorov-Smirnov
 // test does.
 fn compare_shares(original: Holes, imitation: Holes, tolerance: Tolerance) -> Measure {
-  claim result.is_mismatch == not distributions_agree(original, imitation, tolerance)
+  claim are_shares_judged(result, original, imitation, tolerance)
 
   worst = widest_band(original, imitation)
   judge(:share_below(worst), original.share_below(worst), imitation.share_below(worst), tolerance)
 }
 
-fn widest_band(original: Holes, imitation: Holes) -> Size {
+fn widest_band(original: Holes, imitation: Holes) -> Band {
   claim is_widest(result, original, imitation)
 
-  var worst: Size = 0, widest = Integer.from_int(0)
+  var worst: Band = 0, widest = Integer.from_int(0)
   for band in 0..band_count {
-    invariant worst < band_count
     invariant widest.value() == if band == 0 { 0 } else { gap_at(worst, original, imitation) }
     invariant band > 0 or worst == 0
     invariant every done in 0..band { gap_at(done, original, imitation) <= widest.value() }
@@ -157,7 +150,12 @@ fn widest_band(original: Holes, imitation: Holes) -> Size {
 
 // Bytes may be off by a percentage of the original, and a share by as many percentage points. Each
 // side is multiplied by both counts, so nothing is rounded.
-spec fn agree_within(unit: Unit, original: Fraction, imitation: Fraction, hundredths: Int) -> Bool {
+pub spec fn agree_within(
+  unit: Unit,
+  original: Fraction,
+  imitation: Fraction,
+  hundredths: Int,
+) -> Bool {
   (real, copied) = (original.total * imitation.count, imitation.total * original.count)
   allowed = hundredths * if unit is :bytes { real } else { original.count * imitation.count }
   real * 10_000 - allowed <= copied * 10_000 <= real * 10_000 + allowed
@@ -207,15 +205,36 @@ spec fn heaps_agree(original: HeapUsage, imitation: HeapUsage, tolerance: Tolera
     and distributions_agree(original.holes, imitation.holes, tolerance)
 }
 
+pub spec fn usages_agree(original: Usage, imitation: Usage, tolerance: Tolerance) -> Bool {
+  bytes_agree(whole(original.peak_live_bytes), whole(imitation.peak_live_bytes), tolerance)
+    and heaps_agree(original.first_fit, imitation.first_fit, tolerance)
+    and heaps_agree(original.size_class, imitation.size_class, tolerance)
+}
+
 spec fn is_judged(
   measure: Measure,
   original: Fraction,
   imitation: Fraction,
   tolerance: Tolerance,
 ) -> Bool {
-  measure.original == original
+  measure.unit is :bytes
+    and measure.original == original
     and measure.imitation == imitation
     and measure.is_mismatch == not bytes_agree(original, imitation, tolerance)
+}
+
+// The figures are those of a band where the two differ most, and the verdict covers every band.
+spec fn are_shares_judged(
+  measure: Measure,
+  original: Holes,
+  imitation: Holes,
+  tolerance: Tolerance,
+) -> Bool {
+  measure.unit is :share_below(band)
+    and is_widest(band, original, imitation)
+    and measure.original == share(original, band)
+    and measure.imitation == share(imitation, band)
+    and measure.is_mismatch == not distributions_agree(original, imitation, tolerance)
 }
 
 spec fn is_heap_judged(
@@ -228,5 +247,25 @@ spec fn is_heap_judged(
   is_judged(compared.peak, whole(original.peak_bytes), whole(imitation.peak_bytes), tolerance)
     and is_judged(compared.hole_bytes, real.mean_total_bytes, copied.mean_total_bytes, tolerance)
     and is_judged(compared.hole_size, real.mean_size, copied.mean_size, tolerance)
-    and compared.hole_shares.is_mismatch == not distributions_agree(real, copied, tolerance)
+    and are_shares_judged(compared.hole_shares, real, copied, tolerance)
+}
+
+pub spec fn is_comparison_of(
+  compared: Comparison,
+  original: Usage,
+  imitation: Usage,
+  tolerance: Tolerance,
+) -> Bool {
+  (real, copied) = (whole(original.peak_live_bytes), whole(imitation.peak_live_bytes))
+  is_judged(compared.peak_live, real, copied, tolerance)
+    and is_heap_judged(compared.first_fit, original.first_fit, imitation.first_fit, tolerance)
+    and is_heap_judged(compared.size_class, original.size_class, imitation.size_class, tolerance)
+}
+
+pub spec fn Comparison.measures(self) -> [Measure] {
+  [@peak_live] + @first_fit.measures() + @size_class.measures()
+}
+
+spec fn HeapComparison.measures(self) -> [Measure] {
+  [@peak, @hole_bytes, @hole_size, @hole_shares]
 }

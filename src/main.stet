@@ -120,6 +120,8 @@ fn measure(file: cli.FileOrDash) -> Usage {
 }
 
 fn compare(original: cli.FileOrDash, imitation: cli.FileOrDash, tolerance: Tolerance) -> u8 {
+  claim if succeeds { reports_on(original, imitation, tolerance, result) }
+
   if original.file() is none and imitation.file() is none {
     fail error.other("only one of the traces can be standard input")
   }
@@ -129,7 +131,28 @@ fn compare(original: cli.FileOrDash, imitation: cli.FileOrDash, tolerance: Toler
   if compared.mismatch_count() == 0 { 0 } else { mismatch_code }
 }
 
+// Both traces were measured, all that was printed is their table, and the exit code is its verdict.
+spec fn reports_on(
+  original: cli.FileOrDash,
+  imitation: cli.FileOrDash,
+  tolerance: Tolerance,
+  code: u8,
+) -> Bool {
+  any measure(first) returned real {
+    first == original and any measure(second) returned copied {
+      second == imitation
+        and code == (if comparison.usages_agree(real, copied, tolerance) { 0 } else { 1 })
+        and io.printed()
+          == report.comparison_table(comparison.compare(real, copied, tolerance), tolerance)
+    }
+  }
+}
+
 fn run(command: Command) -> u8 {
+  claim if succeeds and command is :compare(original, imitation, options) {
+    reports_on(original, imitation, options.tolerance, result)
+  }
+
   match command {
     :learn(file, options) => learn(file, options)
     :generate(file, options) => generate(file, options)
@@ -141,6 +164,10 @@ fn run(command: Command) -> u8 {
 }
 
 fn main() -> u8 {
+  // Trouble is never taken for a match or a mismatch.
+  claim every run(_) returned code { result == code }
+  claim if run failed _ { result == 2 }
+
   command = cli.read<Command>("heapsynth") catch e { return cli.report(e) }
   run(command) catch e { io.report(error_code, "heapsynth: {e}") }
 }

@@ -1,10 +1,12 @@
 // The tables that show a replay's measures, and a comparison's.
 import unicode
 import ./comparison { Comparison, HeapComparison, Measure, Tolerance, Unit }
-import ./fraction { Fraction }
+import ./fraction { Fraction, Total }
 import ./replay { HeapUsage, Usage }
 
 type Row = List<Text>
+
+const alignments: List<unicode.Align> = [:left, :right, :right, :right]
 
 pub fn usage_table(usage: Usage) -> Text {
   var rows: List<Row> = [["peak live bytes", usage.peak_live_bytes.with_commas()]]
@@ -22,21 +24,47 @@ fn usage_rows(heap: Str, usage: HeapUsage) -> List<Row> {
 }
 
 pub fn comparison_table(compared: Comparison, tolerance: Tolerance) -> Text {
-  var rows: List<Row> = [["measure", "original", "imitation", "difference"]]
-  rows.push(measure_row("peak live bytes", compared.peak_live))
-  rows.append(comparison_rows("first-fit", compared.first_fit))
-  rows.append(comparison_rows("size-class", compared.size_class))
+  claim result
+    == unicode.format_table(comparison_rows(compared), alignments)
+      + "\n"
+      + verdict(compared.mismatch_count(), tolerance)
+      + "\n"
+
+  rows = unicode.format_table(comparison_rows(compared), alignments)
+  "{rows}\n{verdict(compared.mismatch_count(), tolerance)}\n"
+}
+
+fn verdict(mismatches: Int, tolerance: Tolerance) -> Text {
+  claim if mismatches == 0 {
+    "match: ".is_prefix_of(result)
+  } else {
+    ("MISMATCH: " + decimal_with_commas(mismatches) + " ").is_prefix_of(result)
+  }
 
   limit = "{tolerance.text().without_trailing_zeros()}%"
-  verdict = match compared.mismatch_count() {
+  match mismatches {
     0 => "match: every measure is within {limit}"
     count => "MISMATCH: {count.with_noun("measure")} outside {limit}"
   }
-
-  "{unicode.format_table(rows, [:left, :right, :right, :right])}\n{verdict}\n"
 }
 
-fn comparison_rows(heap: Str, compared: HeapComparison) -> List<Row> {
+fn comparison_rows(compared: Comparison) -> List<Row> {
+  // Each measure has one row, under its own name.
+  claim result.size == 10 and result[0] == ["measure", "original", "imitation", "difference"]
+  claim shows(result[1], "peak live bytes", compared.peak_live)
+  claim shows_heap(result[2..6], "first-fit", compared.first_fit)
+  claim shows_heap(result[6..], "size-class", compared.size_class)
+
+  var rows: List<Row> = [["measure", "original", "imitation", "difference"]]
+  rows.push(measure_row("peak live bytes", compared.peak_live))
+  rows.append(heap_rows("first-fit", compared.first_fit))
+  rows.append(heap_rows("size-class", compared.size_class))
+  rows
+}
+
+fn heap_rows(heap: Str, compared: HeapComparison) -> List<Row> {
+  claim shows_heap(result, heap, compared)
+
   [
     measure_row("{heap} peak use", compared.peak),
     measure_row("{heap} bytes in holes", compared.hole_bytes),
@@ -46,6 +74,8 @@ fn comparison_rows(heap: Str, compared: HeapComparison) -> List<Row> {
 }
 
 fn measure_row(title: Str, measure: Measure) -> Row {
+  claim shows(result, title, measure)
+
   Measure { unit, original, imitation, is_mismatch } = measure
   difference = comparison.difference(unit, original, imitation)
   [
@@ -58,12 +88,51 @@ fn measure_row(title: Str, measure: Measure) -> Row {
 }
 
 fn amount_text(unit: Unit, amount: Fraction) -> Text {
+  claim result == figure(unit, amount)
+
   match unit {
     :bytes => amount.rounded_up().with_commas()
     :share_below(_) => percent_text((amount.total * 20_000 + amount.count) / (2 * amount.count))
   }
 }
 
-fn percent_text(hundredths: i128) -> Text {
+fn percent_text(hundredths: Total) -> Text {
+  claim result == percent(hundredths)
+
   "{hundredths / 100}.{Int(hundredths % 100).zero_pad(2)}%"
+}
+
+spec fn shows_heap(rows: [Row], heap: [u8], compared: HeapComparison) -> Bool {
+  rows.size == 4
+    and shows(rows[0], heap + " peak use", compared.peak)
+    and shows(rows[1], heap + " bytes in holes", compared.hole_bytes)
+    and shows(rows[2], heap + " mean hole size", compared.hole_size)
+    and shows(rows[3], heap + " holes", compared.hole_shares)
+}
+
+spec fn shows(row: Row, title: [u8], measure: Measure) -> Bool {
+  difference = comparison.difference(measure.unit, measure.original, measure.imitation)
+  row.size == 5
+    and row[0] == title + band_name(measure.unit)
+    and row[1] == figure(measure.unit, measure.original)
+    and row[2] == figure(measure.unit, measure.imitation)
+    and row[3] == (if difference is some(hundredths) { percent(hundredths) } else { "infinite" })
+    and row[4] == if measure.is_mismatch { "MISMATCH" } else { "ok" }
+}
+
+spec fn band_name(unit: Unit) -> [u8] {
+  if unit is :share_below(band) { " under " + signed_decimal(1 << band) + " B" } else { "" }
+}
+
+// Bytes are rounded up, so only nothing is shown as 0. A share is rounded to the nearest 0.01%.
+spec fn figure(unit: Unit, amount: Fraction) -> [u8] {
+  (total, count) = (amount.total, amount.count)
+  match unit {
+    :bytes => decimal_with_commas(total / count + Int(total % count > 0))
+    :share_below(_) => percent(total * 10_000 / count + Int(2 * (total * 10_000 % count) >= count))
+  }
+}
+
+spec fn percent(hundredths: Int) -> [u8] {
+  signed_decimal(hundredths / 100) + "." + zero_padded(hundredths % 100, 2) + "%"
 }
