@@ -10,15 +10,34 @@ fn is_sooner(a: Doomed, b: Doomed) -> Bool { (a.due, a.block.id) < (b.due, b.blo
 
 fn is_later(a: Doomed, b: Doomed) -> Bool { is_sooner(b, a) }
 
+spec fn count_id(blocks: [Doomed], id: Int) -> Int { blocks.count(doomed => doomed.block.id == id) }
+
 // Frees each block as soon as it's due.
 pub type LoneQueue { waiting: Heap<Doomed> = Heap() }
 
+pub spec fn LoneQueue.holds(self, id: Int) -> Int { count_id(@waiting.items(), id) }
+
 pub fn LoneQueue.new() -> LoneQueue { LoneQueue {} }
 
-pub fn LoneQueue.add(edit self, take doomed: Doomed) { @waiting.push(doomed, is_sooner) }
+pub fn LoneQueue.add(edit self, take doomed: Doomed) {
+  claim every id: Int {
+    @holds(id) == (old self).holds(id) + Int(id == doomed.block.id)
+  }
+
+  @waiting.push(doomed, is_sooner)
+}
 
 pub fn LoneQueue.free_due(edit self, now: Int, edit out: Writer) {
+  proved require every id: Int { @holds(id) <= out.live(id) }
+  claim every id: Int {
+    out.live(id) - @holds(id) == (old out).live(id) - (old self).holds(id)
+  }
+
   while @waiting.peek() is some(first) and first.due <= now {
+    invariant every id: Int {
+      out.live(id) - @holds(id) == (old out).live(id) - (old self).holds(id)
+    }
+
     out.free(pop(edit @waiting, is_sooner).block)
   }
 }
@@ -35,6 +54,12 @@ pub type GroupQueue {
   waiting: Heap<Doomed> = Heap(),
 }
 
+pub spec fn GroupQueue.holds(self, id: Int) -> Int {
+  claim result >= 0
+
+  count_id(@chosen.items(), id) + count_id(@waiting.items(), id)
+}
+
 pub fn GroupQueue.new(take group_sizes: Histogram) -> GroupQueue {
   GroupQueue { group_sizes: Urn(group_sizes), unfreed: 0 }
 }
@@ -43,6 +68,10 @@ pub fn GroupQueue.new(take group_sizes: Histogram) -> GroupQueue {
 pub fn GroupQueue.enroll(edit self, members: Int) { @unfreed += members }
 
 pub fn GroupQueue.add(edit self, take doomed: Doomed, edit rng: Rng) {
+  claim every id: Int {
+    @holds(id) == (old self).holds(id) + Int(id == doomed.block.id)
+  }
+
   if @chosen.peek() is some(last) and is_sooner(doomed, last) {
     @chosen_due_total += doomed.due - last.due
     @waiting.push(@chosen.replace_first(doomed, is_later), is_sooner)
@@ -58,16 +87,38 @@ pub fn GroupQueue.is_due(self, now: Int) -> Bool {
 }
 
 pub fn GroupQueue.free_group(edit self, edit rng: Rng, edit out: Writer) {
+  proved require every id: Int { @holds(id) <= out.live(id) }
+  claim every id: Int {
+    out.live(id) - @holds(id) == (old out).live(id) - (old self).holds(id)
+  }
+
   @unfreed -= @chosen.size
-  for doomed in take replace(edit @chosen, Heap()).into_list() { out.free(doomed.block) }
+  free_all(replace(edit @chosen, Heap()).into_list(), edit out)
   @group_size = 0
   @chosen_due_total = 0
   @choose(edit rng)
 }
 
+fn free_all(take group: List<Doomed>, edit out: Writer) {
+  proved require every id: Int { count_id(group, id) <= out.live(id) }
+  claim every id: Int { out.live(id) == (old out).live(id) - count_id(group, id) }
+
+  for at, doomed in take group {
+    invariant every id: Int {
+      out.live(id) == (old out).live(id) - count_id((old group)[..at], id)
+    }
+
+    out.free(doomed.block)
+  }
+}
+
 fn GroupQueue.choose(edit self, edit rng: Rng) {
+  claim every id: Int { @holds(id) == (old self).holds(id) }
+
   if @group_size == 0 { @group_size = min(@group_sizes.draw(edit rng), @unfreed) }
   while @chosen.size < @group_size {
+    invariant every id: Int { @holds(id) == (old self).holds(id) }
+
     doomed = @waiting.pop(is_sooner) else return
     @chosen_due_total += doomed.due
     @chosen.push(doomed, is_later)
@@ -75,5 +126,9 @@ fn GroupQueue.choose(edit self, edit rng: Rng) {
 }
 
 fn pop(edit heap: Heap<Doomed>, order: fn(Doomed, Doomed) -> Bool) -> Doomed {
+  claim every id: Int {
+    count_id(heap.items(), id) == count_id((old heap).items(), id) - Int(id == result.block.id)
+  }
+
   heap.pop(order) else panic("the caller saw a block in this heap")
 }

@@ -6,8 +6,9 @@
 import random { Rng }
 import ../model { Model }
 import ./deaths { Doomed, GroupQueue, LoneQueue }
+import ./lines
 import ./source { Lifetimes, Run, Source }
-import ./writer { LiveBlock, Writer }
+import ./writer { LiveBlock, Writer, count_id, sent }
 
 const flush_bytes = 1 << 16
 
@@ -15,14 +16,23 @@ const flush_bytes = 1 << 16
 // the next begins, as if the program were restarted, so that the peak doesn't grow with the length.
 pub fn generate<E>(recipe: Model, seed: u64, allocations: Size, write: fn([u8]) fails E)
     uses nothing {
+  // Each free in the whole text matches one earlier allocation that's still live.
+  claim if succeeds { lines.is_workload(sent(), allocations) }
+
   var out = Writer(), survivors = List<LiveBlock>()
   full_length = recipe.allocations()
   for start in 0..allocations by full_length {
-    for block in take survivors { out.free(block) }
+    invariant out.flushed == sent()
+    invariant every id: Int { count_id(survivors, id) <= out.live(id) }
+
+    out.free_all(survivors)
 
     scale = Scale { length: min(allocations - start, full_length), full_length }
     var round = Round(recipe, scale, random.stream(seed, start / full_length))
     while round.step(edit out) {
+      invariant out.flushed == sent()
+      invariant every id: Int { round.holds(id) <= out.live(id) }
+
       if out.pending.size >= flush_bytes { out.flush(write) }
     }
 
@@ -31,6 +41,7 @@ pub fn generate<E>(recipe: Model, seed: u64, allocations: Size, write: fn([u8]) 
 
   if out.allocations != allocations { panic("the cohorts' shares add up to the whole") }
   out.flush(write)
+  prove lines.describes(lines.Script { lines: out.lines }, sent(), allocations)
 }
 
 type Scale { length: Int, full_length: Int }
@@ -66,7 +77,26 @@ type Round {
   families: List<GroupQueue> = [],  // Those of all the phases.
 }
 
+// How many times the round has this block's LiveBlock.
+spec fn Round.holds(self, id: Int) -> Int {
+  players_hold(@players, id) + @loners.holds(id) + families_hold(@families, id)
+}
+
+spec fn players_hold(players: [Player], id: Int) -> Int {
+  claim result >= 0
+
+  players.sum(player => count_id(player.held, id))
+}
+
+spec fn families_hold(families: [GroupQueue], id: Int) -> Int {
+  claim result >= 0
+
+  families.sum(family => family.holds(id))
+}
+
 fn Round.new(recipe: Model, scale: Scale, take rng: Rng) -> Round {
+  claim every id: Int { result.holds(id) == 0 }
+
   var round = Round { scale, rng }, blocks_before = 0
   for phase in recipe.phases {
     first_family = round.families.size
@@ -89,6 +119,8 @@ fn Round.new(recipe: Model, scale: Scale, take rng: Rng) -> Round {
 }
 
 fn Round.schedule(edit self, player: Size) {
+  claim every id: Int { @holds(id) == (old self).holds(id) }
+
   edit cohort = @players[player].source
   if cohort.next_run(edit @rng) is some(run) {
     @agenda.push(Turn { time: run.start, action: :allocate(run.length), player }, is_earlier)
@@ -99,9 +131,12 @@ fn Round.schedule(edit self, player: Size) {
 
 // Returns false when there's nothing left to do.
 fn Round.step(edit self, edit out: Writer) -> Bool {
+  proved require every id: Int { @holds(id) <= out.live(id) }
+  claim every id: Int { @holds(id) <= out.live(id) }
+
   turn = @agenda.pop(is_earlier) else return false
   match turn.action {
-    :free_held => for block in take replace(edit @players[turn.player].held, []) { out.free(block) }
+    :free_held => out.free_all(replace(edit @players[turn.player].held, []))
     :allocate(length) => {
       @allocate_run(turn.player, Run { start: turn.time, length }, edit out)
       @schedule(turn.player)
@@ -114,6 +149,9 @@ fn Round.step(edit self, edit out: Writer) -> Bool {
 // Neighbors in a run died together, so they share a lifetime. A family gathers its members into
 // groups by itself, and other runs are due all at once.
 fn Round.allocate_run(edit self, index: Size, run: Run, edit out: Writer) {
+  proved require every id: Int { @holds(id) <= out.live(id) }
+  claim every id: Int { @holds(id) <= out.live(id) }
+
   edit player = @players[index]
   lifetime: Int? = if edit player.source.ending is :expire(lifetimes) {
     @scale.shrink_lifetime(lifetimes.draw(run.start, edit @rng))
@@ -123,6 +161,8 @@ fn Round.allocate_run(edit self, index: Size, run: Run, edit out: Writer) {
 
   middle_birth = out.allocations + run.length / 2
   for _ in 0..run.length {
+    invariant every id: Int { @holds(id) <= out.live(id) }
+
     birth = out.allocations
     block = out.allocate(player.source.draw_size(edit @rng))
     match (lifetime, player.family) {
@@ -132,20 +172,57 @@ fn Round.allocate_run(edit self, index: Size, run: Run, edit out: Writer) {
     }
 
     @loners.free_due(out.allocations, edit out)
-    for edit family in @families {
-      if family.is_due(out.allocations) { family.free_group(edit @rng, edit out) }
+    free_due_groups(edit @families, edit @rng, edit out)
+  }
+}
+
+fn free_due_groups(edit families: [GroupQueue], edit rng: Rng, edit out: Writer) {
+  proved require every id: Int { families_hold(families, id) <= out.live(id) }
+  claim every id: Int {
+    out.live(id) - families_hold(families, id)
+      == (old out).live(id) - families_hold(old families, id)
+  }
+
+  for edit family in families {
+    invariant every id: Int {
+      out.live(id) - families_hold(families, id)
+        == (old out).live(id) - families_hold(old families, id)
     }
+
+    if family.is_due(out.allocations) { family.free_group(edit rng, edit out) }
   }
 }
 
 // Frees the blocks that were due after the end, and returns those that are never freed.
 fn Round.finish(take self, edit out: Writer) -> List<LiveBlock> {
+  proved require every id: Int { @holds(id) <= out.live(id) }
+  claim every id: Int { count_id(result, id) <= out.live(id) }
+
   @loners.free_due(Int.max_value(), edit out)
   for edit family in @families {
-    while family.is_due(Int.max_value()) { family.free_group(edit @rng, edit out) }
+    invariant every id: Int { @holds(id) <= out.live(id) }
+
+    while family.is_due(Int.max_value()) {
+      invariant every id: Int { @holds(id) <= out.live(id) }
+
+      family.free_group(edit @rng, edit out)
+    }
   }
 
-  var survivors = List<LiveBlock>()
-  for player in take @players { survivors.append(take player.held) }
-  survivors
+  held_by(take @players)
+}
+
+fn held_by(take players: List<Player>) -> List<LiveBlock> {
+  claim every id: Int { count_id(result, id) == players_hold(players, id) }
+
+  var blocks = List<LiveBlock>()
+  for at, player in take players {
+    invariant every id: Int {
+      count_id(blocks, id) == players_hold((old players)[..at], id)
+    }
+
+    blocks.append(take player.held)
+  }
+
+  blocks
 }

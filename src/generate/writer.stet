@@ -1,12 +1,31 @@
 // Writes a generated trace, in a way that rules out a free with no live block.
 //
 // Only this module can add a line, and a free needs the block's LiveBlock. Only `allocate` makes
-// one, it can't be copied, and `free` uses it up. So however the generator schedules its deaths, it
-// can't free a block twice or before it's allocated, as long as it has just one Writer.
+// one, it can't be copied, and `free` uses it up. The prover doesn't know that, so whatever holds
+// LiveBlocks also has a `holds` that counts them, and claims that it neither gains nor loses one.
+import ./lines { Line, allocation_count, is_valid, text_of, times_allocated, times_freed }
 
 pub unique type LiveBlock { pub readonly id: Size }
 
-pub type Writer { pub readonly allocations: Size = 0, pub readonly pending: List<u8> = [] }
+pub spec fn count_id(blocks: [LiveBlock], id: Int) -> Int { blocks.count(block => block.id == id) }
+
+pub type Writer {
+  pub readonly allocations: Size = 0,
+  pub readonly pending: List<u8> = [],
+  pub readonly lines: ProofOnly<List<Line>> = proof_only([]),
+  pub readonly flushed: ProofOnly<List<u8>> = proof_only([]),
+}
+  // All that has been written is a valid trace.
+  claim @flushed + @pending == text_of(@lines) and is_valid(@lines)
+  claim allocation_count(@lines) == @allocations
+  claim every id: Int {
+    times_freed(@lines, id) <= times_allocated(@lines, id) == Int(1 <= id <= @allocations)
+  }
+
+// This is 1 if the block is live, and 0 if it isn't.
+pub spec fn Writer.live(self, id: Int) -> Int {
+  times_allocated(@lines, id) - times_freed(@lines, id)
+}
 
 pub fn Writer.new() -> Writer { Writer {} }
 
@@ -15,6 +34,8 @@ pub fn Writer.allocate(edit self, size: Size) -> LiveBlock {
   claim result.id == @allocations and @allocations == old @allocations + 1
   claim @pending
     == old @pending + ['a', ' '] + signed_decimal(result.id) + [' '] + signed_decimal(size) + ['\n']
+  claim @flushed == old @flushed
+  claim every id: Int { @live(id) == (old self).live(id) + Int(id == result.id) }
 
   @allocations += 1
   @pending.extend(['a', ' '])
@@ -22,22 +43,50 @@ pub fn Writer.allocate(edit self, size: Size) -> LiveBlock {
   @pending.push(' ')
   @pending.extend_number(size, 10)
   @pending.push('\n')
+  @lines = proof_only(@lines + [Line.allocate(@allocations, size)])
   LiveBlock { id: @allocations }
 }
 
 pub fn Writer.free(edit self, take block: LiveBlock) {
+  proved require @live(block.id) >= 1
   claim @allocations == old @allocations
   claim @pending == old @pending + ['f', ' '] + signed_decimal(old block.id) + ['\n']
+  claim @flushed == old @flushed
+  claim every id: Int { @live(id) == (old self).live(id) - Int(id == block.id) }
 
   @pending.extend(['f', ' '])
   @pending.extend_number(block.id, 10)
   @pending.push('\n')
+  @lines = proof_only(@lines + [Line.free(block.id)])
+}
+
+pub fn Writer.free_all(edit self, take blocks: List<LiveBlock>) {
+  proved require every id: Int { count_id(blocks, id) <= @live(id) }
+  claim every id: Int { @live(id) == (old self).live(id) - count_id(blocks, id) }
+
+  for at, block in take blocks {
+    invariant every id: Int {
+      @live(id) == (old self).live(id) - count_id((old blocks)[..at], id)
+    }
+
+    @free(block)
+  }
 }
 
 pub fn Writer.flush<E>(edit self, write: fn([u8]) fails E) {
-  claim @allocations == old @allocations
-  claim if succeeds { @pending.is_empty() }
+  claim @allocations == old @allocations and @lines == old @lines
+  claim if succeeds { @pending.is_empty() and @flushed == old @flushed + sent() }
 
-  write(@pending)
+  piece = send(@pending, write)
+  @flushed = proof_only(@flushed + piece)
   @pending.clear()
 }
+
+// A claim can't see the calls of `write`, so they all go through here.
+fn send<E>(piece: [u8], write: fn([u8]) fails E) -> ProofOnly<List<u8>> {
+  write(piece)
+  proof_only(piece)
+}
+
+// All the text that a call has passed on so far.
+pub spec fn sent() -> [u8] { send.calls.flat_map(call => call.result else []) }
