@@ -6,12 +6,11 @@ import json
 import system
 import ./comparison { Tolerance }
 import ./generate/generator
-import ./learn/condense
-import ./learn/survey { Survey }
+import ./learn/learner { Learner }
 import ./model { Model }
 import ./replay { Replay, Usage }
 import ./report
-import ./trace { Event }
+import ./trace
 
 const mismatch_code: u8 = 1
 const error_code: u8 = 2
@@ -58,22 +57,18 @@ BadLine is Shown {
 }
 
 // Reads a trace once, from start to end, so it may be a pipe.
-fn read_trace(file: cli.FileOrDash, handle: fn(Event)) -> trace.Reader {
-  var reader = trace.Reader(), number = 0
+fn read_trace(file: cli.FileOrDash, read_line: fn([u8]) fails trace.Problem) {
+  var number = 0
   io.reader_or_stdin(file.path()).each_line(line => {
     number += 1
-    event = reader.read_line(line) catch problem {
-      fail BadLine { file: file.text(), number, problem }
-    }
-
-    if event is some(found) { handle(found) }
+    read_line(line) catch problem { fail BadLine { file: file.text(), number, problem } }
   })
+}
 
-  if reader.totals.unmatched_frees > 0 {
-    Log.line("heapsynth: {file.text()}: unmatched frees skipped: {reader.totals.unmatched_frees}")
+fn warn_of_unmatched_frees(file: cli.FileOrDash, totals: trace.Totals) {
+  if totals.unmatched_frees > 0 {
+    Log.line("heapsynth: {file.text()}: unmatched frees skipped: {totals.unmatched_frees}")
   }
-
-  reader
 }
 
 type BadModel { file: Text, reason: json.Error }
@@ -95,12 +90,11 @@ fn refuse_to_overwrite(input: Path?, output: Path?) {
 
 fn learn(file: cli.FileOrDash, options: LearnOptions) {
   refuse_to_overwrite(file.path(), options.out?.path())
-  var pass = Survey()
-  reader = read_trace(file, event => pass.observe(event))
-  if reader.totals.allocations == 0 { fail error.other("the trace has no allocations") }
-
-  learned = condense.condense(pass.finish(reader.live_blocks(), reader.totals.peak_live_bytes))
-  io.save_or_print(options.out?.path(), add => add(model.encode(learned)))
+  var learner = Learner()
+  read_trace(file, line => learner.read_line(line))
+  warn_of_unmatched_frees(file, learner.reader.totals)
+  text = learner.finish() else fail error.other("the trace has no allocations")
+  io.save_or_print(options.out?.path(), add => add(text))
 }
 
 fn generate(file: cli.FileOrDash, options: GenerateOptions) {
@@ -114,8 +108,9 @@ fn generate(file: cli.FileOrDash, options: GenerateOptions) {
 }
 
 fn measure(file: cli.FileOrDash) -> Usage {
-  var heaps = Replay()
-  reader = read_trace(file, event => heaps.apply(event))
+  var reader = trace.Reader(), heaps = Replay()
+  read_trace(file, line => if reader.read_line(line) is some(event) { heaps.apply(event) })
+  warn_of_unmatched_frees(file, reader.totals)
   heaps.usage(reader.totals)
 }
 

@@ -170,6 +170,41 @@ test "other addresses and labels give the very same model" (steps: List<Step>) w
   })
 }
 
+// Gives a trace new addresses and labels. An address is used again as soon as it's free, or never.
+fn renamed(text: Str, seed: u64, reuses_addresses: Bool) -> Text {
+  var rng = random.new(seed), live = Map<Text, u64>(), spare = List<u64>(), renamed_text = ""
+  for line in text.lines() {
+    match line.words().list() {
+      ["a", name, size] => {
+        address = spare.pop() else rng.next()
+        live[name] = address
+        renamed_text.add("a 0x{address.hex(1)} {size} {rng.below(5000)} site_{rng.next()}\n")
+      }
+      ["f", name] => {
+        address = live.swap_remove(name) else panic("it's live")
+        if reuses_addresses { spare.push(address) }
+        renamed_text.add("f\t{address} site_{rng.below(3)}\n# {address}\n")
+      }
+      else => panic("a made-up trace has only these")
+    }
+  }
+
+  renamed_text
+}
+
+test "a trace with phases, large groups and survivors keeps its model when it's renamed"
+    with scenarios {
+  set_time_limit(120s)
+  original = workloads.three_phases()
+  with_tool(() => {
+    learned = run_command("learn -", input: original)
+    expect model.decode(learned.stdout).phases.size == 3
+    expect learned.stdout.contains("mass_death") and learned.stdout.contains("survive")
+    expect run_command("learn -", input: renamed(original, 1, true)) == learned
+    expect run_command("learn -", input: renamed(original, 2, false)) == learned
+  })
+}
+
 fn size_allocated_by(line: Str) -> Int? {
   ["a", _, size, ..] = line.words().list() else return none
   size.to_int()

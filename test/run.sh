@@ -25,6 +25,10 @@ if grep -E '0x|7f3a|config|request|cache|report' model; then
   exit 1
 fi
 
+# With other addresses, in the opposite order, and other labels, the model is the same.
+awk '$1 == "a" { name[$2] = 9000000 - NR; print "a", name[$2], $3, NR } $1 == "f" { print "f", name[$2] }' \
+  original | "$PROGRAM" learn - | cmp - model
+
 expect_exit 0 "$PROGRAM" generate model --seed 7 -o imitation
 expect_exit 0 "$PROGRAM" generate model --seed 7
 cmp imitation out
