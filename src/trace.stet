@@ -7,6 +7,8 @@
 // so they can't reach a model or a message.
 must only panic explicitly
 
+part trace_meaning
+
 // No block is larger than a 48-bit address space, and no heap than a 56-bit one.
 pub const max_block_size = 1 << 48
 const max_live_bytes = 1 << 56
@@ -39,11 +41,18 @@ pub type Reader {
   live_bytes: LiveBytes = 0,
   pub readonly totals: Totals = Totals {},
 }
+  // No two live blocks have the same birth.
+  claim every _, block in @live { block.birth < @totals.allocations }
+  claim every address, block in @live {
+    every other_address, other in @live { address == other_address or block.birth != other.birth }
+  }
 
 pub fn Reader.new() -> Reader { Reader {} }
 
 // Returns none for a blank line, a comment or a free that matches no live block.
 pub fn Reader.read_line(edit self, line: [u8]) -> Event? fails Problem {
+  claim if succeeds { @follows(old self, line) }
+
   (kind, after_kind) = first_field(line)
   if kind.is_empty() or kind[0] == '#' { return none }
   if kind is not ['a'] | ['f'] { fail :unknown_event }
@@ -100,6 +109,8 @@ const blank = ascii_set(" \t")
 
 // Returns the first field of the text, and all that follows it.
 fn first_field(text: [u8]) -> ([u8], [u8]) {
+  claim result == split_field(text)
+
   rest = text[text.skip(0, blank)..]
   end = rest.find_in(blank) else rest.size
   (rest[..end], rest[end..])

@@ -1,4 +1,6 @@
 // Turns a trace's lines into the text of its model.
+part privacy
+
 import ../model
 import ../trace { Reader }
 import ./condense
