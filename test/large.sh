@@ -6,6 +6,12 @@ awk -v allocations=2000000 -f "$(dirname "$0")/../examples/server.awk" | "$PROGR
 test "$(wc -c < model)" -lt 100000
 test "$(grep -c start model)" = 3
 
+# An irregular trace's model is larger, but it stays under the same limit at ten times the length.
+for allocations in 200000 2000000; do
+  awk -v allocations=$allocations -f "$(dirname "$0")/../examples/varied.awk" | "$PROGRAM" learn - -o varied
+  test "$(wc -c < varied)" -lt 600000
+done
+
 "$PROGRAM" generate model --allocations 3000000 | awk '
   $1 == "a" && !($2 in live) { live[$2]; allocations++; next }
   $1 == "f" && ($2 in live) { delete live[$2]; next }
