@@ -33,7 +33,11 @@ pub fn Cell.blocks(self) -> F64 { @births.weight }
 pub fn Cell.size_grade(self) -> Int { grade(max(@sizes.low - 1, 0), 2) }
 
 // There are two grades to each doubling.
-pub fn Cell.lifetime_grade(self) -> Int { grade(@lifetimes.low, 1) }
+pub fn Cell.lifetime_grade(self) -> Int {
+  claim 0 <= result <= 96
+
+  grade(@lifetimes.low, 1)
+}
 
 pub fn Cell.group_grade(self) -> Int { @group_sizes.low.bit_width() }
 

@@ -2,11 +2,13 @@
 //
 // Within a cohort, the generator draws births, sizes and lifetimes independently. So how they
 // depend on each other is kept only by the way that the blocks are divided into cohorts.
+part bounds
+
 import ../model { Cohort, Expiry, Family, Fate, Model, Phase }
 import ./cells { Cell, Windows, size_tier }
 import ./families { Families, GroupCounts }
 import ./phases
-import ./survey { Findings }
+import ./survey { Findings, MassDeath }
 import ./tally { Bins }
 
 // At most this many cohorts have a narrow range of lifetimes or deaths, and each has to account for
@@ -31,19 +33,26 @@ type Ending =
 pub fn condense(found: Findings) -> Model uses nothing {
   require found.allocations >= 1
 
+  // No limit depends on the trace's length.
+  claim result.phases.size <= 12
+  claim every phase in result.phases { is_bounded(phase) }
+
   outline = Outline(found)
   drafts = draft_cohorts(found, outline)
   Model {
     phases: List.filled_by(outline.starts.size, phase => Phase {
       start: outline.starts[phase],
       families: describe_families(found, outline, phase),
-      cohorts: drafts.filter_map((key, draft) => if key.phase == phase {
-        draft.cohort(key)
-      } else {
-        none
-      }),
+      cohorts: describe_cohorts(drafts, phase),
     }),
   }
+}
+
+fn describe_cohorts(drafts: Map<CohortKey, Draft>, phase: Int) -> List<Cohort> {
+  claim result.size == drafts.keys().count(key => key.phase == phase)
+  claim every cohort in result { has_few_bins(cohort) }
+
+  drafts.keys().filter(key => key.phase == phase).map(key => drafts[key].cohort(key))
 }
 
 // Where each phase starts, and its families.
@@ -62,12 +71,17 @@ fn Outline.phase_of(self, cell: Cell) -> Int {
 }
 
 fn Outline.key(self, cell: Cell, ending: Ending) -> CohortKey {
+  claim result.ending == ending and 0 <= result.size_tier < 15
+  claim if result.family is some(family) { family < 64 and ending is not :survive | :mass_death(_) }
+
   phase = @phase_of(cell)
   family = if ending is :survive | :mass_death(_) { none } else { @families[phase].find(cell) }
   CohortKey { phase, ending, family, size_tier: size_tier(cell.sizes.mean()) }
 }
 
 fn describe_families(found: Findings, outline: Outline, phase: Int) -> List<Family> {
+  claim result.size <= 64 and every family in result { family.group_sizes.size <= 8 }
+
   var sizes = List.filled(outline.families[phase].count, Bins())
   for cell in found.expired {
     if outline.phase_of(cell) == phase and outline.families[phase].find(cell) is some(family) {
@@ -79,9 +93,13 @@ fn describe_families(found: Findings, outline: Outline, phase: Int) -> List<Fami
 }
 
 fn draft_cohorts(found: Findings, outline: Outline) -> Map<CohortKey, Draft> {
+  claim every phase: Int { result.keys().count(key => key.phase == phase) <= 13_810 }
+
   detailed = choose_detailed(found, outline)
   var drafts = Map<CohortKey, Draft>()
   for cell in found.expired {
+    invariant every key, _ in drafts { is_possible(key, detailed.keys(), found.mass_deaths) }
+
     var key = outline.key(cell, expiry_of(cell, found))
     if not detailed.has(key) {
       key.ending = :pooled(cell.lifetime_grade() / pooled_lifetime_grades)
@@ -91,13 +109,28 @@ fn draft_cohorts(found: Findings, outline: Outline) -> Map<CohortKey, Draft> {
   }
 
   for death in found.mass_deaths {
+    invariant every key, _ in drafts { is_possible(key, detailed.keys(), found.mass_deaths) }
+
     for cell in death.cells {
+      invariant every key, _ in drafts { is_possible(key, detailed.keys(), found.mass_deaths) }
+
       add_to_draft(edit drafts, outline.key(cell, :mass_death(death.moment)), cell, found.windows)
     }
   }
 
   for cell in found.survivors {
+    invariant every key, _ in drafts { is_possible(key, detailed.keys(), found.mass_deaths) }
+
     add_to_draft(edit drafts, outline.key(cell, :survive), cell, found.windows)
+  }
+
+  prove every phase: Int { drafts.keys().count(key => key.phase == phase) <= 13_810 } by {
+    few_are_possible(
+      drafts.keys().filter(key => key.phase == phase),
+      phase,
+      detailed.keys(),
+      found.mass_deaths,
+    )
   }
 
   drafts
@@ -109,6 +142,8 @@ fn expiry_of(cell: Cell, found: Findings) -> Ending {
 }
 
 fn choose_detailed(found: Findings, outline: Outline) -> Set<CohortKey> {
+  claim result.size <= max_detailed_cohorts
+
   var totals = Map<CohortKey, Cell>()
   for cell in found.expired {
     key = outline.key(cell, expiry_of(cell, found))
@@ -152,6 +187,8 @@ fn add_to_draft(edit drafts: Map<CohortKey, Draft>, key: CohortKey, cell: Cell, 
 }
 
 fn Draft.cohort(self, key: CohortKey) -> Cohort {
+  claim has_few_bins(result)
+
   Cohort {
     births: @births.summary(max_other_bins),
     runs: max(@runs, 1),  // Its only run may have begun in another cohort.

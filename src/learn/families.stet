@@ -24,10 +24,16 @@ pub type Families {
   pub readonly count: Size = 0,
   by_grade: [Size?; grade_count] = [none; grade_count],
 }
+  claim @count <= grade_count
+  claim every family in @by_grade {
+    if family is some(at) { at < @count }
+  }
 
 pub fn Families.new(counts: GroupCounts) -> Families {
   var unclaimed = counts.blocks, families = Families {}
   while unclaimed.find_max_by(blocks => blocks) is some(summit) and unclaimed[summit] > 0.0 {
+    invariant families.count + unclaimed.count(blocks => blocks > 0.0) <= grade_count
+
     for grade in descend(unclaimed, summit, -1)..=descend(unclaimed, summit, 1) {
       families.by_grade[grade] = families.count
       unclaimed[grade] = 0.0

@@ -16,6 +16,8 @@ type Stretch { start: Int, length: Int, mix: List<F64> }
 
 // Returns the time at which each phase starts.
 pub fn find_starts(found: Findings) -> List<Int> {
+  claim result.size <= max_phases
+
   var stretches = one_for_each_window(found)
   while next_merge(stretches, min_phase_windows * found.windows.width()) is some(at) {
     later = stretches.remove(at + 1)
@@ -54,6 +56,8 @@ fn kind_of(cell: Cell, windows: Windows) -> (Int, Int) {
 
 // Returns the position of the stretch that should absorb the one after it.
 fn next_merge(stretches: [Stretch], min_length: Int) -> Int? {
+  claim if result is none { stretches.size <= max_phases }
+
   var allowed = List<Int>()
   for at in 0..stretches.size - 1 {
     (first, second) = (stretches[at], stretches[at + 1])

@@ -20,7 +20,7 @@ pub data Findings {
   expired: List<Cell>,
   mass_deaths: List<MassDeath>,
   survivors: List<Cell>,  // These are counted as if they died at the end.
-}
+} where mass_deaths.size <= max_mass_deaths
 
 pub fn Findings.each_cell(self, visit: fn(Cell)) {
   for cell in @expired { visit(cell) }

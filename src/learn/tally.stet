@@ -41,16 +41,23 @@ pub fn Bins.add(edit self, values: Tally, key: Int, subkey: Int = 0) {
   }
 }
 
-pub fn Bins.summary(self, max_bins: Int) -> Histogram { summarize(@tallies.values(), max_bins) }
+pub fn Bins.summary(self, max_bins: Int) -> Histogram {
+  claim result.size <= max(max_bins, 1)
+
+  summarize(@tallies.values(), max_bins)
+}
 
 // Merges neighbors until there are at most `max_bins`, each time choosing the pair whose merge
 // changes the distribution least. So common values keep bins of their own, and gaps stay empty.
 fn summarize(take tallies: List<Tally>, max_bins: Int) -> Histogram {
   require not tallies.is_empty()
+  claim result.size <= max(max_bins, 1)
 
   tallies.sort_by_int(tally => tally.mean())
   var errors = List.filled_by(tallies.size - 1, at => merge_error(tallies[at], tallies[at + 1]))
   while errors.find_min_by(error => error) is some(at) {
+    invariant errors.size == tallies.size - 1
+
     merged = tallies[at].plus(tallies[at + 1])
     if tallies.size <= max_bins and errors[at] > negligible_share * merged.weight { break }
 
