@@ -93,10 +93,6 @@ fn judge(unit: Unit, original: Fraction, imitation: Fraction, tolerance: Toleran
   claim result.is_mismatch == not agree_within(unit, original, imitation, tolerance.units)
 
   least = difference(unit, original, imitation)
-  proof if least is some(found) {
-    wider_agrees(unit, original, imitation, found, tolerance.units)
-    wider_agrees(unit, original, imitation, tolerance.units, found - 1)
-  }
 
   is_close = least is some(found) and found <= tolerance.units
   Measure { unit, original, imitation, is_mismatch: not is_close }
@@ -159,12 +155,6 @@ pub spec fn agree_within(
   (real, copied) = (original.total * imitation.count, imitation.total * original.count)
   allowed = hundredths * if unit is :bytes { real } else { original.count * imitation.count }
   real * 10_000 - allowed <= copied * 10_000 <= real * 10_000 + allowed
-}
-
-proof fn wider_agrees(unit: Unit, original: Fraction, imitation: Fraction, narrow: Int, wide: Int) {
-  claim if narrow <= wide and agree_within(unit, original, imitation, narrow) {
-    agree_within(unit, original, imitation, wide)
-  }
 }
 
 spec fn bytes_agree(original: Fraction, imitation: Fraction, tolerance: Tolerance) -> Bool {

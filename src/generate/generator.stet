@@ -23,16 +23,12 @@ pub fn generate<E>(recipe: Model, seed: u64, allocations: Size, write: fn([u8]) 
   full_length = recipe.allocations()
   for start in 0..allocations by full_length {
     invariant out.flushed == sent()
-    invariant every id: Int { count_id(survivors, id) <= out.live(id) }
 
     out.free_all(survivors)
 
     scale = Scale { length: min(allocations - start, full_length), full_length }
     var round = Round(recipe, scale, random.stream(seed, start / full_length))
     while round.step(edit out) {
-      invariant out.flushed == sent()
-      invariant every id: Int { round.holds(id) <= out.live(id) }
-
       if out.pending.size >= flush_bytes { out.flush(write) }
     }
 
@@ -41,6 +37,8 @@ pub fn generate<E>(recipe: Model, seed: u64, allocations: Size, write: fn([u8]) 
 
   if out.allocations != allocations { panic("the cohorts' shares add up to the whole") }
   out.flush(write)
+
+  // The writer's lines are valid, and by now all of their text has been passed on.
   prove lines.describes(lines.Script { lines: out.lines }, sent(), allocations)
 }
 
@@ -184,11 +182,6 @@ fn free_due_groups(edit families: [GroupQueue], edit rng: Rng, edit out: Writer)
   }
 
   for edit family in families {
-    invariant every id: Int {
-      out.live(id) - families_hold(families, id)
-        == (old out).live(id) - families_hold(old families, id)
-    }
-
     if family.is_due(out.allocations) { family.free_group(edit rng, edit out) }
   }
 }
@@ -202,11 +195,7 @@ fn Round.finish(take self, edit out: Writer) -> List<LiveBlock> {
   for edit family in @families {
     invariant every id: Int { @holds(id) <= out.live(id) }
 
-    while family.is_due(Int.max_value()) {
-      invariant every id: Int { @holds(id) <= out.live(id) }
-
-      family.free_group(edit @rng, edit out)
-    }
+    while family.is_due(Int.max_value()) { family.free_group(edit @rng, edit out) }
   }
 
   held_by(take @players)
@@ -216,13 +205,7 @@ fn held_by(take players: List<Player>) -> List<LiveBlock> {
   claim every id: Int { count_id(result, id) == players_hold(players, id) }
 
   var blocks = List<LiveBlock>()
-  for at, player in take players {
-    invariant every id: Int {
-      count_id(blocks, id) == players_hold((old players)[..at], id)
-    }
-
-    blocks.append(take player.held)
-  }
+  for player in take players { blocks.append(take player.held) }
 
   blocks
 }

@@ -98,8 +98,6 @@ fn draft_cohorts(found: Findings, outline: Outline) -> Map<CohortKey, Draft> {
   detailed = choose_detailed(found, outline)
   var drafts = Map<CohortKey, Draft>()
   for cell in found.expired {
-    invariant every key, _ in drafts { is_possible(key, detailed.keys(), found.mass_deaths) }
-
     var key = outline.key(cell, expiry_of(cell, found))
     if not detailed.has(key) {
       key.ending = :pooled(cell.lifetime_grade() / pooled_lifetime_grades)
@@ -109,11 +107,7 @@ fn draft_cohorts(found: Findings, outline: Outline) -> Map<CohortKey, Draft> {
   }
 
   for death in found.mass_deaths {
-    invariant every key, _ in drafts { is_possible(key, detailed.keys(), found.mass_deaths) }
-
     for cell in death.cells {
-      invariant every key, _ in drafts { is_possible(key, detailed.keys(), found.mass_deaths) }
-
       add_to_draft(edit drafts, outline.key(cell, :mass_death(death.moment)), cell, found.windows)
     }
   }

@@ -56,8 +56,6 @@ fn summarize(take tallies: List<Tally>, max_bins: Int) -> Histogram {
   tallies.sort_by_int(tally => tally.mean())
   var errors = List.filled_by(tallies.size - 1, at => merge_error(tallies[at], tallies[at + 1]))
   while errors.find_min_by(error => error) is some(at) {
-    invariant errors.size == tallies.size - 1
-
     merged = tallies[at].plus(tallies[at + 1])
     if tallies.size <= max_bins and errors[at] > negligible_share * merged.weight { break }
 
