@@ -4,6 +4,8 @@
 - **What does the company's trace look like?** The spec gives no format, so the program reads a plain text one (see README.md), with no threads and no timestamps. Time is counted in allocations.
 - **What should a workload of another length keep?** A longer one repeats the phases, and a shorter one shrinks them all. Stretching them would have raised the peak above the original's.
 - **Are sizes and timings private too?** The spec names only addresses and labels. A model can show the exact size and time of a single block.
+- **How small is a small model?** The spec gives no size. The most irregular traces tried gave about 520 KB, but nothing caps the bytes, and rule 6 allows far more. A cap would have to merge cohorts, which costs accuracy.
+- **Should the size-class heap choose its slab as jemalloc does?** It takes the one that opened last (see below), where jemalloc prefers the oldest and lowest. Changing that would change the size-class measures.
 
 ## Rules that must always hold
 1. Every generated free matches one earlier allocation that is still live.
@@ -11,7 +13,7 @@
 3. The same model and seed give the same trace.
 4. Any measure outside the chosen tolerance is reported as a mismatch, and no other is.
 5. A workload has exactly as many allocations as were asked for.
-6. The trace is read once, and is never held in memory. The model stays small however long the trace is.
+6. The trace is read once, and is never held in memory. `learn` keeps the live blocks and a count for each kind of block, and nothing for each allocation. However long the trace is, the model has at most 12 phases, of at most 13,810 cohorts each.
 7. A simulated heap never gives the same bytes to two live blocks, and never loses any.
 
 ## Other rules
@@ -25,6 +27,7 @@
 - A slab has the fewest pages that its slots fill exactly, and is given back as soon as it's empty.
 - Each class lists its slabs that have a free slot, and a block takes the lowest free slot of the last. A slab joins the end of the list when it's made, or when it stops being full. When one is given back, the last takes its place.
 - A trace is refused if a block is over 2^48 bytes, or if over 2^56 are live. `learn` also refuses one with no allocations.
+- A heap's peak use can be over 2^56 bytes, since it includes padding and holes.
 - A message about a bad line gives its number, and never its text.
 - Means and shares are judged exactly, and rounded only to be shown: a mean up to a whole byte, a share to the nearest 0.01%, and a difference up to the next 0.01%. So two figures can look equal and still be a mismatch.
 - A difference that equals the tolerance is allowed. If only the original has 0 bytes for a measure, that's a mismatch at any tolerance.

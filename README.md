@@ -48,14 +48,20 @@ On a 740 MB trace of 30 million allocations, `learn` took 7 seconds and 90 MB, a
 
 ## What's proved, and what's tested
 Proved, for calls that return:
-- Given two replays' measures, each is marked as a mismatch exactly when it's outside the tolerance, and the verdict is a match exactly when none is. Taking the measures and printing them are only tested.
-- The trace writer gives each block a new id, and writes a free with its block's id. The compiler checks that each free uses up a token that only an allocation makes, so a generated free matches one earlier live allocation. That the generator uses one writer, and passes on all of its text, is only tested.
+- **A model has nothing of the addresses or labels.** Take two traces that allocate the same sizes and free the same blocks, line for line. Whatever their addresses, labels and comments, they give the same model byte for byte, or are refused at the same line for the same reason. The proof runs from the lines to the model's text. Reading a number's digits, splitting the file into lines, saving the text and wording the messages are only tested.
+- **Every generated free matches one earlier allocation that's still live,** in the whole text that the generator passes on, for any model, seed and length. Allocations are numbered 1, 2, 3 and so on. The call that hands each piece to the file or standard output is only tested, and so is that every block but the survivors gets freed.
+- **A measure is a mismatch exactly when it's outside the tolerance,** with nothing rounded first. Given the two replays' measures, each row has its own name, figures, difference and verdict. A "holes under" row shows a power of two at which the traces differ most. The last line starts with `match` and the exit code is 0 exactly when no measure is outside, and otherwise they're `MISMATCH` and 1. A failure exits with 2. Taking the measures, lining up the columns, the end of the last line and `replay`'s table are only tested.
+- **A model's size has a limit that doesn't depend on the trace's length.** It has at most 12 phases, each with at most 64 families and 13,810 cohorts. A cohort's sizes have at most 16 bins, and other histograms have 8. The limit on cohorts is far above what traces reach, so the sizes in bytes below say more.
+
+Checked on every run:
+- A workload has exactly as many allocations as were asked for.
+- There are at most 64 mass deaths, which the limit on cohorts relies on.
 
 Only tested:
-- Changing a trace's addresses and labels leaves its model the same, byte for byte. (The events that a model is learned from have no field for either.)
 - The same model and seed give the same trace. (The compiler checks that the generator can't reach a clock, a file or outside randomness.)
 - Imitations resemble their originals, and phases are found where they are.
-- The first-fit heap agrees with a plain version. In the size-class heap, blocks don't overlap and no bytes are lost.
-- A long trace can be piped in, and gives a small model. Memory was measured by hand.
+- Both heaps give the same addresses as plain versions, and a replay has all the same measures. Blocks don't overlap, and no bytes are lost.
+- A long trace can be piped in. The model of examples/server.awk is under 100 KB. That of examples/varied.awk, which is made to be irregular, is under 600 KB at 200,000 allocations and at 2 million.
+- Once a steady trace has settled, learning more of its lines allocates nothing.
 
-Checked on every run: a workload has exactly as many allocations as were asked for.
+Measured by hand, and neither proved nor tested: the memory of a whole command. `learn` took 13 MB on a steady trace, at 1 million allocations and at 64 million. On examples/varied.awk it took 135 MB at 1 million, 250 MB at 4 million and 340 MB at 16 million, as it met more kinds of block.

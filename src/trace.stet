@@ -4,7 +4,7 @@
 //   f ADDRESS [LABEL]
 //
 // This is the only module that parses addresses and labels. Its events and failures carry neither,
-// so they can't reach a model or a message.
+// so they can't reach a model or a message. learn/privacy.stet has the proof.
 must only panic explicitly
 
 part trace_meaning
