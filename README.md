@@ -50,7 +50,7 @@ On a 740 MB trace of 30 million allocations, `learn` took 7 seconds and 90 MB, a
 Proved, for calls that return:
 - **A model has nothing of the addresses or labels.** Take two traces that allocate the same sizes and free the same blocks, line for line. Whatever their addresses, labels and comments, they give the same model byte for byte, or are refused at the same line for the same reason. The proof runs from the lines to the model's text. Reading a number's digits, splitting the file into lines, saving the text and wording the messages are only tested.
 - **Every generated free matches one earlier allocation that's still live,** in the whole text that the generator passes on, for any model, seed and length. Allocations are numbered 1, 2, 3 and so on. The call that hands each piece to the file or standard output is only tested, and so is that every block but the survivors gets freed.
-- **A measure is a mismatch exactly when it's outside the tolerance,** with nothing rounded first. Given the two replays' measures, each row has its own name, figures, difference and verdict. A "holes under" row shows a power of two at which the traces differ most. The last line starts with `match` and the exit code is 0 exactly when no measure is outside, and otherwise they're `MISMATCH` and 1. A failure exits with 2. Taking the measures, lining up the columns, the end of the last line and `replay`'s table are only tested.
+- **A measure is a mismatch exactly when it's outside the tolerance,** with nothing rounded first. Given the two replays' measures, each row has its own name, figures, difference and verdict. A "holes under" row shows a power of two at which the traces differ most. The last line starts with `match` and the exit code is 0 exactly when no measure is outside, and otherwise they're `MISMATCH` and 1. A failure exits with 2. Reading the command line, taking the measures, lining up the columns, the end of the last line and `replay`'s table are only tested.
 - **A model's size has a limit that doesn't depend on the trace's length.** It has at most 12 phases, each with at most 64 families and 13,810 cohorts. A cohort's sizes have at most 16 bins, and other histograms have 8. The limit on cohorts is far above what traces reach, so the sizes in bytes below say more.
 
 Checked on every run:
