@@ -38,6 +38,10 @@ expect_text out 'match: every measure is within 10%'
 expect_exit 1 "$PROGRAM" compare original imitation --tolerance 0.1
 expect_text out MISMATCH
 
+cp original input
+expect_exit 2 "$PROGRAM" learn - -o input < input
+cmp original input
+
 expect_exit 2 "$PROGRAM" replay missing
 expect_text err 'no such file or folder'
 
