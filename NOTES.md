@@ -31,4 +31,4 @@
 - A message about a bad line gives its number, and never its text.
 - Means and shares are judged exactly, and rounded only to be shown: a mean up to a whole byte, a share to the nearest 0.01%, and a difference up to the next 0.01%. So two figures can look equal and still be a mismatch.
 - A difference that equals the tolerance is allowed. If only the original has 0 bytes for a measure, that's a mismatch at any tolerance.
-- `--out` replaces its file all at once or not at all, and refuses the file that's named as the input.
+- `--out` replaces its file all at once or not at all, and refuses the input's file, whether that's named or redirected by `<`. It can't tell which file is behind a pipe.

@@ -82,8 +82,11 @@ fn read_model(file: cli.FileOrDash) -> Model {
   model.decode(bytes) catch reason { fail BadModel { file: file.text(), reason } }
 }
 
+// Standard input can be the output's file too, as in `learn - -o trace < trace`. A terminal or a
+// socket may be both, since writing to it loses nothing.
 fn refuse_to_overwrite(input: Path?, output: Path?) {
-  if input is some(source) and output is some(target) and io.is_same_file(source, target) {
+  target = output else return
+  if io.stat(target)?.kind == :file and io.is_same_file(input else "/dev/stdin", target) {
     fail error.other("the output would overwrite the input")
   }
 }

@@ -36,3 +36,7 @@ for command in learn generate; do
   cat file | "$PROGRAM" $command - -o other
   cmp other expected
 done
+
+# A device isn't overwritten, so it may be both.
+"$PROGRAM" learn - -o /dev/null < /dev/null 2> err || true
+grep -q 'no allocations' err || fail 'a device was refused'
