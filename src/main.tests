@@ -257,6 +257,14 @@ test "an imitation has the holes that come from chance clusters of large blocks"
   })
 }
 
+test "an old table is dropped partway through loading the new one, as it was" with scenarios {
+  original = workloads.reloaded_table()
+  with_tool(() => {
+    write_file("imitation", imitate(original, "-s {each(1..=3)}"))
+    expect run_command("compare - imitation -t 1", input: original).exit_code == 0
+  })
+}
+
 test "sizes, lifetimes, group deaths and phases are similar at any length" with scenarios {
   set_time_limit(120s)
   (length, rounds) = each((10_000, 1), (20_000, 1), (40_000, 2))

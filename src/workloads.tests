@@ -26,6 +26,18 @@ pub fn message_queue() -> Text {
   program.text
 }
 
+// Loads a table, and drops it when its replacement is half loaded.
+pub fn reloaded_table() -> Text {
+  var program = Program { rng: random.new(1) }
+  entries = List.filled_by(2000, _ => program.allocate(64))
+  for at in 0..2000 {
+    if at == 1000 { program.free(entries) }
+    _ = program.allocate(64)
+  }
+
+  program.text
+}
+
 // The first fifth loads a table. The next two churn through buffers, and then drop the table. The
 // last two serve requests, which each free their blocks at once, and leak a little.
 pub fn three_phases() -> Text {
