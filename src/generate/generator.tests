@@ -77,6 +77,58 @@ test "a mass death happens at its moment, and survivors last until the next roun
   expect moments == [moments[0]; 3] and 9 <= moments[0] <= 13
 }
 
+type FewRuns = Int where 1 <= it <= 16
+
+// Blocks that are born one after another, in some number of runs, and that all die `delay` after
+// the last is born. The model says so as a mass death, or else as an expiry.
+data Table { half_length: u8, runs: FewRuns, delay: u8, is_mass_death: Bool }
+
+// Loads the tables in turn, and then one that survives them all. Each block's size is its death.
+fn loading(tables: [Table]) -> Model {
+  var cohorts = List<Cohort>(), now = 0
+  for loaded in tables {
+    births = evenly(now, loaded.half_length)
+    now += births.count
+    death = now + loaded.delay
+    expiry = Expiry { due: :during(always_is(death)), family: none }
+    cohorts.push(
+      if loaded.is_mass_death {
+        Cohort {
+          births: [births],
+          runs: loaded.runs.pow(2),
+          sizes: always_is(death),
+          fate: :mass_death(death),
+        }
+      } else {
+        Cohort {
+          births: [births],
+          runs: loaded.runs,
+          sizes: always_is(death),
+          fate: :expire(expiry),
+        }
+      }
+    )
+  }
+
+  cohorts.push(Cohort { births: [evenly(now, 128)], runs: 1, sizes: always_is(0), fate: :survive })
+  Model { phases: [Phase { start: 0, families: [], cohorts }] }
+}
+
+// One birth at each time. Only an odd number of them has a whole mean.
+fn evenly(low: Int, half_length: Int) -> Bin {
+  Bin { low, mean: low + half_length, high: low + 2 * half_length, count: 2 * half_length + 1 }
+}
+
+test "a block dies at the moment that the model gives, whatever is being born" (
+  tables: List<Table>,
+  seed: u64,
+) {
+  recipe = loading(tables)
+  for life in audit.lives(generated(recipe, seed, recipe.allocations())) {
+    expect (life.death else 0) == life.size
+  }
+}
+
 test "a shorter workload keeps short lifetimes, and shrinks long ones" {
   expect audit.lives(generated(steady(5), 1, 200))[0].death == 5
   expect audit.lives(generated(steady(500), 1, 200))[0].death == 100
