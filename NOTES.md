@@ -21,7 +21,8 @@
 - A shortened round keeps lifetimes of up to a sixteenth of its length. Longer ones shrink with it, so its peak can be lower.
 - A generated trace's addresses are 1, 2, 3 and so on, and none is used twice.
 - Fewer than four blocks that die together aren't modeled as a group, unless they were born together or are a mass death.
-- Up to 64 groups are mass deaths, which keep their exact moments. Each frees at least 1% of the peak, and twice the bytes of the 65th largest group.
+- Up to 64 groups are mass deaths, whose exact moments are in the model. Each frees at least 1% of the peak, and twice the bytes of the 65th largest group.
+- In a workload, a mass death comes when each cohort has had the births that its histogram puts before that moment. So the moment is as exact as those histograms are.
 - A phase is at least 1/64 of the trace, and starts on a grid of at most 128 equal windows.
 - A block of 0 bytes is allowed, and takes 16 in each heap. Blocks have no headers.
 - A slab has the fewest pages that its slots fill exactly, and is given back as soon as it's empty.

@@ -10,15 +10,15 @@ Condenses a private allocation trace into a small model, and generates new trace
 
 ```
 measure                        original  imitation  difference
-peak live bytes               3,859,491  3,962,274       2.67%  ok
-first-fit peak use            4,265,856  4,374,272       2.55%  ok
-first-fit bytes in holes        149,438    154,878       3.65%  ok
-first-fit mean hole size            237        234       0.99%  ok
-first-fit holes under 32 B       17.44%     16.37%       1.07%  ok
-size-class peak use           4,747,264  4,812,800       1.39%  ok
-size-class bytes in holes       361,843    359,254       0.72%  ok
-size-class mean hole size           253        249       1.57%  ok
-size-class holes under 128 B     67.91%     69.81%       1.90%  ok
+peak live bytes               3,859,491  3,965,936       2.76%  ok
+first-fit peak use            4,265,856  4,365,952       2.35%  ok
+first-fit bytes in holes        149,438    157,653       5.50%  ok
+first-fit mean hole size            237        240       1.25%  ok
+first-fit holes under 32 B       17.44%     16.25%       1.20%  ok
+size-class peak use           4,747,264  4,825,088       1.64%  ok
+size-class bytes in holes       361,843    389,191       7.56%  ok
+size-class mean hole size           253        269       6.13%  ok
+size-class holes under 128 B     67.91%     69.57%       1.66%  ok
 
 match: every measure is within 10%
 ```

@@ -64,6 +64,8 @@ pub type Histogram = List<Bin> where 1 <= it.size <= max_bins
 
 pub fn total(bins: [Bin]) -> Int { bins.sum(bin => bin.count) }
 
+pub fn count_below(bins: [Bin], value: Int) -> F64 { bins.sum(bin => bin.count_below(value)) }
+
 // Returns the value that has `rank` values before it.
 pub fn value_at_rank(bins: Histogram, rank: F64) -> Value {
   var left = rank

@@ -46,6 +46,18 @@ pub Model is Json { is_saved = true }
 
 pub fn Model.allocations(self) -> Count { Int(count_blocks(@phases)) }
 
+// Returns their moments, in order.
+pub fn Model.mass_deaths(self) -> List<Int> {
+  var moments = Set<Int>()
+  for phase in @phases {
+    for cohort in phase.cohorts {
+      if cohort.fate is :mass_death(moment) { moments.add(moment) }
+    }
+  }
+
+  moments.keys().sorted()
+}
+
 pub fn Cohort.blocks(self) -> Int { histogram.total(@births) }
 
 pub fn Cohort.family(self) -> Size? {

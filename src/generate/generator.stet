@@ -96,6 +96,7 @@ fn Round.new(recipe: Model, scale: Scale, take rng: Rng) -> Round {
   claim every id: Int { result.holds(id) == 0 }
 
   var round = Round { scale, rng }, blocks_before = 0
+  mass_deaths = recipe.mass_deaths()
   for phase in recipe.phases {
     first_family = round.families.size
     for family in phase.families { round.families.push(GroupQueue(family.group_sizes)) }
@@ -108,7 +109,7 @@ fn Round.new(recipe: Model, scale: Scale, take rng: Rng) -> Round {
 
       family: Size? = if cohort.family() is some(at) { first_family + at } else { none }
       if family is some(at) { round.families[at].enroll(count) }
-      round.players.push(Player { source: Source(cohort, count), family })
+      round.players.push(Player { source: Source(cohort, count, mass_deaths), family })
       round.schedule(round.players.size - 1)
     }
   }
@@ -121,7 +122,7 @@ fn Round.schedule(edit self, player: Size) {
 
   edit cohort = @players[player].source
   if cohort.next_run(edit @rng) is some(run) {
-    @agenda.push(Turn { time: run.start, action: :allocate(run.length), player }, is_earlier)
+    @agenda.push(Turn { time: run.middle, action: :allocate(run.length), player }, is_earlier)
   } else if cohort.ending is :mass_death(moment) {
     @agenda.push(Turn { time: moment, action: :free_held, player }, is_earlier)
   }
@@ -136,7 +137,7 @@ fn Round.step(edit self, edit out: Writer) -> Bool {
   match turn.action {
     :free_held => out.free_all(replace(edit @players[turn.player].held, []))
     :allocate(length) => {
-      @allocate_run(turn.player, Run { start: turn.time, length }, edit out)
+      @allocate_run(turn.player, Run { middle: turn.time, length }, edit out)
       @schedule(turn.player)
     }
   }
@@ -152,7 +153,7 @@ fn Round.allocate_run(edit self, index: Size, run: Run, edit out: Writer) {
 
   edit player = @players[index]
   lifetime: Int? = if edit player.source.ending is :expire(lifetimes) {
-    @scale.shrink_lifetime(lifetimes.draw(run.start, edit @rng))
+    @scale.shrink_lifetime(lifetimes.draw(run.middle, edit @rng))
   } else {
     none
   }

@@ -12,6 +12,7 @@ pub type Source {
   pub ending: Ending,
   count: Int,
   ranks_per_block: F64,  // How many of the original's blocks each of these stands for.
+  stops: List<Int>,      // How many of these are born before each mass death, in order.
   born: Int = 0,
   runs_left: Int,
   runs_per_batch: Int,
@@ -22,14 +23,21 @@ pub type Source {
 pub type Ending = survive | mass_death(Int) | expire(Lifetimes)
 pub type Lifetimes = after(Urn) | during(Urn)
 
-// Consecutive allocations. `start` is a time in the original trace.
-pub data Run { start: Int, length: Int }
+// Consecutive allocations. `middle` is the time of the middle one in the original trace.
+pub data Run { middle: Int, length: Int }
 
-pub fn Source.new(cohort: Cohort, count: Int) -> Source {
+// `mass_deaths` has the moments of all the model's mass deaths, in order.
+pub fn Source.new(cohort: Cohort, count: Int, mass_deaths: [Int]) -> Source {
   require 1 <= count <= cohort.blocks()
 
   runs =
     cohort.runs.mul_div(count, cohort.blocks(), :ceiling) else panic("a share of the runs fits")
+  ranks_per_block = F64(cohort.blocks()) / F64(count)
+  stops = mass_deaths.map(moment => {
+    born = histogram.count_below(cohort.births, moment) / ranks_per_block
+    born.round().to_int() else panic("it's at most the count")
+  })
+
   Source {
     births: cohort.births,
     sizes: Urn(cohort.sizes),
@@ -42,7 +50,8 @@ pub fn Source.new(cohort: Cohort, count: Int) -> Source {
       }
     },
     count,
-    ranks_per_block: F64(cohort.blocks()) / F64(count),
+    ranks_per_block,
+    stops,
     runs_left: min(runs, count),
     runs_per_batch: min(runs.ceil_div(min_batches), max_runs_per_batch),
   }
@@ -54,24 +63,30 @@ pub fn Source.next_run(edit self, edit rng: Rng) -> Run? {
   @planned.pop()
 }
 
-// A batch's runs start at independent times within its share of the births. Evenly spaced runs
+// A batch's runs come at independent times within its share of the births. Evenly spaced runs
 // would lack the chance clusters that make a heap's peaks and holes, and with no batches the number
 // born so far would drift from the original's.
+//
+// A run is played all at once, so a batch ends at a mass death, even if that cuts a run in two.
 fn Source.plan_batch(edit self, edit rng: Rng) {
   first = @born
-  for _ in 0..min(@runs_per_batch, @runs_left) {
-    length = draw_run_length(@count - @born, @runs_left, edit rng)
-    @planned.push(Run { start: 0, length })
+  stop = @stops.first_where(born => born > first) else @count
+  while @born < stop and @planned.size < @runs_per_batch {
+    drawn = draw_run_length(@count - @born, @runs_left, edit rng)
+    length = min(drawn, stop - @born)
+    @planned.push(Run { middle: 0, length })
     @born += length
-    @runs_left -= 1
+    if length == drawn { @runs_left -= 1 }
   }
 
+  // Each run lies wholly within the batch.
   for edit run in @planned {
-    rank = (F64(first) + rng.float() * F64(@born - first)) * @ranks_per_block
-    run.start = histogram.value_at_rank(@births, rank)
+    places = @born - first - run.length + 1
+    rank = (F64(first + run.length / 2) + rng.float() * F64(places)) * @ranks_per_block
+    run.middle = histogram.value_at_rank(@births, rank)
   }
 
-  @planned.sort_by_int(run => -run.start)
+  @planned.sort_by_int(run => -run.middle)
 }
 
 // Returns from 1 to about twice the mean, with that mean.
