@@ -1,3 +1,5 @@
+import codec
+import sha256
 import ../audit
 import ../histogram { Bin, Histogram, Value }
 import ../model { Cohort, Expiry, Family, Fate, Phase }
@@ -62,6 +64,13 @@ test "a seed's trace stays as it is" {
     == "a 1 4096,a 2 145,a 3 113,a 4 167,a 5 24,a 6 8,f 6,a 7 24,a 8 777,a 9 24,a 10 32,"
       + "f 2,f 3,f 4,a 11 32,f 10,f 9,f 7,f 5,a 12 8,f 12,a 13 24,a 14 24,a 15 24,"
       + "f 8,f 15,f 14,f 13,f 11,a 16 8,f 16"
+}
+
+// The small model has only runs of one block, and one of those in each batch.
+test "a seed's trace stays as it is, with long runs, large batches and a shortened round" {
+  recipe = model.decode(small.replace(`[[4,9,15,8]],"runs":8`, `[[4,9,15,800]],"runs":100`))
+  expect codec.hex(sha256.sha256(generated(recipe, 7, 1000)))
+    == "97a7203a66ad1195543b4763044314afcbde9a140dac6b7acc370eb767d0ebbf"
 }
 
 test "another seed gives another trace" {
