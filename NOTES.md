@@ -1,10 +1,13 @@
 # Notes
 
 ## Open questions
-- **What does the company's trace look like?** The spec gives no format, so the program reads a plain text one (see README.md), with no threads and no timestamps. Time is counted in allocations.
+- **Should the model record that large blocks take turns?** A cohort's births come at random times, which suits blocks that cluster by chance. But a program that has one large buffer at a time gets several at once, and a peak 4 to 9 times too high. `compare` reports that. Mending it needs a new measure in the model, of how evenly blocks are born. To see it, learn and imitate the output of `awk 'BEGIN { for (r = 0; r < 200; r++) { for (i = 0; i <= 500; i++) print "a", i, i ? 32 : 1048576; for (i = 0; i <= 500; i++) print "f", i } }'`.
+- **Should `compare` refuse a trace with no allocations, as `learn` does?** It measures one as all zeros. So if a tracer wrote nothing, two empty files are a `match`, and if the command before a pipe fails, the exit code is 1 and not 2. Refusing would also rule out the workload of `-n 0`.
+- **Must a seed give the same trace in later versions too?** Rule 3 holds for one version. A model doesn't name the version that should play it, so a change to the generator has to be announced.
+- **What does the company's trace look like?** The spec gives no format, so the program reads a plain text one (see README.md), with no threads and no timestamps. Time is counted in allocations. It has no end mark either, so a trace that was cut short can't be told from a whole one.
 - **What should a workload of another length keep?** A longer one repeats the phases, and a shorter one shrinks them all. Stretching them would have raised the peak above the original's.
 - **Are sizes and timings private too?** The spec names only addresses and labels. A model can show the exact size and time of a single block.
-- **How small is a small model?** The spec gives no size. The most irregular traces tried gave about 520 KB, but nothing caps the bytes, and rule 6 allows far more. A cap would have to merge cohorts, which costs accuracy.
+- **How small is a small model?** The spec gives no size. examples/varied.awk gives about 520 KB. The most varied traces tried gave 1.2 MB with sizes up to 1 MB, and 2.6 MB with sizes up to 64 GB. Nothing caps the bytes, and rule 6 allows far more. A cap would have to merge cohorts, which costs accuracy.
 - **Should the size-class heap choose its slab as jemalloc does?** It takes the one that opened last (see below), where jemalloc prefers the oldest and lowest. Changing that would change the size-class measures.
 
 ## Rules that must always hold

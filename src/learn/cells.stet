@@ -47,8 +47,8 @@ fn grade(value: Int, fraction_bits: Int) -> Int {
   (shift << fraction_bits) + (value >> shift)
 }
 
-// Blocks of different tiers are never in one cohort. The first tier has the sizes under 512 bytes,
-// and each of the others reaches 8 times as far as the last.
+// Cells whose mean sizes are in different tiers are never in one cohort. The first tier has the
+// sizes under 512 bytes, and each of the others reaches 8 times as far as the last.
 pub fn size_tier(size: Int) -> Int { ((size >> 9).bit_width() + 2) / 3 }
 
 pub type Windows { bits: Int = 0 }
