@@ -114,6 +114,30 @@ test "compare refuses a tolerance that makes no sense, or one input for both" wi
   })
 }
 
+test "compare names the first trace that has no allocations, and gives no verdict" with scenarios {
+  with_tool(() => {
+    write_file("first.trace", "# the tracer wrote nothing\n")
+    write_file("second.trace", "")
+    expect run_command("compare first.trace second.trace")
+      == refusal("first.trace has no allocations")
+    expect run_command("compare first.trace holed") == refusal("first.trace has no allocations")
+    expect run_command("compare holed second.trace") == refusal("second.trace has no allocations")
+    expect run_command("compare holed -", input: "f 9\n")
+      == refusal("-: unmatched frees skipped: 1\nheapsynth: \"-\" has no allocations")
+  })
+}
+
+test "an empty trace can be replayed, and a block of 0 bytes can be compared" with scenarios {
+  with_tool(() => {
+    replayed = run_command("replay -", input: "")
+    expect replayed.exit_code == 0
+    expect replayed.stdout.lines().map(line => line.ends_with(" 0")) == [true; 7]
+
+    write_file("zero", "a 1 0\n")
+    expect run_command("compare zero zero").exit_code == 0
+  })
+}
+
 test "generate writes the same trace to a file or to standard output" with scenarios {
   with_tool(() => {
     printed = run_command("generate - --seed 9 -n 40", input: small).stdout
