@@ -15,6 +15,9 @@ import ./trace
 const mismatch_code: u8 = 1
 const error_code: u8 = 2
 
+// No command gives a verdict on a trace that has nothing to measure.
+claim before comparison.compare(real, copied, _) { real.allocations > 0 and copied.allocations > 0 }
+
 // Imitates a private allocation trace. For any file, - means standard input or output.
 type Command =
   // condense a trace into a model

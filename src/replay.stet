@@ -10,7 +10,13 @@ const first_fit_alignment = 16
 type HeapBytes = Int where it >= 0
 
 pub data HeapUsage { peak_bytes: HeapBytes, holes: Holes }
-pub data Usage { peak_live_bytes: Size, first_fit: HeapUsage, size_class: HeapUsage }
+
+pub data Usage {
+  allocations: Size,
+  peak_live_bytes: Size,
+  first_fit: HeapUsage,
+  size_class: HeapUsage,
+}
 
 type Placement { first_fit: Int, size_class: Place }
 
@@ -47,6 +53,7 @@ pub fn Replay.apply(edit self, event: Event) {
 
 pub fn Replay.usage(self, totals: trace.Totals) -> Usage {
   Usage {
+    allocations: totals.allocations,
     peak_live_bytes: totals.peak_live_bytes,
     first_fit: HeapUsage { peak_bytes: @first_fit.peak_bytes, holes: @first_fit_census.holes() },
     size_class: HeapUsage {

@@ -64,6 +64,7 @@ fn check_replay(steps: [Step]) {
   }
 
   expect heaps.usage(reader.totals) == Usage {
+    allocations: samples,
     peak_live_bytes: peak,
     first_fit: HeapUsage {
       peak_bytes: first_fit.peak_bytes,
