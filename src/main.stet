@@ -120,6 +120,12 @@ fn measure(file: cli.FileOrDash) -> Usage {
   heaps.usage(reader.totals)
 }
 
+type EmptyTrace { file: Text }
+
+EmptyTrace is Shown {
+  fn text(self) -> LogLine { "{@file} has no allocations" }
+}
+
 fn compare(original: cli.FileOrDash, imitation: cli.FileOrDash, tolerance: Tolerance) -> u8 {
   claim if succeeds { reports_on(original, imitation, tolerance, result) }
 
@@ -127,7 +133,12 @@ fn compare(original: cli.FileOrDash, imitation: cli.FileOrDash, tolerance: Toler
     fail error.other("only one of the traces can be standard input")
   }
 
-  compared = comparison.compare(measure(original), measure(imitation), tolerance)
+  real = measure(original)
+  if real.allocations == 0 { fail EmptyTrace { file: original.text() } }
+  copied = measure(imitation)
+  if copied.allocations == 0 { fail EmptyTrace { file: imitation.text() } }
+
+  compared = comparison.compare(real, copied, tolerance)
   io.write_stdout(report.comparison_table(compared, tolerance))
   if compared.mismatch_count() == 0 { 0 } else { mismatch_code }
 }

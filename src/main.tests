@@ -119,9 +119,9 @@ test "compare names the first trace that has no allocations, and gives no verdic
     write_file("first.trace", "# the tracer wrote nothing\n")
     write_file("second.trace", "")
     expect run_command("compare first.trace second.trace")
-      == refusal("first.trace has no allocations")
-    expect run_command("compare first.trace holed") == refusal("first.trace has no allocations")
-    expect run_command("compare holed second.trace") == refusal("second.trace has no allocations")
+      == refusal(`"first.trace" has no allocations`)
+    expect run_command("compare first.trace holed") == refusal(`"first.trace" has no allocations`)
+    expect run_command("compare holed second.trace") == refusal(`"second.trace" has no allocations`)
     expect run_command("compare holed -", input: "f 9\n")
       == refusal("-: unmatched frees skipped: 1\nheapsynth: \"-\" has no allocations")
   })
