@@ -69,6 +69,28 @@ test "a trace that can't be read is refused, without quoting it" with scenarios 
   })
 }
 
+fn bare_return_at(line: Int) -> CommandResult {
+  refusal("\"-\", line {line}: a carriage return has to be followed by a line feed")
+}
+
+test "lines can end in LF or CRLF, but not in a bare carriage return" with scenarios {
+  measures = """
+    peak live bytes               300
+    first-fit peak use            320
+    first-fit bytes in holes        0
+    first-fit mean hole size        0
+    size-class peak use        57,344
+    size-class bytes in holes  42,784
+    size-class mean hole size     135
+    """
+  with_tool(() => {
+    expect run_command("replay -", input: "# made on Windows\r\na 1 100 x\r\na 2 200\nf 1\r\n")
+      == CommandResult { stdout: "{measures}\n" }
+    expect run_command("replay -", input: "a 1 100 x\ra 2 200 y\rf 1\r") == bare_return_at(1)
+    expect run_command("learn -", input: "a 1 100\r\n# note\ra 2 200\nf 1\n") == bare_return_at(2)
+  })
+}
+
 test "compare marks each measure that's outside the tolerance" with scenarios {
   // This block fits the hole in first fit, and in the other heap it takes a slab like the freed
   // one. The mean hole sizes there are 191,072 / 1,335 and 199,360 / 1,399.
