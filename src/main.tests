@@ -91,6 +91,23 @@ test "lines can end in LF or CRLF, but not in a bare carriage return" with scena
   })
 }
 
+test "every command refuses a carriage return anywhere but before a line feed" with scenarios {
+  text = "a 1 8 x\r\n# y\n\nf 1 z"
+  at = each(0..=text.size)
+  (before, after) = (text[..at], text[at..])
+  with_tool(
+    () => for command in ["replay -", "learn -", "compare - holed", "compare holed -"] {
+      expected = if after.starts_with("\n") and not before.ends_with("\r") {
+        run_command(command, input: text)
+      } else {
+        bare_return_at(before.count("\n") + 1)
+      }
+
+      expect run_command(command, input: "{before}\r{after}") == expected
+    }
+  )
+}
+
 test "compare marks each measure that's outside the tolerance" with scenarios {
   // This block fits the hole in first fit, and in the other heap it takes a slab like the freed
   // one. The mean hole sizes there are 191,072 / 1,335 and 199,360 / 1,399.

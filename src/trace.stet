@@ -53,6 +53,9 @@ pub fn Reader.new() -> Reader { Reader {} }
 pub fn Reader.read_line(edit self, line: [u8]) -> Event? fails Problem {
   claim if succeeds { @follows(old self, line) }
 
+  // No event can hide in a label or a comment, behind what its writer took for the end of a line.
+  claim if line.has('\r') { fails }
+
   (kind, after_kind) = first_field(line)
   if kind.is_empty() or kind[0] == '#' { return none }
   if kind is not ['a'] | ['f'] { fail :unknown_event }
