@@ -30,7 +30,7 @@ match: every measure is within 10%
     a 0x7f3a0010 48 an optional label
     f 0x7f3a0010
 
-`a` allocates that many bytes, and `f` frees them. An address is a 64-bit number, in decimal or in hex after `0x`. Write a realloc as a free and an allocation. A free that matches nothing is skipped with a warning, and allocating a live address is an error. A trace has no end mark, so one that was cut short may be read as if it were whole. `learn` and `compare` refuse a trace with no allocations, and `replay` shows zeros for it.
+`a` allocates that many bytes, and `f` frees them. An address is a 64-bit number, in decimal or in hex after `0x`. Write a realloc as a free and an allocation. A free that matches nothing is skipped with a warning, and allocating a live address is an error. Lines end in LF or CRLF, and any other carriage return is an error, even in a label or a comment. A trace has no end mark, so one that was cut short may be read as if it were whole. `learn` and `compare` refuse a trace with no allocations, and `replay` shows zeros for it.
 
 ## The model
 Time is counted in allocations, and a *group* is the blocks that are freed with no allocation between them. `learn` finds up to 12 phases, and divides each one's blocks into *cohorts*, which have histograms of their births, sizes and lifetimes. A cohort's blocks die alone, in groups of some usual size, all at one moment, or never. The file is JSON, and src/model.stet describes it. Read it before you share it, since it can show the exact size and time of a single block.
@@ -51,7 +51,8 @@ On a 740 MB trace of 30 million allocations, `learn` took 7 seconds and 90 MB, a
 
 ## What's proved, and what's tested
 Proved, for calls that return:
-- **A model has nothing of the addresses or labels.** Take two traces that allocate the same sizes and free the same blocks, line for line. Whatever their addresses, labels and comments, they give the same model byte for byte, or are refused at the same line for the same reason. The proof runs from the lines to the model's text. Reading a number's digits, splitting the file into lines, saving the text and wording the messages are only tested.
+- **A model has nothing of the addresses or labels.** Take two traces that allocate the same sizes and free the same blocks, line for line. Whatever their addresses, and whatever their labels and comments hold but a carriage return, they give the same model byte for byte, or are refused at the same line for the same reason. The proof runs from the lines to the model's text. Reading a number's digits, splitting the file into lines, saving the text and wording the messages are only tested.
+- **A line with a carriage return inside it is refused.** Taking off the line's ending is only tested.
 - **Every generated free matches one earlier allocation that's still live,** in the whole text that the generator passes on, for any model, seed and length. Allocations are numbered 1, 2, 3 and so on. The call that hands each piece to the file or standard output is only tested, and so is that every block but the survivors gets freed.
 - **A measure is a mismatch exactly when it's outside the tolerance,** with nothing rounded first. Given the two replays' measures, each row has its own name, figures, difference and verdict. A "holes under" row shows a power of two at which the traces differ most. The last line starts with `match` and the exit code is 0 exactly when no measure is outside, and otherwise they're `MISMATCH` and 1. If the command fails, it exits with 2. Reading the command line, taking the measures, lining up the columns, the end of the last line and `replay`'s table are only tested.
 - **`compare` gives a verdict only if both replays counted an allocation.** That it accepts all other traces, and which file its refusal names, are only tested.

@@ -30,6 +30,7 @@ pub table Problem | message: LogLine {
   bad_size        | "the size has to be a decimal number from 0 to 2^48"
   address_in_use  | "this address is allocated already, so a free is missing"
   heap_too_large  | "more than 2^56 bytes are live at once"
+  carriage_return | "a carriage return has to be followed by a line feed"
 }
 
 pub data Totals { allocations: Size = 0, peak_live_bytes: Size = 0, unmatched_frees: Size = 0 }
@@ -49,12 +50,15 @@ pub type Reader {
 
 pub fn Reader.new() -> Reader { Reader {} }
 
-// Returns none for a blank line, a comment or a free that matches no live block.
+// The line comes without its LF or CRLF. Returns none for a blank line, a comment or a free that
+// matches no live block.
 pub fn Reader.read_line(edit self, line: [u8]) -> Event? fails Problem {
   claim if succeeds { @follows(old self, line) }
 
   // No event can hide in a label or a comment, behind what its writer took for the end of a line.
   claim if line.has('\r') { fails }
+
+  if line.has('\r') { fail :carriage_return }
 
   (kind, after_kind) = first_field(line)
   if kind.is_empty() or kind[0] == '#' { return none }

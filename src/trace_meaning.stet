@@ -11,10 +11,11 @@ spec fn split_field(text: [u8]) -> ([u8], [u8]) {
   (rest[..end], rest[end..])
 }
 
-// Nothing after the third field counts, or after a free's second.
+// Apart from a carriage return, nothing counts after the third field, or after a free's second.
 spec fn request(line: [u8]) -> Request {
   opaque
   if line.size > Size.max_items() { return :skip }  // Only a proof's lists can be this long.
+  if line.has('\r') { return :refuse(:carriage_return) }
 
   (kind, after_kind) = split_field(line)
   (address_field, after_address) = split_field(after_kind)
