@@ -14,6 +14,7 @@ import ./trace
 
 const mismatch_code: u8 = 1
 const error_code: u8 = 2
+const peeked_bytes = 4096
 
 // No command gives a verdict on a trace that has nothing to measure.
 claim before comparison.compare(real, copied, _) { real.allocations > 0 and copied.allocations > 0 }
@@ -61,8 +62,16 @@ BadLine is Shown {
 
 // Reads a trace once, from start to end, so it may be a pipe.
 fn read_trace(file: cli.FileOrDash, read_line: fn([u8]) fails trace.Problem) {
-  var number = 0
-  io.reader_or_stdin(file.path()).each_line(line => {
+  var input = io.reader_or_stdin(file.path()), number = 0
+
+  // A trace whose lines all end in a bare carriage return is one line, which may not fit in memory.
+  _ = input.fill(peeked_bytes)
+  (first_line, _) = input.buffered().cut('\n')
+  if first_line.find('\r') is some(at) and at + 1 < first_line.size {
+    fail BadLine { file: file.text(), number: 1, problem: :carriage_return }
+  }
+
+  input.each_line(line => {
     number += 1
     read_line(line) catch problem { fail BadLine { file: file.text(), number, problem } }
   })

@@ -45,5 +45,10 @@ cmp original input
 expect_exit 2 "$PROGRAM" replay missing
 expect_text err 'no such file or folder'
 
+# A trace with no line feeds is refused at its start, and isn't read into memory first.
+{ yes 'a 1 8 x' | tr '\n' '\r' | head -c 50000000 && touch all_read; } | expect_exit 2 "$PROGRAM" learn -
+expect_text err 'line 1: a carriage return'
+test ! -e all_read
+
 expect_exit 0 "$PROGRAM" --help
 expect_text out usage
