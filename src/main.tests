@@ -328,6 +328,29 @@ test "an old table is dropped partway through loading the new one, as it was" wi
   })
 }
 
+test "one buffer for each request is imitated by one at a time" with scenarios {
+  original = ("a 0 1048576\n" + "a 1 32\nf 1\n".repeat(7) + "f 0\n").repeat(200)
+  table = """
+    measure                      original  imitation  difference
+    peak live bytes             1,048,608  1,048,608       0.00%  ok
+    first-fit peak use          1,048,608  1,048,608       0.00%  ok
+    first-fit bytes in holes            0          0       0.00%  ok
+    first-fit mean hole size            0          0       0.00%  ok
+    first-fit holes under 1 B       0.00%      0.00%       0.00%  ok
+    size-class peak use         1,052,672  1,052,672       0.00%  ok
+    size-class bytes in holes       3,556      3,556       0.00%  ok
+    size-class mean hole size          32         32       0.00%  ok
+    size-class holes under 1 B      0.00%      0.00%       0.00%  ok
+
+    match: every measure is within 10%
+    """
+  with_tool(() => {
+    write_file("imitation", imitate(original, "--seed 7"))
+    expect run_command("compare - imitation", input: original)
+      == CommandResult { stdout: "{table}\n" }
+  })
+}
+
 test "sizes, lifetimes, group deaths and phases are similar at any length" with scenarios {
   set_time_limit(120s)
   (length, rounds) = each((10_000, 1), (20_000, 1), (40_000, 2))
