@@ -28,6 +28,21 @@ pub fn lifetimes(blocks: [Life]) -> List<Int> {
   blocks.filter_map(life => life.death.map(death => death - life.birth))
 }
 
+pub fn large(blocks: [Life]) -> List<Life> { blocks.filter(life => life.size > 4096) }
+
+// The most bytes that these blocks have live at once.
+pub fn peak(blocks: [Life]) -> Int {
+  births = blocks.map(life => (life.birth, life.size))
+  deaths = blocks.filter_map(life => life.death.map(death => (death, -life.size)))
+  var live = 0, most = 0
+  for (_, change) in (births + deaths).sorted() {
+    live += change
+    most = max(most, live)
+  }
+
+  most
+}
+
 // For each freed block, how many were freed at the same time.
 pub fn group_sizes(blocks: [Life]) -> List<Int> {
   deaths = blocks.filter_map(life => life.death)

@@ -351,6 +351,23 @@ test "one buffer for each request is imitated by one at a time" with scenarios {
   })
 }
 
+test "large blocks overlap as much as they did, whatever their pattern" (
+  pattern: List<workloads.Toggle>,
+  repeats: u8,
+  seed: u8,
+) with scenarios {
+  text = workloads.buffers(pattern.repeat(Int(repeats) / max(pattern.size / 4, 1)))
+  original = audit.lives(text)
+  with_tool(
+    () => for rounds in [1, 2] {
+      imitation = audit.lives(imitate(text, "-s {seed} -n {rounds * original.size}"))
+      (real, copied) = (audit.large(original), audit.large(imitation))
+      expect audit.peak(copied) == audit.peak(real)
+      expect audit.sizes(copied).sorted() == audit.sizes(real).repeat(rounds).sorted()
+    }
+  )
+}
+
 test "sizes, lifetimes, group deaths and phases are similar at any length" with scenarios {
   set_time_limit(120s)
   (length, rounds) = each((10_000, 1), (20_000, 1), (40_000, 2))

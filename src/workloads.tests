@@ -38,6 +38,28 @@ pub fn reloaded_table() -> Text {
   program.text
 }
 
+type Slot = Int where 0 <= it < 8
+type BufferSize = Int where 4096 < it <= 1 << 30
+
+// Frees the slot's buffer, or else allocates one. Then some small blocks come and go.
+pub data Toggle { slot: Slot, size: BufferSize, small_blocks: Slot }
+
+pub fn buffers(toggles: [Toggle]) -> Text {
+  var program = Program { rng: random.new(1) }, live = Map<Slot, Int>()
+  _ = program.allocate(32)
+  for toggle in toggles {
+    if live.swap_remove(toggle.slot) is some(id) {
+      program.free([id])
+    } else {
+      live[toggle.slot] = program.allocate(toggle.size)
+    }
+
+    for _ in 0..toggle.small_blocks { _ = program.allocate(32, 1) }
+  }
+
+  program.text
+}
+
 // The first fifth loads a table. The next two churn through buffers, and then drop the table. The
 // last two serve requests, which each free their blocks at once, and leak a little.
 pub fn three_phases() -> Text {
