@@ -7,6 +7,7 @@ import random { Rng }
 import ../model { Model }
 import ./deaths { Doomed, GroupQueue, LoneQueue }
 import ./lines
+import ./scale { Scale }
 import ./source { Lifetimes, Run, Source }
 import ./writer { LiveBlock, Writer, count_id, sent }
 
@@ -40,18 +41,6 @@ pub fn generate<E>(recipe: Model, seed: u64, allocations: Size, write: fn([u8]) 
 
   // The writer's lines are valid, and by now all of their text has been passed on.
   prove lines.describes(lines.Script { lines: out.lines }, sent(), allocations)
-}
-
-type Scale { length: Int, full_length: Int }
-
-fn Scale.shrink(self, amount: Int) -> Int {
-  amount.mul_div(@length, @full_length, :half_up) else panic("a share of an amount fits")
-}
-
-// In a shortened round, short lifetimes stay as they were, and long ones shrink with the phases.
-fn Scale.shrink_lifetime(self, lifetime: Int) -> Int {
-  longest_kept = max(@length / model.long_lives_per_trace, 1)
-  if lifetime <= longest_kept { lifetime } else { max(@shrink(lifetime), longest_kept) }
 }
 
 // A cohort as it's being played. `held` has its live blocks, unless they expire.
