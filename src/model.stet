@@ -4,12 +4,15 @@
 // death is the number before its free, so the shortest lifetime is 1.
 import json { Json }
 import ./histogram { Count, Histogram, Value }
+import ./routine { Routine }
 
 // A lifetime is long if this many of them would fill the trace.
 pub const long_lives_per_trace = 16
 
-pub data Model { phases: List<Phase> }
-  where 1 <= count_blocks(phases) <= histogram.max_value, "must have from 1 to 2^48 blocks"
+// Each block is in one cohort of a phase, or else in one routine.
+pub data Model { phases: List<Phase>, routines: List<Routine>? = none }
+  where 1 <= count_blocks(phases) + routine.count_blocks(routines else []) <= histogram.max_value,
+    "must have from 1 to 2^48 blocks"
 
 // A stretch of the trace in which the mix of sizes and lifetimes stays about the same.
 pub data Phase { start: Value, families: List<Family>, cohorts: List<Cohort> }
@@ -44,7 +47,9 @@ pub type Due =
 
 pub Model is Json { is_saved = true }
 
-pub fn Model.allocations(self) -> Count { Int(count_blocks(@phases)) }
+pub fn Model.allocations(self) -> Count {
+  Int(count_blocks(@phases) + routine.count_blocks(@routines else []))
+}
 
 // Returns their moments, in order.
 pub fn Model.mass_deaths(self) -> List<Int> {
@@ -72,10 +77,13 @@ fn count_blocks(phases: [Phase]) -> i128 {
   phases.sum(phase => phase.cohorts.sum(cohort => i128(cohort.blocks())))
 }
 
-// Each phase and each cohort starts a line.
+// Each phase, cohort, routine and step starts a line.
 pub fn encode(model: Model) -> Text {
   var text = json.encode(model)
-  for opening in [`{"start"`, `{"births"`] { text = text.replace(opening, "\n{opening}") }
+  for opening in [`{"start"`, `{"births"`, `{"first_state"`, `{"from"`] {
+    text = text.replace(opening, "\n{opening}")
+  }
+
   text + "\n"
 }
 

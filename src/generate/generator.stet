@@ -2,10 +2,12 @@
 //
 // A round plays every phase once, and has two clocks. Births and mass deaths happen in the order of
 // their times in the original trace. Lifetimes are counted in the allocations that are written, so
-// that a block which lived for one allocation still does.
+// that a block which lived for one allocation still does. Large blocks go by that second clock too.
 import random { Rng }
 import ../model { Model }
 import ./deaths { Doomed, GroupQueue, LoneQueue }
+import ./itinerary { Itinerary }
+import ./large_blocks { LargeBlocks }
 import ./lines
 import ./scale { Scale }
 import ./source { Lifetimes, Run, Source }
@@ -28,7 +30,7 @@ pub fn generate<E>(recipe: Model, seed: u64, allocations: Size, write: fn([u8]) 
     out.free_all(survivors)
 
     scale = Scale { length: min(allocations - start, full_length), full_length }
-    var round = Round(recipe, scale, random.stream(seed, start / full_length))
+    var round = Round(recipe, start, scale, random.stream(seed, start / full_length))
     while round.step(edit out) {
       if out.pending.size >= flush_bytes { out.flush(write) }
     }
@@ -56,17 +58,21 @@ fn is_earlier(a: Turn, b: Turn) -> Bool {
 }
 
 type Round {
+  start: Int,  // How many allocations came before it.
   scale: Scale,
   rng: Rng,
   players: List<Player> = [],
   agenda: Heap<Turn> = Heap(),
   loners: LoneQueue = LoneQueue(),
   families: List<GroupQueue> = [],  // Those of all the phases.
+  mass_deaths: List<Int>,
+  moves: Itinerary,
+  large: LargeBlocks = LargeBlocks(),
 }
 
 // How many times the round has this block's LiveBlock.
 spec fn Round.holds(self, id: Int) -> Int {
-  players_hold(@players, id) + @loners.holds(id) + families_hold(@families, id)
+  players_hold(@players, id) + @loners.holds(id) + families_hold(@families, id) + @large.holds(id)
 }
 
 spec fn players_hold(players: [Player], id: Int) -> Int {
@@ -81,11 +87,13 @@ spec fn families_hold(families: [GroupQueue], id: Int) -> Int {
   families.sum(family => family.holds(id))
 }
 
-fn Round.new(recipe: Model, scale: Scale, take rng: Rng) -> Round {
+fn Round.new(recipe: Model, start: Int, scale: Scale, take rng: Rng) -> Round {
   claim every id: Int { result.holds(id) == 0 }
 
-  var round = Round { scale, rng }, blocks_before = 0
   mass_deaths = recipe.mass_deaths()
+  moves = Itinerary(recipe.routines else [], scale, edit rng)
+  var blocks_before = moves.all_blocks
+  var round = Round { start, scale, rng, mass_deaths, moves }
   for phase in recipe.phases {
     first_family = round.families.size
     for family in phase.families { round.families.push(GroupQueue(family.group_sizes)) }
@@ -124,7 +132,10 @@ fn Round.step(edit self, edit out: Writer) -> Bool {
 
   turn = @agenda.pop(is_earlier) else return false
   match turn.action {
-    :free_held => out.free_all(replace(edit @players[turn.player].held, []))
+    :free_held => {
+      @play_large(@scale.shrink(turn.time) - 1, @scale.shrink(turn.time) - 1, edit out)
+      out.free_all(replace(edit @players[turn.player].held, []))
+    }
     :allocate(length) => {
       @allocate_run(turn.player, Run { middle: turn.time, length }, edit out)
       @schedule(turn.player)
@@ -140,8 +151,10 @@ fn Round.allocate_run(edit self, index: Size, run: Run, edit out: Writer) {
   proved require every id: Int { @holds(id) <= out.live(id) }
   claim every id: Int { @holds(id) <= out.live(id) }
 
-  edit player = @players[index]
-  lifetime: Int? = if edit player.source.ending is :expire(lifetimes) {
+  (earliest, latest) = @between_mass_deaths(run.middle)
+  @play_large(earliest, latest, edit out)
+
+  lifetime: Int? = if edit @players[index].source.ending is :expire(lifetimes) {
     @scale.shrink_lifetime(lifetimes.draw(run.middle, edit @rng))
   } else {
     none
@@ -151,6 +164,7 @@ fn Round.allocate_run(edit self, index: Size, run: Run, edit out: Writer) {
   for _ in 0..run.length {
     invariant every id: Int { @holds(id) <= out.live(id) }
 
+    edit player = @players[index]
     birth = out.allocations
     block = out.allocate(player.source.draw_size(edit @rng))
     match (lifetime, player.family) {
@@ -159,6 +173,29 @@ fn Round.allocate_run(edit self, index: Size, run: Run, edit out: Writer) {
       (some(span), some(at)) => @families[at].add(Doomed { due: birth + span, block }, edit @rng)
     }
 
+    @loners.free_due(out.allocations, edit out)
+    free_due_groups(edit @families, edit @rng, edit out)
+    @play_large(earliest, latest, edit out)
+  }
+}
+
+// Returns the part of the round from the mass death before this birth to just before the next.
+fn Round.between_mass_deaths(self, birth: Int) -> (Int, Int) {
+  next = @mass_deaths.partition_point(moment => moment <= birth)
+  earliest = if next > 0 { @scale.shrink(@mass_deaths[next - 1]) } else { 0 }
+  (earliest, @scale.shrink(@mass_deaths.get(next) else @scale.full_length) - 1)
+}
+
+// Makes the large blocks' moves that are due, taking the time to be within these limits. The two
+// clocks differ a little, and a block that took a table's place mustn't come before it's dropped.
+fn Round.play_large(edit self, earliest: Int, latest: Int, edit out: Writer) {
+  proved require every id: Int { @holds(id) <= out.live(id) }
+  claim every id: Int { @holds(id) <= out.live(id) }
+
+  while @moves.is_due(min(max(out.allocations - @start, earliest), latest)) {
+    invariant every id: Int { @holds(id) <= out.live(id) }
+
+    @large.obey(@moves.pop(edit @rng), edit out)
     @loners.free_due(out.allocations, edit out)
     free_due_groups(edit @families, edit @rng, edit out)
   }
@@ -181,6 +218,7 @@ fn Round.finish(take self, edit out: Writer) -> List<LiveBlock> {
   proved require every id: Int { @holds(id) <= out.live(id) }
   claim every id: Int { count_id(result, id) <= out.live(id) }
 
+  @play_large(Int.max_value(), Int.max_value(), edit out)
   @loners.free_due(Int.max_value(), edit out)
   for edit family in @families {
     invariant every id: Int { @holds(id) <= out.live(id) }
@@ -188,7 +226,9 @@ fn Round.finish(take self, edit out: Writer) -> List<LiveBlock> {
     while family.is_due(Int.max_value()) { family.free_group(edit @rng, edit out) }
   }
 
-  held_by(take @players)
+  var survivors = held_by(take @players)
+  survivors.append((take @large).into_blocks())
+  survivors
 }
 
 fn held_by(take players: List<Player>) -> List<LiveBlock> {

@@ -3,6 +3,7 @@ import sha256
 import ../audit
 import ../histogram { Bin, Histogram, Value }
 import ../model { Cohort, Expiry, Family, Fate, Phase }
+import ../routine { Change, Choice, Routine, Step }
 
 const small: Str = embed "../../test/data/small.model"
 
@@ -157,4 +158,58 @@ test "only survivors are left at the end" (seed: u64, length: u8) {
   for life in audit.lives(generated(model.decode(small), seed, length)) {
     expect life.death is not none or life.size == 4096
   }
+}
+
+// Ten buffers, of which each is born as the last dies, among a thousand brief blocks.
+fn taking_turns() -> Model {
+  births = Bin { low: 0, mean: 455, high: 909, count: 10 }
+  deaths = Bin { low: 101, mean: 556, high: 1010, count: 10 }
+  (zero, lifetime) = (always_is(0)[0], always_is(101)[0])
+  allocate: Change = :allocate(always_is(5000))
+  free: Change = :free(Choice { among: 1, positions: zero })
+  steps: List<Step> = [
+    Step { from: 0, to: 1, nominal_size: 5000, times: births, waits: zero, change: allocate },
+    Step { from: 1, to: 0, nominal_size: 5000, times: deaths, waits: lifetime, change: free },
+  ]
+  plan = Routine { first_state: 0, peak_bytes: 5000, last_bytes: 0, steps }
+  Model { ..steady(1), routines: [plan] }
+}
+
+test "a routine's blocks take turns in every round, and the others keep their lifetimes" {
+  buffers = each(10, 20)
+  lives = audit.lives(generated(taking_turns(), 1, 101 * buffers))
+  expect audit.large(lives).map(life => (life.birth, life.death))
+    == List.filled_by(buffers, at => (101 * at, some(101 * at + 101)))
+  expect audit.lifetimes(lives.filter(life => life.size == 8)) == List.filled(100 * buffers, 1)
+}
+
+// Any steps at all, among so few states and sizes that they often meet.
+fn routine_of(draft: Routine) -> Routine {
+  steps = draft.steps.map(step => {
+    from = if step.change is :free(_) { step.from % 3 + 1 } else { step.from % 4 }
+    to = step.to % if step.change is :free(_) { from } else { 4 }
+    change: Change = match step.change {
+      :allocate(sizes) => :allocate(sizes)
+      :free(choice) => {
+        among = choice.among % 3 + 1
+        :free(Choice { among, positions: always_is(choice.positions.low % among)[0] })
+      }
+    }
+
+    times = Bin { ..step.times, count: step.times.count % 20 + 1 }
+    Step { ..step, from, to, nominal_size: step.nominal_size % 2, times, change }
+  })
+
+  Routine { ..draft, first_state: draft.first_state % 4, steps }
+}
+
+test "any routines give a valid trace of the right length, and give it again" (
+  drafts: List<Routine>,
+  seed: u64,
+  length: u8,
+) {
+  recipe = Model { ..model.decode(small), routines: drafts.map(routine_of) }
+  text = generated(recipe, seed, length)
+  expect audit.lives(text).size == length
+  expect generated(model.decode(model.encode(recipe)), seed, length) == text
 }

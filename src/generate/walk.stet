@@ -1,0 +1,112 @@
+// Draws an order for one routine's steps, and their times.
+import random { Rng }
+import ../histogram { Bin, Urn }
+import ../routine { Choice, Routine, Step }
+
+pub data Move { time: Int, order: Order }
+
+pub type Order =
+  | allocate(nominal_size: Int, size: Size, max_live_bytes: Size)
+  | free(nominal_size: Int, among: Int, position: Int)
+  | free_down_to(live_bytes: Size)
+
+// A step that's still to be taken. `due` is about when the original took it next.
+type Exit { step: Step, draws: Draws, taken: Int = 0, due: Int }
+
+// A step's Change, ready to draw from.
+type Draws = sizes(Urn) | choice(Choice)
+
+pub type Walk {
+  pub readonly start: Int,
+  peak_bytes: Size,
+  exits: Map<Size, List<Exit>>,  // By the state that they leave.
+  state: Size,
+  pace: Pace,
+}
+
+pub fn Walk.new(plan: Routine) -> Walk {
+  var exits = Map<Size, List<Exit>>()
+  for step in plan.steps {
+    draws: Draws = match step.change {
+      :allocate(sizes) => :sizes(Urn(sizes))
+      :free(choice) => :choice(choice)
+    }
+
+    exits.get_or_insert(step.from, []).push(Exit { step, draws, due: step.times.low })
+  }
+
+  Walk {
+    start: plan.steps.map(step => step.times.low).min() else panic("a routine has a step"),
+    peak_bytes: plan.peak_bytes,
+    exits,
+    state: plan.first_state,
+    pace: Pace {
+      end: plan.steps.map(step => step.times.high).max() else panic("a routine has a step"),
+      waits_left: plan.steps.sum(step => i128(step.waits.mean) * step.times.count),
+    },
+  }
+}
+
+pub fn Walk.end(self) -> Int { @pace.end }
+
+// Returns none once all of the routine's blocks are allocated, and no step leads any further.
+pub fn Walk.next(edit self, edit rng: Rng) -> Move? {
+  (from, at) = try @choose_exit()
+  edit exit = @exits[from][at]
+  (nominal_size, time) = (exit.step.nominal_size, @pace.advance(exit.step, edit rng))
+  order: Order = match edit exit.draws {
+    :sizes(sizes) => :allocate(nominal_size, sizes.draw(edit rng), @peak_bytes)
+    :choice(choice) => :free(nominal_size, choice.among, choice.positions.value_at(rng.float()))
+  }
+
+  @state = exit.step.to
+  exit.taken += 1
+  if exit.taken < exit.step.times.count {
+    exit.due = draw_due(exit.step.times, exit.taken, edit rng)
+  } else {
+    _ = @exits[from].swap_remove(at)
+  }
+
+  Move { time, order }
+}
+
+// Returns a state, and a position among its exits. Only a model that was edited can strand a walk,
+// which then skips to an allocation, so that the workload still has its length.
+fn Walk.choose_exit(self) -> (Size, Int)? {
+  if @exits.get(@state)?.find_min_by(exit => exit.due) is some(at) { return (@state, at) }
+  for from, exits in @exits {
+    if exits.find_where(exit => exit.draws is :sizes(_)) is some(at) { return (from, at) }
+  }
+
+  none
+}
+
+// A step's last use is due at exactly its last time. So a walk leaves each state for good by the
+// same step as the original did, which is why it can't be stranded with steps still to take.
+fn draw_due(times: Bin, taken: Int, edit rng: Rng) -> Int {
+  if taken == times.count - 1 { return times.high }
+  times.value_at((F64(taken) + rng.float()) / F64(times.count))
+}
+
+// Where a walk has got to, in the original trace's time.
+type Pace {
+  end: Int,
+  waits_left: i128,  // The sum of their means.
+  now: F64? = none,
+}
+
+// Returns the step's time. Its wait is stretched by as much as all the rest would have to be, to
+// end when the original did, and it's taken no earlier or later than it ever was.
+fn Pace.advance(edit self, step: Step, edit rng: Rng) -> Int {
+  @waits_left -= step.waits.mean
+  wait = F64(step.waits.value_at(rng.float()))
+  wanted = match @now {
+    none => F64(step.times.low)
+    some(now) if wait == 0.0 => now
+    some(now) => now + (F64(@end) - now) * wait / (wait + F64(@waits_left))
+  }
+
+  time = wanted.clamp(F64(step.times.low), F64(step.times.high))
+  @now = time
+  time.round().to_int() else panic("it's within the step's times")
+}
