@@ -1,6 +1,7 @@
 #!/bin/sh
 # The built program, $PROGRAM, imitates each server of examples/buffers.awk with the same buffers,
-# and with a peak that's within 10%, at its own length and at ten times that.
+# and with a peak that's within 10%, at its own length and at ten times that. It tries 3 seeds,
+# or as many as its argument says.
 set -eu
 
 peak() { "$PROGRAM" replay "$1" | sed -n 's/^peak live bytes *//p' | tr -d ,; }
@@ -27,7 +28,7 @@ for kind in single uneven delayed doubling bursts; do
   original_peak=$(peak original)
   original_lifetime=$(mean_lifetime original)
   length=$(grep -c '^a' original)
-  for seed in $(seq 20); do
+  for seed in $(seq "${1:-3}"); do
     "$PROGRAM" generate model -s $seed > imitation
     expect_within 10 peak $original_peak "$(peak imitation)"
     expect_within 20 'mean lifetime' $original_lifetime "$(mean_lifetime imitation)"

@@ -30,7 +30,9 @@ pub fn Cell.absorb(edit self, other: Cell) {
 pub fn Cell.blocks(self) -> F64 { @births.weight }
 
 // There are four grades to each doubling. As with a heap's classes, a power of two ends its grade.
-pub fn Cell.size_grade(self) -> Int { grade(max(@sizes.low - 1, 0), 2) }
+pub fn size_grade(size: Int) -> Int { grade(max(size - 1, 0), 2) }
+
+pub fn Cell.size_grade(self) -> Int { size_grade(@sizes.low) }
 
 // There are two grades to each doubling.
 pub fn Cell.lifetime_grade(self) -> Int {

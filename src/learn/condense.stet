@@ -30,14 +30,16 @@ type Ending =
   | during(era: Int)
   | pooled(lifetime_range: Int)
 
-pub fn condense(found: Findings) -> Model uses nothing {
+pub fn condense(take found: Findings) -> Model uses nothing {
   require found.allocations >= 1
 
   // No limit depends on the trace's length.
   claim result.phases.size <= 12
   claim every phase in result.phases { is_bounded(phase) }
 
-  outline = Outline(found)
+  starts = phases.find_starts(found)
+  found.drop_large_cells()
+  outline = Outline(found, starts)
   drafts = draft_cohorts(found, outline)
   Model {
     phases: List.filled_by(outline.starts.size, phase => Phase {
@@ -45,6 +47,7 @@ pub fn condense(found: Findings) -> Model uses nothing {
       families: describe_families(found, outline, phase),
       cohorts: describe_cohorts(drafts, phase),
     }),
+    routines: if found.large.routines.is_empty() { none } else { found.large.routines },
   }
 }
 
@@ -58,8 +61,8 @@ fn describe_cohorts(drafts: Map<CohortKey, Draft>, phase: Int) -> List<Cohort> {
 // Where each phase starts, and its families.
 type Outline { starts: List<Int>, families: List<Families> = [] }
 
-fn Outline.new(found: Findings) -> Outline {
-  var outline = Outline { starts: phases.find_starts(found) }
+fn Outline.new(found: Findings, take starts: List<Int>) -> Outline {
+  var outline = Outline { starts }
   var counts = List.filled(outline.starts.size, GroupCounts())
   for cell in found.expired { counts[outline.phase_of(cell)].add(cell) }
   outline.families = counts.map(groups => Families(groups))

@@ -24,8 +24,8 @@ test "groups of near sizes are one family, and those of far sizes aren't" {
   }
 }
 
-test "a large block keeps its own lifetime" {
-  text = ("a 999 100000\nf 999\n" + batch(40, 16)).repeat(70)
+test "a larger block keeps its own lifetime" {
+  text = ("a 999 4096\nf 999\n" + batch(40, 16)).repeat(70)
   for phase in learned(text).phases {
     for cohort in phase.cohorts {
       :expire(Expiry { due: :after([lifetimes]), .. }) = cohort.fate else panic("they all expire")

@@ -3,6 +3,7 @@
 // die.
 import ../trace { Block, Event }
 import ./cells { Cell, CellTable, Windows, size_tier }
+import ./large { LargeFindings, LargeSurvey }
 import ./tally { Tally }
 
 const max_mass_deaths = 64
@@ -20,6 +21,7 @@ pub data Findings {
   expired: List<Cell>,
   mass_deaths: List<MassDeath>,
   survivors: List<Cell>,  // These are counted as if they died at the end.
+  large: LargeFindings,
 } where mass_deaths.size <= max_mass_deaths
 
 pub fn Findings.each_cell(self, visit: fn(Cell)) {
@@ -31,17 +33,27 @@ pub fn Findings.each_cell(self, visit: fn(Cell)) {
   for cell in @survivors { visit(cell) }
 }
 
+// Leaves the cells that no routine describes.
+pub fn Findings.drop_large_cells(edit self) {
+  floor = @large.floor
+  @expired.retain(cell => cell.sizes.high <= floor)
+  for edit death in @mass_deaths { death.cells.retain(cell => cell.sizes.high <= floor) }
+  @survivors.retain(cell => cell.sizes.high <= floor)
+}
+
 pub type Survey {
   now: Int = 0,
   dying: List<Block> = [],  // The blocks that were freed since the last allocation.
   ordinary: CellTable = CellTable(),
   largest_ordinary_bytes: Int = 0,
   candidates: Heap<MassDeath> = Heap(),  // The largest groups so far, with the smallest on top.
+  large: LargeSurvey = LargeSurvey(),
 }
 
 pub fn Survey.new() -> Survey { Survey {} }
 
 pub fn Survey.observe(edit self, event: Event) {
+  @large.observe(event, @now)
   match event {
     :allocate(_) => {
       @close_group()
@@ -68,6 +80,7 @@ pub fn Survey.finish(take self, take survivors: List<Block>, peak_live_bytes: In
     expired: (take @ordinary).into_cells(),
     mass_deaths: (take @candidates).into_list(),
     survivors: surviving,
+    large: (take @large).finish(),
   }
 }
 

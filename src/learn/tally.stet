@@ -23,7 +23,7 @@ pub fn Tally.plus(self, other: Tally) -> Tally {
 pub fn Tally.mean(self) -> Value { (@sum / @weight).round().to_int_clamped(@low, @high) }
 
 // A weight under a half, such as one phase's part of a group, still counts as one.
-fn Tally.bin(self) -> Bin {
+pub fn Tally.bin(self) -> Bin {
   count = @weight.round().to_int() else panic("a weight is at most the number of blocks")
   Bin { low: @low, mean: @mean(), high: @high, count: max(count, 1) }
 }
@@ -40,6 +40,12 @@ pub fn Bins.add(edit self, values: Tally, key: Int, subkey: Int = 0) {
     @tallies[(key, subkey)] = values
   }
 }
+
+pub fn Bins.absorb(edit self, other: Bins) {
+  for (key, subkey), values in other.tallies { @add(values, key, subkey) }
+}
+
+pub fn Bins.histogram(self) -> Histogram { @tallies.map((_, values) => values.bin()) }
 
 pub fn Bins.summary(self, max_bins: Int) -> Histogram {
   claim result.size <= max(max_bins, 1)

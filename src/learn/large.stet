@@ -1,0 +1,52 @@
+// Decides which blocks are large, and learns their routines.
+//
+// That isn't known until the trace ends, so there's a tracker for each doubling of size that has
+// been seen, which follows all larger blocks too. The lowest one that lasts to the end is used.
+import ../routine { Routine }
+import ../trace { Event }
+import ./tracker { Tracker, max_routines, max_steps }
+
+// A block of one page or less is never large.
+const lowest_floor = 4096
+
+// The routines have every block that's over `floor`. It's a power of two, so it splits no cell.
+pub data LargeFindings { floor: Int, routines: List<Routine> }
+  where routines.size <= max_routines and routines.sum(plan => plan.steps.size) <= max_steps
+
+pub type LargeSurvey {
+  pub readonly floor: Int = lowest_floor,
+  trackers: List<Tracker> = [],  // In order of their floors.
+}
+
+pub fn LargeSurvey.new() -> LargeSurvey { LargeSurvey {} }
+
+pub fn LargeSurvey.observe(edit self, event: Event, now: Int) {
+  :allocate(block) | :free(block) = event
+  if block.size <= @floor { return }
+
+  own = @tracker_for(1 << ((block.size - 1).bit_width() - 1))
+  for at in reverse 0..own + 1 {
+    if not @trackers[at].observe(event, now) {
+      @floor = 2 * @trackers[at].floor
+      @trackers.remove_range(0, at + 1)
+      return
+    }
+  }
+}
+
+// Returns its position. Until now, a new tracker would have seen just what the next one up has.
+fn LargeSurvey.tracker_for(edit self, floor: Int) -> Int {
+  at = @trackers.partition_point(other => other.floor < floor)
+  if @trackers.get(at)?.floor != floor {
+    var added = copy @trackers.get(at) else Tracker()
+    added.floor = floor
+    @trackers.insert(at, added)
+  }
+
+  at
+}
+
+pub fn LargeSurvey.finish(take self) -> LargeFindings {
+  routines: List<Routine> = if @trackers.is_empty() { [] } else { @trackers.remove(0).finish() }
+  LargeFindings { floor: @floor, routines }
+}

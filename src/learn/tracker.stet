@@ -1,0 +1,193 @@
+// Learns the routines of the blocks that are over one size.
+import ../routine { Change, Choice, Routine, Step }
+import ../trace { Event }
+import ./cells { size_grade }
+import ./tally { Bins, Tally }
+
+pub const max_routines = 32
+pub const max_steps = 4096
+
+// More blocks than this are left to the cohorts, where chance matters less the more there are.
+const max_live_blocks = 128
+
+// How many leading bits of a size count. Each time that there are too many steps, fewer do.
+const precisions = [49, 5, 4, 3, 2, 1]
+
+type StepKey { from: Size, nominal_size: Int, is_free: Bool }
+
+// A step in the making. It has no waits if all that it did was to open its routine.
+type StepDraft { to: Size, times: Tally, waits: Tally?, positions: Tally, sizes: Bins = Bins() }
+
+fn StepDraft.add_waits(edit self, waits: Tally) { @waits = @waits?.plus(waits) else waits }
+
+fn StepDraft.absorb(edit self, other: StepDraft) {
+  @times = @times.plus(other.times)
+  if other.waits is some(waits) { @add_waits(waits) }
+  @positions = @positions.plus(other.positions)
+  @sizes.absorb(other.sizes)
+}
+
+// The wait before a routine's first step is kept apart, since it may be far longer than the
+// routine.
+type RoutineDraft {
+  start: Int,
+  opening: StepKey,
+  opening_wait: Int,
+  peak_bytes: Size = 0,
+  last_bytes: Size = 0,
+  steps: Map<StepKey, StepDraft> = Map(),
+}
+
+type Member { birth: Int, nominal_size: Int }
+
+pub type Tracker {
+  pub floor: Int = 0,       // The caller passes only blocks that are larger than this.
+  live: List<Member> = [],  // The oldest is first.
+  live_bytes: Size = 0,
+  mixes: Map<List<Int>, Size> = Map.of_pairs([([], 0)]),  // Sorted nominal sizes, and their state.
+  state: Size = 0,
+  last_time: Int = 0,
+  drafts: List<RoutineDraft> = [],
+  step_count: Int = 0,
+  time_bits: Int = 0,   // A routine's times differ only in this many low bits.
+  roundings: Size = 0,  // A position in `precisions`.
+}
+
+pub fn Tracker.new() -> Tracker { Tracker {} }
+
+// Returns false if the blocks are too many or too varied, and then the tracker is of no more use.
+pub fn Tracker.observe(edit self, event: Event, now: Int) -> Bool {
+  while now >> @time_bits >= max_routines {
+    @time_bits += 1
+    @refile()
+  }
+
+  @record(event, now)
+  while @step_count > max_steps and @roundings + 1 < precisions.size {
+    @roundings += 1
+    @refile()
+  }
+
+  @step_count <= max_steps and @live.size <= max_live_blocks
+}
+
+fn Tracker.record(edit self, event: Event, now: Int) {
+  :allocate(block) | :free(block) = event
+  key = StepKey { from: @state, nominal_size: @round(block.size), is_free: event is :free(_) }
+  var position = 0
+  if key.is_free {
+    at = @live.partition_point(member => member.birth < block.birth)
+    position = @live[..at].count(member => member.nominal_size == key.nominal_size)
+    _ = @live.remove(at)
+    @live_bytes -= block.size
+  } else {
+    @live.push(Member { birth: block.birth, nominal_size: key.nominal_size })
+    @live_bytes += block.size
+  }
+
+  wait = now - @last_time
+  opens_routine = @drafts.is_empty() or now >> @time_bits != @last_time >> @time_bits
+  if opens_routine {
+    @drafts.push(RoutineDraft { start: now, opening: key, opening_wait: wait })
+  }
+
+  @last_time = now
+
+  edit draft = @drafts[@drafts.size - 1]
+  draft.peak_bytes = max(draft.peak_bytes, @live_bytes)
+  draft.last_bytes = @live_bytes
+
+  waits: Tally? = if opens_routine { none } else { Tally(wait) }
+  seen = StepDraft { to: 0, times: Tally(now), waits, positions: Tally(position) }
+  known = draft.steps.size
+  at = draft.steps.position_or_insert(key, seen)
+  edit step = draft.steps.value_at(at)
+  if at < known {
+    step.absorb(seen)
+  } else {
+    step.to = @mixes.get_or_insert(@live.map(member => member.nominal_size).sorted(), @mixes.size)
+    @step_count += 1
+  }
+
+  if not key.is_free { step.sizes.add(Tally(block.size), size_grade(block.size)) }
+  @state = step.to
+}
+
+fn Tracker.round(self, size: Int) -> Int {
+  size.round_up(1 << max((size - 1).bit_width() - precisions[@roundings], 0))
+}
+
+// Merges the states, steps and routines that can no longer be told apart.
+fn Tracker.refile(edit self) {
+  states = @renumber_states()
+  for draft in take replace(edit @drafts, []) {
+    opening = @rekey(draft.opening, states)
+    is_merged =
+      @drafts.last() is some(last) and last.start >> @time_bits == draft.start >> @time_bits
+    if not is_merged {
+      @drafts.push(RoutineDraft { start: draft.start, opening, opening_wait: draft.opening_wait })
+    }
+
+    steps = draft.steps.map(
+      (key, step) => (@rekey(key, states), StepDraft { ..step, to: states[step.to] })
+    )
+    edit whole = @drafts[@drafts.size - 1]
+    whole.peak_bytes = max(whole.peak_bytes, draft.peak_bytes)
+    whole.last_bytes = draft.last_bytes
+    for (key, step) in take steps {
+      if edit whole.steps.get(key) is some(same) {
+        same.absorb(step)
+      } else {
+        whole.steps[key] = step
+      }
+    }
+
+    if is_merged { whole.steps[opening].add_waits(Tally(draft.opening_wait)) }
+  }
+
+  @step_count = @drafts.sum(draft => draft.steps.size)
+}
+
+// Numbers the states in order of how many blocks they have, and returns each one's new number.
+fn Tracker.renumber_states(edit self) -> List<Size> {
+  mixes = @mixes.keys().map(mix => mix.map(size => @round(size)))
+  @mixes.clear()
+  for mix in mixes.sorted_by(mix => mix.size) { _ = @mixes.get_or_insert(mix, @mixes.size) }
+
+  states = mixes.map(mix => @mixes[mix])
+  @state = states[@state]
+  @live = @live.map(member => Member { ..member, nominal_size: @round(member.nominal_size) })
+  states
+}
+
+fn Tracker.rekey(self, key: StepKey, states: [Size]) -> StepKey {
+  StepKey { ..key, from: states[key.from], nominal_size: @round(key.nominal_size) }
+}
+
+pub fn Tracker.finish(take self) -> List<Routine> {
+  @refile()
+  @drafts.map(draft => Routine {
+    first_state: draft.opening.from,
+    peak_bytes: draft.peak_bytes,
+    last_bytes: draft.last_bytes,
+    steps: draft.steps.map((key, step) => @describe(key, step)),
+  })
+}
+
+fn Tracker.describe(self, key: StepKey, step: StepDraft) -> Step {
+  change: Change = if key.is_free {
+    among = @mixes.key_at(key.from).count(size => size == key.nominal_size)
+    :free(Choice { among, positions: step.positions.bin() })
+  } else {
+    :allocate(step.sizes.histogram())
+  }
+
+  Step {
+    from: key.from,
+    to: step.to,
+    nominal_size: key.nominal_size,
+    times: step.times.bin(),
+    waits: (step.waits else Tally(0)).bin(),
+    change,
+  }
+}
