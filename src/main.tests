@@ -368,6 +368,47 @@ test "large blocks overlap as much as they did, whatever their pattern" (
   )
 }
 
+test "a buffer dies with its request's small blocks, if all requests are as long" with scenarios {
+  births = List.filled_by(21, id => "a {id} {if id == 0 { 1_000_000 } else { 32 }}\n")
+  text = (births + List.filled_by(21, id => "f {id}\n")).join("").repeat(200)
+  with_tool(() => {
+    expect audit.lives(imitate(text, "-s 1")) == audit.lives(text)
+  })
+}
+
+fn is_within(percent: Int, original: Int, imitation: Int) -> Bool {
+  100 * (imitation - original).abs() <= percent * original
+}
+
+test "buffers of too many sizes to tell apart keep their number, peak and lifetimes"
+    with scenarios {
+  text = workloads.bursts(400, 250_000)
+  real = audit.large(audit.lives(text))
+  with_tool(() => {
+    copied = audit.large(audit.lives(imitate(text, "-s {each(1..=3)}")))
+    expect copied.size == real.size
+    expect audit.peak(real) * 9 / 10 <= audit.peak(copied) <= audit.peak(real)
+    expect is_within(20, audit.lifetimes(real).sum(), audit.lifetimes(copied).sum())
+  })
+}
+
+test "a shorter workload still has whole bursts, and none that are deeper" with scenarios {
+  text = workloads.bursts(100, 1_000_000, lasting: each(0, 100))
+  with_tool(() => {
+    lives = audit.lives(imitate(text, "-n {each(700, 2000, 5000)}"))
+    buffers = lives.filter(life => life.size == 1_000_000)
+    expect audit.peak(buffers) == 8_000_000 and buffers.all(life => life.death is not none)
+    expect audit.lifetimes(buffers).has(32)  // The first of a whole burst.
+  })
+}
+
+test "buffers that took a table's place don't come before it's dropped" with scenarios {
+  text = workloads.table_then_bursts()
+  with_tool(() => {
+    expect audit.peak(audit.lives(imitate(text, "-s {each(1..=5)}"))) == 9_000_032
+  })
+}
+
 test "sizes, lifetimes, group deaths and phases are similar at any length" with scenarios {
   set_time_limit(120s)
   (length, rounds) = each((10_000, 1), (20_000, 1), (40_000, 2))

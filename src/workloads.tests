@@ -60,6 +60,35 @@ pub fn buffers(toggles: [Toggle]) -> Text {
   program.text
 }
 
+fn Program.burst(edit self, depth: Int, min_size: Int) {
+  held = List.filled_by(depth, _ => {
+    id = @allocate(@rng.between(min_size, 1_000_000))
+    for _ in 0..3 { _ = @allocate(32, 1) }
+    id
+  })
+
+  @free(held)
+  for _ in 0..@rng.between(20, 40) { _ = @allocate(32, 1) }
+}
+
+// Bursts of eight overlapping buffers of up to a million bytes, after some that are never freed.
+pub fn bursts(count: Int, min_size: Int, lasting: Int = 0) -> Text {
+  var program = Program { rng: random.new(1) }
+  for _ in 0..lasting { _ = program.allocate(5000) }
+  for _ in 0..count { program.burst(8, min_size) }
+  program.text
+}
+
+// Has one buffer at a time while it keeps a table, and eight as soon as it has dropped that.
+pub fn table_then_bursts() -> Text {
+  var program = Program { rng: random.new(1) }
+  entries = List.filled_by(2000, _ => program.allocate(4000))
+  for _ in 0..280 { program.burst(1, 1_000_000) }
+  program.free(entries)
+  for _ in 0..150 { program.burst(8, 1_000_000) }
+  program.text
+}
+
 // The first fifth loads a table. The next two churn through buffers, and then drop the table. The
 // last two serve requests, which each free their blocks at once, and leak a little.
 pub fn three_phases() -> Text {

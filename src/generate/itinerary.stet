@@ -10,14 +10,17 @@ import ./walk { Move, Order, Walk }
 // `quota` is how many large blocks the round should have by the end of this walk.
 type Leg { route: Walk, quota: Int, last_bytes: Size }
 
+// Whether the last move allocated or freed, unless a walk was cut short since the last allocation.
+type Trend = rising | falling | interrupted
+
 pub type Itinerary {
   scale: Scale,
   pub readonly all_blocks: Int = 0,  // How many the original had.
   legs: Deque<Leg> = Deque(),
   allocated: Int = 0,
-  is_rising: Bool = false,  // The last move was an allocation.
-  leg_start: Int = 0,       // The time of the last move of the leg before.
-  upcoming: Move? = none,   // Its time is counted from the start of the round.
+  trend: Trend = :interrupted,
+  walked_to: Int = 0,      // The last move's time in the original trace.
+  upcoming: Move? = none,  // Its time is counted from the start of the round.
 }
 
 pub fn Itinerary.new(routines: [Routine], scale: Scale, edit rng: Rng) -> Itinerary {
@@ -42,16 +45,22 @@ pub fn Itinerary.pop(edit self, edit rng: Rng) -> Order {
 
 fn Itinerary.move_after(edit self, last_time: Int, edit rng: Rng) -> Move? {
   while not @legs.is_empty() {
-    if @legs[0].route.next(edit rng) is some(move) and @allows(move.order) {
-      @is_rising = move.order is :allocate(_, _, _)
-      @allocated += Int(@is_rising)
-      start = @legs[0].route.start
-      time = max(@scale.shrink(start), @leg_start) + @scale.shrink_lifetime(move.time - start)
+    next = @legs[0].route.next(edit rng)
+    if next is some(move) and @allows(move.order) {
+      time = @time_in_round(move, last_time)
+      @walked_to = move.time
+      if move.order is :allocate(_, _, _) {
+        @allocated += 1
+        @trend = :rising
+      } else if @trend is :rising {
+        @trend = :falling
+      }
+
       return Move { ..move, time }
     }
 
     finished = try @legs.pop_front()
-    @leg_start = last_time
+    if next is not none { @trend = :interrupted }
 
     // This stands for the frees that were left out.
     if @scale.length < @scale.full_length {
@@ -63,8 +72,21 @@ fn Itinerary.move_after(edit self, last_time: Int, edit rng: Rng) -> Move? {
   none
 }
 
-// A leg may pass its quota to finish a burst, and the next ones then have less to do.
+// Waits are kept as lifetimes are, but a round that's behind hurries on to its next burst.
+fn Itinerary.time_in_round(self, move: Move, last_time: Int) -> Int {
+  earliest = max(@scale.shrink(move.time), last_time)
+  paced = last_time + @scale.shrink_lifetime(move.time - @walked_to)
+  max(earliest, match (@trend, move.order) {
+    (:interrupted, _) => earliest
+    (:falling, :allocate(_, _, _)) => min(paced, @scale.shrink(@legs[0].route.end()))
+    else => paced
+  })
+}
+
+// A leg may pass its quota to finish a burst, and the next ones then have less to do. It leaves
+// them half, since these blocks may turn out to be a table that's being loaded.
 fn Itinerary.allows(self, order: Order) -> Bool {
-  quota = @legs[if @is_rising { @legs.size - 1 } else { 0 }].quota
-  order is not :allocate(_, _, _) or @allocated < quota
+  (quota, total) = (@legs[0].quota, @legs[@legs.size - 1].quota)
+  limit = if @trend is :rising { (quota + total).ceil_div(2) } else { quota }
+  order is not :allocate(_, _, _) or @allocated < limit
 }

@@ -17,7 +17,6 @@ type Exit { step: Step, draws: Draws, taken: Int = 0, due: Int }
 type Draws = sizes(Urn) | choice(Choice)
 
 pub type Walk {
-  pub readonly start: Int,
   peak_bytes: Size,
   exits: Map<Size, List<Exit>>,  // By the state that they leave.
   state: Size,
@@ -36,7 +35,6 @@ pub fn Walk.new(plan: Routine) -> Walk {
   }
 
   Walk {
-    start: plan.steps.map(step => step.times.low).min() else panic("a routine has a step"),
     peak_bytes: plan.peak_bytes,
     exits,
     state: plan.first_state,
@@ -93,20 +91,30 @@ type Pace {
   end: Int,
   waits_left: i128,  // The sum of their means.
   now: F64? = none,
+  below_peak: i128 = 0,  // How many more nominal bytes were live at its highest point so far.
 }
 
 // Returns the step's time. Its wait is stretched by as much as all the rest would have to be, to
-// end when the original did, and it's taken no earlier or later than it ever was.
+// end when the original did, but only within the range that it had.
 fn Pace.advance(edit self, step: Step, edit rng: Rng) -> Int {
   @waits_left -= step.waits.mean
   wait = F64(step.waits.value_at(rng.float()))
-  wanted = match @now {
+  var time = match @now {
     none => F64(step.times.low)
     some(now) if wait == 0.0 => now
-    some(now) => now + (F64(@end) - now) * wait / (wait + F64(@waits_left))
+    some(now) => {
+      stretched = (F64(@end) - now) * wait / (wait + F64(@waits_left))
+      now + stretched.clamp(F64(step.waits.low), F64(step.waits.high))
+    }
   }
 
-  time = wanted.clamp(F64(step.times.low), F64(step.times.high))
+  // A new peak never comes early, since small blocks may have been freed to make way for it.
+  @below_peak += if step.change is :free(_) { step.nominal_size } else { -step.nominal_size }
+  if @below_peak < 0 {
+    @below_peak = 0
+    time = max(time, F64(step.times.low))
+  }
+
   @now = time
-  time.round().to_int() else panic("it's within the step's times")
+  time.round().to_int_clamped(0, @end)
 }

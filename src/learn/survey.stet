@@ -71,7 +71,7 @@ pub fn Survey.finish(take self, take survivors: List<Block>, peak_live_bytes: In
   floor = max(2 * @largest_ordinary_bytes, peak_live_bytes * min_mass_death_percent / 100)
   while @candidates.peek() is some(smallest) and smallest.bytes < floor { @demote_smallest() }
 
-  surviving = tabulate(edit survivors, @now)
+  surviving = tabulate(edit survivors, @now, @large.floor)
   @ordinary.cover(@now)
   Findings {
     allocations: @now,
@@ -89,10 +89,10 @@ fn Survey.close_group(edit self) {
 
   bytes = @dying.sum(block => block.size)
   if bytes <= @largest_ordinary_bytes {
-    count_group(edit @dying, @now, edit @ordinary)
+    count_group(edit @dying, @now, @large.floor, edit @ordinary)
   } else {
     @candidates.push(
-      MassDeath { moment: @now, bytes, cells: tabulate(edit @dying, @now) },
+      MassDeath { moment: @now, bytes, cells: tabulate(edit @dying, @now, @large.floor) },
       is_smaller,
     )
     if @candidates.size > max_mass_deaths { @demote_smallest() }
@@ -109,15 +109,26 @@ fn Survey.demote_smallest(edit self) {
 
 fn is_smaller(a: MassDeath, b: MassDeath) -> Bool { (a.bytes, a.moment) < (b.bytes, b.moment) }
 
-fn tabulate(edit group: [Block], death: Int) -> List<Cell> {
+fn tabulate(edit group: [Block], death: Int, large_floor: Int) -> List<Cell> {
   var counts = CellTable()
-  count_group(edit group, death, edit counts)
+  count_group(edit group, death, large_floor, edit counts)
   counts.into_cells()
+}
+
+// Large blocks will be freed by their routines, so a family mustn't wait for them to fill a group.
+fn count_group(edit group: [Block], death: Int, large_floor: Int, edit counts: CellTable) {
+  small = group.count(block => block.size <= large_floor)
+  if small < group.size {
+    group.sort_by_int(block => Int(block.size > large_floor))
+    count_runs(edit group[small..], death, edit counts)
+  }
+
+  count_runs(edit group[..small], death, edit counts)
 }
 
 // Blocks that were born one after another, and die together, leave one large hole. So they're
 // counted as a run, and all get the lifetime of the middle one.
-fn count_group(edit group: [Block], death: Int, edit counts: CellTable) {
+fn count_runs(edit group: [Block], death: Int, edit counts: CellTable) {
   group.sort_by_int(block => block.birth)
   group_sizes = Tally(group.size, 1.0 / F64(group.size))
   var start = 0
