@@ -28,7 +28,9 @@ pub fn lifetimes(blocks: [Life]) -> List<Int> {
   blocks.filter_map(life => life.death.map(death => death - life.birth))
 }
 
-pub fn large(blocks: [Life]) -> List<Life> { blocks.filter(life => life.size > 4096) }
+pub fn large(blocks: [Life], floor: Int = 4096) -> List<Life> {
+  blocks.filter(life => life.size > floor)
+}
 
 // The most bytes that these blocks have live at once.
 pub fn peak(blocks: [Life]) -> Int {

@@ -358,10 +358,11 @@ test "large blocks overlap as much as they did, whatever their pattern" (
 ) with scenarios {
   text = workloads.buffers(pattern.repeat(Int(repeats) / max(pattern.size / 4, 1)))
   original = audit.lives(text)
+  floor = [4096, 8192, 16_384].first_where(size => audit.peak(original) <= 256 * size) else 32_768
   with_tool(
     () => for rounds in [1, 2] {
       imitation = audit.lives(imitate(text, "-s {seed} -n {rounds * original.size}"))
-      (real, copied) = (audit.large(original), audit.large(imitation))
+      (real, copied) = (audit.large(original, floor), audit.large(imitation, floor))
       expect audit.peak(copied) == audit.peak(real)
       expect audit.sizes(copied).sorted() == audit.sizes(real).repeat(rounds).sorted()
     }

@@ -9,12 +9,18 @@ import ./tracker { Tracker, max_routines, max_steps }
 // A block of one page or less is never large.
 const lowest_floor = 4096
 
+// Nor is a middling one, once the heap is over this many times its size. Such blocks hardly change
+// the peak, and a cohort is better at keeping what they die with.
+const max_middling_size = 32_768
+const max_heap_ratio = 128
+
 // The routines have every block that's over `floor`. It's a power of two, so it splits no cell.
 pub data LargeFindings { floor: Int, routines: List<Routine> }
   where routines.size <= max_routines and routines.sum(plan => plan.steps.size) <= max_steps
 
 pub type LargeSurvey {
   pub readonly floor: Int = lowest_floor,
+  live_bytes: Int = 0,           // Those of all blocks.
   trackers: List<Tracker> = [],  // In order of their floors.
 }
 
@@ -22,16 +28,25 @@ pub fn LargeSurvey.new() -> LargeSurvey { LargeSurvey {} }
 
 pub fn LargeSurvey.observe(edit self, event: Event, now: Int) {
   :allocate(block) | :free(block) = event
+  @live_bytes += if event is :free(_) { -block.size } else { block.size }
+  while @floor < max_middling_size and @live_bytes > 2 * @floor * max_heap_ratio {
+    @raise_floor(2 * @floor)
+  }
+
   if block.size <= @floor { return }
 
   own = @tracker_for(1 << ((block.size - 1).bit_width() - 1))
   for at in reverse 0..own + 1 {
     if not @trackers[at].observe(event, now) {
-      @floor = 2 * @trackers[at].floor
-      @trackers.remove_range(0, at + 1)
+      @raise_floor(2 * @trackers[at].floor)
       return
     }
   }
+}
+
+fn LargeSurvey.raise_floor(edit self, floor: Int) {
+  @floor = floor
+  @trackers.retain(kept => kept.floor >= floor)
 }
 
 // Returns its position. Until now, a new tracker would have seen just what the next one up has.

@@ -6,10 +6,17 @@ test "a block is large if it's over a page" {
   expect large_blocks(batch(3, 4096)) == 0 and large_blocks(batch(3, 4097)) == 3
 }
 
+test "a middling block is large only in a small heap" {
+  (size, heap) = each((8192, 1 << 20), (32_768, 4 << 20))
+  expect large_blocks(batch(3, size) + batch(1, heap)) == 4
+  expect large_blocks(batch(3, size) + batch(1, heap + 1)) == 1
+  expect large_blocks(batch(3, 32_769) + batch(1, 1 << 48)) == 4
+}
+
 test "if too many are live, the smallest are left out, even those that came earlier" {
-  before = "a 9000 100000\n" + batch(2, 5000) + batch(3, 40_000)
-  expect large_blocks(before + batch(127, 20_000)) == 133
-  expect large_blocks(before + batch(128, 20_000)) == 4
+  before = "a 9000 20000\n" + batch(2, 5000) + batch(3, 40_000)
+  expect large_blocks(before + batch(127, 8000)) == 133
+  expect large_blocks(before + batch(128, 8000)) == 4
   expect large_blocks(before + batch(129, 200_000)) == 0
 }
 
