@@ -57,6 +57,8 @@ fn is_earlier(a: Turn, b: Turn) -> Bool {
   (a.time, a.action is :allocate(_), a.player) < (b.time, b.action is :allocate(_), b.player)
 }
 
+type MassDeath { moment: Int, time_in_round: Int }
+
 type Round {
   start: Int,  // How many allocations came before it.
   scale: Scale,
@@ -65,7 +67,7 @@ type Round {
   agenda: Heap<Turn> = Heap(),
   loners: LoneQueue = LoneQueue(),
   families: List<GroupQueue> = [],  // Those of all the phases.
-  mass_deaths: List<Int>,
+  mass_deaths: List<MassDeath>,
   moves: Itinerary,
   large: LargeBlocks = LargeBlocks(),
 }
@@ -93,7 +95,8 @@ fn Round.new(recipe: Model, start: Int, scale: Scale, take rng: Rng) -> Round {
   mass_deaths = recipe.mass_deaths()
   moves = Itinerary(recipe.routines else [], scale, edit rng)
   var blocks_before = moves.all_blocks
-  var round = Round { start, scale, rng, mass_deaths, moves }
+  timed = mass_deaths.map(moment => MassDeath { moment, time_in_round: scale.shrink(moment) })
+  var round = Round { start, scale, rng, mass_deaths: timed, moves }
   for phase in recipe.phases {
     first_family = round.families.size
     for family in phase.families { round.families.push(GroupQueue(family.group_sizes)) }
@@ -133,7 +136,8 @@ fn Round.step(edit self, edit out: Writer) -> Bool {
   turn = @agenda.pop(is_earlier) else return false
   match turn.action {
     :free_held => {
-      @play_large(@scale.shrink(turn.time) - 1, @scale.shrink(turn.time) - 1, edit out)
+      just_before = @scale.shrink(turn.time) - 1
+      @play_large(just_before, just_before, edit out)
       out.free_all(replace(edit @players[turn.player].held, []))
     }
     :allocate(length) => {
@@ -175,15 +179,15 @@ fn Round.allocate_run(edit self, index: Size, run: Run, edit out: Writer) {
 
     @loners.free_due(out.allocations, edit out)
     free_due_groups(edit @families, edit @rng, edit out)
-    @play_large(earliest, latest, edit out)
+    if @moves.is_due(out.allocations - @start) { @play_large(earliest, latest, edit out) }
   }
 }
 
 // Returns the part of the round from the mass death before this birth to just before the next.
 fn Round.between_mass_deaths(self, birth: Int) -> (Int, Int) {
-  next = @mass_deaths.partition_point(moment => moment <= birth)
-  earliest = if next > 0 { @scale.shrink(@mass_deaths[next - 1]) } else { 0 }
-  (earliest, @scale.shrink(@mass_deaths.get(next) else @scale.full_length) - 1)
+  next = @mass_deaths.partition_point(death => death.moment <= birth)
+  earliest = if next > 0 { @mass_deaths[next - 1].time_in_round } else { 0 }
+  (earliest, (@mass_deaths.get(next)?.time_in_round else @scale.length) - 1)
 }
 
 // Makes the large blocks' moves that are due, taking the time to be within these limits. The two

@@ -26,16 +26,18 @@ pub type LargeSurvey {
 
 pub fn LargeSurvey.new() -> LargeSurvey { LargeSurvey {} }
 
-pub fn LargeSurvey.observe(edit self, event: Event, now: Int) {
+pub inline fn LargeSurvey.observe(edit self, event: Event, now: Int) {
   :allocate(block) | :free(block) = event
   @live_bytes += if event is :free(_) { -block.size } else { block.size }
   while @floor < max_middling_size and @live_bytes > 2 * @floor * max_heap_ratio {
     @raise_floor(2 * @floor)
   }
 
-  if block.size <= @floor { return }
+  if block.size > @floor { @track(event, block.size, now) }
+}
 
-  own = @tracker_for(1 << ((block.size - 1).bit_width() - 1))
+fn LargeSurvey.track(edit self, event: Event, size: Int, now: Int) {
+  own = @tracker_for(1 << ((size - 1).bit_width() - 1))
   for at in reverse 0..own + 1 {
     if not @trackers[at].observe(event, now) {
       @raise_floor(2 * @trackers[at].floor)
@@ -63,5 +65,7 @@ fn LargeSurvey.tracker_for(edit self, floor: Int) -> Int {
 
 pub fn LargeSurvey.finish(take self) -> LargeFindings {
   routines: List<Routine> = if @trackers.is_empty() { [] } else { @trackers.remove(0).finish() }
+
+  // allow(slow-guard): This happens once for each trace.
   LargeFindings { floor: @floor, routines }
 }
