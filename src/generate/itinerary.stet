@@ -75,7 +75,7 @@ fn Itinerary.move_after(edit self, last_time: Int, edit rng: Rng) -> Move? {
 // Waits are kept as lifetimes are, but a round that's behind hurries on to its next burst.
 fn Itinerary.time_in_round(self, move: Move, last_time: Int) -> Int {
   earliest = max(@scale.shrink(move.time), last_time)
-  paced = last_time + @scale.shrink_lifetime(move.time - @walked_to)
+  paced = min(last_time + @scale.shrink_lifetime(move.time - @walked_to), @scale.length)
   max(earliest, match (@trend, move.order) {
     (:interrupted, _) => earliest
     (:falling, :allocate(_, _, _)) => min(paced, @scale.shrink(@legs[0].route.end()))
