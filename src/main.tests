@@ -410,6 +410,14 @@ test "buffers that took a table's place don't come before it's dropped" with sce
   })
 }
 
+test "a large block that followed a mass death still does" with scenarios {
+  text = workloads.packed_tables()
+  peak = audit.peak(audit.lives(text))
+  with_tool(() => {
+    expect is_within(1, peak, audit.peak(audit.lives(imitate(text, "-s {each(1..=3)}"))))
+  })
+}
+
 test "sizes, lifetimes, group deaths and phases are similar at any length" with scenarios {
   set_time_limit(120s)
   (length, rounds) = each((10_000, 1), (20_000, 1), (40_000, 2))

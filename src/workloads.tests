@@ -89,6 +89,23 @@ pub fn table_then_bursts() -> Text {
   program.text
 }
 
+// Ten times over, it loads a table among brief blocks, and replaces it with one block as large.
+pub fn packed_tables() -> Text {
+  var program = Program { rng: random.new(1) }
+  for _ in 0..10 {
+    entries = List.filled_by(300, _ => {
+      _ = program.allocate(32, program.rng.between(1, 20))
+      program.allocate(1000)
+    })
+
+    program.free(entries)
+    _ = program.allocate(300_000, 200)
+    for _ in 0..400 { _ = program.allocate(32, program.rng.between(1, 20)) }
+  }
+
+  program.text
+}
+
 // The first fifth loads a table. The next two churn through buffers, and then drop the table. The
 // last two serve requests, which each free their blocks at once, and leak a little.
 pub fn three_phases() -> Text {
