@@ -25,6 +25,10 @@ match: every measure is within 10%
 
 `generate --allocations N` makes a workload of any length, and `replay TRACE` measures one trace by itself. Any file can be `-`, for a pipe. The exit code is 1 for a mismatch, and 2 for bad input.
 
+- A longer workload repeats the phases, and a shorter one shrinks them.
+- A model and a seed give the same trace within one version of heapsynth only. Older models still work, but learn them again to get their large blocks right.
+- `--out` replaces its file all at once. If it's interrupted, it may leave a hidden file beside it, whose name has `.saving~` in it. You can delete that.
+
 ## Traces
     # A comment
     a 0x7f3a0010 48 an optional label
@@ -33,21 +37,28 @@ match: every measure is within 10%
 `a` allocates that many bytes, and `f` frees them. An address is a 64-bit number, in decimal or in hex after `0x`. Write a realloc as a free and an allocation. A free that matches nothing is skipped with a warning, and allocating a live address is an error. Lines end in LF or CRLF, and any other carriage return is an error, even in a label or a comment. A trace has no end mark, so one that was cut short may be read as if it were whole. `learn` and `compare` refuse a trace with no allocations, and `replay` shows zeros for it.
 
 ## The model
-Time is counted in allocations, and a *group* is the blocks that are freed with no allocation between them. `learn` finds up to 12 phases, and divides each one's blocks into *cohorts*, which have histograms of their births, sizes and lifetimes. A cohort's blocks die alone, in groups of some usual size, all at one moment, or never. The file is JSON, and src/model.stet describes it. Read it before you share it, since it can show the exact size and time of a single block.
+Time is counted in allocations, and a *group* is the blocks that are freed with no allocation between them. `learn` finds up to 12 phases, and divides each one's blocks into *cohorts*, which have histograms of their births, sizes and lifetimes. A cohort's blocks die alone, in groups of some usual size, all at one moment, or never. Large blocks have *routines* instead (see below). The file is JSON, which src/model.stet and src/routine.stet describe, and its bytes have no cap. Sizes and times aren't private: a model can show the exact size and time of a single block, or of every large one.
 
-Run `compare` before you rely on a model. On a trace of CPython parsing its own library, the peaks and the bytes in holes were within 2%, but the mean hole sizes were 24% and 34% too small. Some programs fare much worse:
-- **Large blocks that take turns get too high a peak.** The model doesn't record that they never overlap. With one 1 MB buffer for each of 200 requests in a row, the imitation's peak was 7 times the original's.
+Run `compare` before you rely on a model. On a trace of CPython parsing its own library, with a model that had no routines, the peaks and the bytes in holes were within 2%, but the mean hole sizes were 24% and 34% too small. Some programs fare much worse:
 - **Exact orders aren't kept.** A program that slowly unwinds a stack, or frees every second block, can get very different holes.
 - **Near sizes can blur.** Blocks of 3,600 and 4,096 bytes are imitated by all the sizes between, which leave more small holes.
 
+## Large blocks
+Large blocks that took turns still do in an imitation, and those that overlapped still overlap. For each of up to 32 parts of the trace, a routine records the mixes of large blocks that were live, and each *step* from one mix to another, with its waits. An imitation takes the same steps as often, in an order of its own. So at the original's length it has as many large blocks, of the same sizes and with the same peak. A longer one has that peak too, and a shorter one's can be lower. examples/buffers.awk has five such programs.
+
+**A block is large if it's over 4 KB.** That rises to 8 KB if the trace's peak live bytes are over 1 MB, to 16 KB over 2 MB, and to 32 KB over 4 MB. This is where it stops:
+- **At most 128 can be live at once.** If there are ever more, the threshold doubles, for the whole trace, until there aren't. Blocks at or under it are in cohorts, where they overlap by chance, so a queue of a few hundred buffers still gets too high a peak.
+- **There are at most 4,096 steps,** which is enough for any 2,048 large blocks, and for any number in a pattern of up to 128 steps. Past that, near sizes count as alike, up to a whole doubling, and after that the threshold doubles. Those sizes are then only similar. The large blocks' peak is still no higher than it was, but can be lower: usually by a few percent, and by 39% in the worst random trace tried.
+- **A large block isn't tied to the small ones around it.** They die together if all requests have the same length and one buffer, and otherwise drift apart. A small block can then land in a freed buffer's place. With the doubling buffer, peak live bytes are within 4%, but a heap's peak use can be twice the original's.
+
 ## The heaps
 - **First fit** rounds blocks up to 16 bytes, uses the lowest hole that fits, and joins holes that touch.
-- **Size class** has jemalloc's classes from 16 bytes to 14 KB, in slabs of 4 KB pages. Larger blocks get whole pages. Each free slot is a hole, and so is each run of free pages.
+- **Size class** has jemalloc's classes from 16 bytes to 14 KB, in slabs of 4 KB pages. A block goes in the slab of its class that opened last, where jemalloc would choose the oldest. Larger blocks get whole pages. Each free slot is a hole, and so is each run of free pages.
 
 Peak use is the furthest that a heap's end reached. Holes are averaged over the moments just after each allocation. The "holes under" row shows the power of two at which the two traces' hole sizes differ most. Its difference is in percentage points, and the others are percentages of the original.
 
 ## Speed
-On a 740 MB trace of 30 million allocations, `learn` took 7 seconds and 90 MB, and `generate` and `replay` took 11 seconds each. Memory grows with the live blocks and with how varied they are. One with every size up to 1 MB and every lifetime took `learn` 900 MB.
+On a 740 MB trace of 30 million allocations, `learn` took 7 seconds and 90 MB, and `generate` and `replay` took 11 seconds each. A trace of nothing but large blocks takes about twice as long to learn. Memory grows with the live blocks and with how varied they are. One with every size up to 1 MB and every lifetime took `learn` 900 MB.
 
 ## What's proved, and what's tested
 Proved, for calls that return:
@@ -56,18 +67,20 @@ Proved, for calls that return:
 - **Every generated free matches one earlier allocation that's still live,** in the whole text that the generator passes on, for any model, seed and length. Allocations are numbered 1, 2, 3 and so on. The call that hands each piece to the file or standard output is only tested, and so is that every block but the survivors gets freed.
 - **A measure is a mismatch exactly when it's outside the tolerance,** with nothing rounded first. Given the two replays' measures, each row has its own name, figures, difference and verdict. A "holes under" row shows a power of two at which the traces differ most. The last line starts with `match` and the exit code is 0 exactly when no measure is outside, and otherwise they're `MISMATCH` and 1. If the command fails, it exits with 2. Reading the command line, taking the measures, lining up the columns, the end of the last line and `replay`'s table are only tested.
 - **`compare` gives a verdict only if both replays counted an allocation.** That it accepts all other traces, and which file its refusal names, are only tested.
-- **A model's size has a limit that doesn't depend on the trace's length.** It has at most 12 phases, each with at most 64 families and 13,810 cohorts. A cohort's sizes have at most 16 bins, and other histograms have 8. That's a loose limit. The examples' models are under 600 KB, but a trace with sizes up to 64 GB, made to be as varied as possible, got one of 2.6 MB.
+- **A model's phases have a limit that doesn't depend on the trace's length.** There are at most 12, each with at most 64 families and 13,810 cohorts. A cohort's sizes have at most 16 bins, and other histograms have 8. That's a loose limit. The examples' models are under 600 KB, but a trace with sizes up to 64 GB, made to be as varied as possible, got one of 2.6 MB.
 
 Checked on every run:
 - A workload has exactly as many allocations as were asked for.
 - There are at most 64 mass deaths, which the limit on cohorts relies on.
+- A model has at most 32 routines, with 4,096 steps in all.
 
 Only tested:
 - The same model and seed give the same trace. (The compiler checks that the generator can't reach a clock, a file or outside randomness.)
 - The imitations of a few made-up programs resemble their originals, and phases are found where they are. Blocks die at the moments that a model gives, even in the middle of a long load.
+- Large blocks keep their number, sizes and peak. For each program in examples/buffers.awk, peak live bytes are within 10%, at its length and at ten times that, and the 1 MB buffers' mean lifetime is within 20%. slow/buffers.sh tries 20 seeds.
 - `--out` never replaces the input, whether that's named, linked or redirected.
 - Both heaps give the same addresses as plain versions, and a replay has all the same measures. Blocks don't overlap, and no bytes are lost.
 - A long trace can be piped in. The model of examples/server.awk is under 100 KB. That of examples/varied.awk, which is made to be irregular, is under 600 KB at 200,000 allocations and at 2 million.
-- Once a steady trace has settled, learning more of its lines allocates nothing.
+- Once a steady trace of small blocks has settled, learning more of its lines allocates nothing.
 
 Measured by hand, and neither proved nor tested: the memory of a whole command. `learn` took 13 MB on a steady trace, at 1 million allocations and at 64 million. On examples/varied.awk it took 135 MB at 1 million, 250 MB at 4 million and 340 MB at 16 million, as it met more kinds of block.

@@ -59,7 +59,8 @@ test "any model gives a valid trace of the right length, and gives it again" (
   expect generated(model.decode(model.encode(recipe)), seed, length) == text
 }
 
-// People share a model and a seed in place of a trace, so a change to this needs announcing.
+// People share a model and a seed in place of a trace, so one version gives the same one
+// everywhere.
 test "a seed's trace stays as it is" {
   expect generated(model.decode(small), 7, 16).lines().join(",")
     == "a 1 4096,a 2 145,a 3 113,a 4 167,a 5 24,a 6 8,f 6,a 7 24,a 8 777,a 9 24,a 10 32,"
