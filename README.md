@@ -49,7 +49,7 @@ Large blocks that took turns still do in an imitation, and those that overlapped
 **A block is large if it's over 4 KB.** That rises to 8 KB if the trace's peak live bytes are over 1 MB, to 16 KB over 2 MB, and to 32 KB over 4 MB. This is where it stops:
 - **At most 128 can be live at once.** If there are ever more, the threshold doubles, for the whole trace, until there aren't. Blocks at or under it are in cohorts, where they overlap by chance, so a queue of a few hundred buffers still gets too high a peak.
 - **There are at most 4,096 steps,** which is enough for any 2,048 large blocks, and for any number in a pattern of up to 128 steps. Past that, near sizes count as alike, up to a whole doubling, and after that the threshold doubles. Those sizes are then only similar. The large blocks' peak is still no higher than it was, but can be lower: usually by a few percent, and by 39% in the worst random trace tried.
-- **A large block isn't tied to the small ones around it.** They die together if all requests have the same length and one buffer, and otherwise drift apart. A small block can then land in a freed buffer's place. With the doubling buffer, peak live bytes are within 4%, but a heap's peak use can be twice the original's.
+- **A large block isn't tied to the small ones around it.** They die together if all requests have the same length and one buffer, and otherwise drift apart. A small block can then land in a freed buffer's place. With the doubling buffer, peak live bytes are within 5%, but a heap's peak use can be twice the original's.
 
 ## The heaps
 - **First fit** rounds blocks up to 16 bytes, uses the lowest hole that fits, and joins holes that touch.
