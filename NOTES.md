@@ -1,19 +1,21 @@
 # Notes
 
 ## Open questions
-- **Should a large block die with its own request's small blocks?** Routines and cohorts are played side by side, so they stay in step only if the requests are all alike. Peak live bytes hardly depend on that, but holes and a heap's peak use do (see README.md). It would need a routine's frees to drive a family's groups.
-- **Should rule 9 reach further than README.md's "Large blocks" says?** It stops at 128 live blocks and 4,096 steps, since following every mix would break rule 6. Higher limits cover more, and make larger models: with 256 live blocks, that of examples/varied.awk doubles.
+None.
 
 ## Rules that must always hold
 1. Every generated free matches one earlier allocation that is still live.
-2. The model contains none of the original addresses or labels.
-3. The same model and seed give the same trace, within one version.
+2. The model contains none of the original addresses or labels, with measures or without.
+3. The same model and seed give the same trace, within one version. Its measures make no difference to that.
 4. Any measure outside the chosen tolerance is reported as a mismatch, and no other is.
 5. A workload has exactly as many allocations as were asked for.
-6. The trace is read once, and is never held in memory. `learn` keeps the live blocks and a count for each kind of block, and nothing for each allocation. However long the trace is, the model has at most 12 phases, of at most 13,810 cohorts each, and at most 32 routines, with 4,096 steps in all.
+6. The trace is read once, and is never held in memory. `learn` keeps the live blocks and a count for each kind of block, and nothing for each allocation. However long the trace is, the model has at most 12 phases, of at most 13,810 cohorts each, and at most 32 routines, with 4,096 steps in all. Its measures are a fixed number of figures. With `--measures`, `learn` also keeps the two heaps.
 7. A simulated heap never gives the same bytes to two live blocks, and never loses any.
-8. `compare` gives a verdict only on two traces that both have allocations.
-9. Large blocks that took turns in the original don't pile up in the imitation, and those that overlapped still do.
+8. `compare`, `check` and `trial` give a verdict only on two traces that both have allocations.
+9. Within the limits in README.md's "Large blocks", large blocks that took turns in the original don't pile up in the imitation, and those that overlapped still do.
+10. Checking a workload against a model gives exactly the figures and verdict that comparing it with the original would.
+11. What `trial` says of a seed is true of the workload that `generate` gives for that seed and length. It writes no file, and holds no workload in memory.
+12. Every command that reads a model refuses one with impossible measures, and no edit to the measures crashes a command.
 
 ## Other rules
 - A workload that's longer than the original plays whole rounds, and then a shortened one. Blocks that the original never freed are freed between rounds, and are left live after the last.
@@ -21,6 +23,7 @@
 - A shortened round has its share of the large blocks, from the start of each routine. So it has fewer bursts, and some are only partly there.
 - A large block is freed early, newest first, if a new one would take them past their routine's peak. That's needed only with rounded sizes, or in a shortened round.
 - A generated trace's addresses are 1, 2, 3 and so on, and none is used twice.
+- A large block needn't die with its request's small blocks.
 - A group's size leaves out its large blocks.
 - Fewer than four blocks that die together aren't modeled as a group, unless they were born together or are a mass death.
 - Up to 64 groups are mass deaths, whose exact moments are in the model. Each frees at least 1% of the peak, and twice the bytes of the 65th largest group.
@@ -35,4 +38,7 @@
 - A message about a bad line gives its number, and never its text.
 - Means and shares are judged exactly, and rounded only to be shown: a mean up to a whole byte, a share to the nearest 0.01%, and a difference up to the next 0.01%. So two figures can look equal and still be a mismatch.
 - A difference that equals the tolerance is allowed. If only the original has 0 bytes for a measure, that's a mismatch at any tolerance.
+- Measures are impossible if a figure is negative or beyond the largest trace, or if they contradict each other: a share over 100% or one that falls as the size rises, a heap that's smaller than its live bytes or its holes, or holes whose sizes can't add up to their bytes. They aren't compared with the rest of the model.
+- `check` warns only of TRACE's unmatched frees. `learn` warned of the original's, and the model doesn't record them.
+- If a seed's workload has over 2^56 bytes live, `check` would refuse it, so `trial` names that seed, prints no table and exits with 2.
 - `--out` replaces its file all at once or not at all, and refuses the input's file, whether that's named or redirected by `<`. It can't tell which file is behind a pipe.
