@@ -13,10 +13,9 @@ import ./scale { Scale }
 import ./source { Lifetimes, Run, Source }
 import ./writer { LiveBlock, Writer, count_id, sent }
 
-const flush_bytes = 1 << 16
-
 // Plays as many whole rounds as fit, and then a shortened one. A round's survivors are freed before
 // the next begins, as if the program were restarted, so that the peak doesn't grow with the length.
+// The text is passed on in pieces, which each have whole lines.
 pub fn generate<E>(recipe: Model, seed: u64, allocations: Size, write: fn([u8]) fails E)
     uses nothing {
   // Each free in the whole text matches one earlier allocation that's still live.
@@ -31,11 +30,9 @@ pub fn generate<E>(recipe: Model, seed: u64, allocations: Size, write: fn([u8]) 
 
     scale = Scale { length: min(allocations - start, full_length), full_length }
     var round = Round(recipe, start, scale, random.stream(seed, start / full_length))
-    while round.step(edit out) {
-      if out.pending.size >= flush_bytes { out.flush(write) }
-    }
+    while round.step(edit out, write) {}
 
-    survivors = round.finish(edit out)
+    survivors = round.finish(edit out, write)
   }
 
   if out.allocations != allocations { panic("the cohorts' shares add up to the whole") }
@@ -129,19 +126,23 @@ fn Round.schedule(edit self, player: Size) {
 }
 
 // Returns false when there's nothing left to do.
-fn Round.step(edit self, edit out: Writer) -> Bool {
+fn Round.step<E>(edit self, edit out: Writer, write: fn([u8]) fails E) -> Bool {
   proved require every id: Int { @holds(id) <= out.live(id) }
-  claim every id: Int { @holds(id) <= out.live(id) }
+  claim if succeeds {
+    every id: Int { @holds(id) <= out.live(id) }
+  }
+
+  claim if succeeds { out.flushed == old out.flushed + sent() }
 
   turn = @agenda.pop(is_earlier) else return false
   match turn.action {
     :free_held => {
       just_before = @scale.shrink(turn.time) - 1
-      @play_large(just_before, just_before, edit out)
+      @play_large(just_before, just_before, edit out, write)
       out.free_all(replace(edit @players[turn.player].held, []))
     }
     :allocate(length) => {
-      @allocate_run(turn.player, Run { middle: turn.time, length }, edit out)
+      @allocate_run(turn.player, Run { middle: turn.time, length }, edit out, write)
       @schedule(turn.player)
     }
   }
@@ -151,12 +152,22 @@ fn Round.step(edit self, edit out: Writer) -> Bool {
 
 // Neighbors in a run died together, so they share a lifetime. A family gathers its members into
 // groups by itself, and other runs are due all at once.
-fn Round.allocate_run(edit self, index: Size, run: Run, edit out: Writer) {
+fn Round.allocate_run<E>(
+  edit self,
+  index: Size,
+  run: Run,
+  edit out: Writer,
+  write: fn([u8]) fails E,
+) {
   proved require every id: Int { @holds(id) <= out.live(id) }
-  claim every id: Int { @holds(id) <= out.live(id) }
+  claim if succeeds {
+    every id: Int { @holds(id) <= out.live(id) }
+  }
+
+  claim if succeeds { out.flushed == old out.flushed + sent() }
 
   (earliest, latest) = @between_mass_deaths(run.middle)
-  @play_large(earliest, latest, edit out)
+  @play_large(earliest, latest, edit out, write)
 
   lifetime: Int? = if edit @players[index].source.ending is :expire(lifetimes) {
     @scale.shrink_lifetime(lifetimes.draw(run.middle, edit @rng))
@@ -179,7 +190,8 @@ fn Round.allocate_run(edit self, index: Size, run: Run, edit out: Writer) {
 
     @loners.free_due(out.allocations, edit out)
     free_due_groups(edit @families, edit @rng, edit out)
-    if @moves.is_due(out.allocations - @start) { @play_large(earliest, latest, edit out) }
+    if @moves.is_due(out.allocations - @start) { @play_large(earliest, latest, edit out, write) }
+    out.flush_if_full(write)
   }
 }
 
@@ -192,9 +204,19 @@ fn Round.between_mass_deaths(self, birth: Int) -> (Int, Int) {
 
 // Makes the large blocks' moves that are due, taking the time to be within these limits. The two
 // clocks differ a little, and a block that took a table's place mustn't come before it's dropped.
-fn Round.play_large(edit self, earliest: Int, latest: Int, edit out: Writer) {
+fn Round.play_large<E>(
+  edit self,
+  earliest: Int,
+  latest: Int,
+  edit out: Writer,
+  write: fn([u8]) fails E,
+) {
   proved require every id: Int { @holds(id) <= out.live(id) }
-  claim every id: Int { @holds(id) <= out.live(id) }
+  claim if succeeds {
+    every id: Int { @holds(id) <= out.live(id) }
+  }
+
+  claim if succeeds { out.flushed == old out.flushed + sent() }
 
   while @moves.is_due(min(max(out.allocations - @start, earliest), latest)) {
     invariant every id: Int { @holds(id) <= out.live(id) }
@@ -202,6 +224,7 @@ fn Round.play_large(edit self, earliest: Int, latest: Int, edit out: Writer) {
     @large.obey(@moves.pop(edit @rng), edit out)
     @loners.free_due(out.allocations, edit out)
     free_due_groups(edit @families, edit @rng, edit out)
+    out.flush_if_full(write)
   }
 }
 
@@ -218,11 +241,15 @@ fn free_due_groups(edit families: [GroupQueue], edit rng: Rng, edit out: Writer)
 }
 
 // Frees the blocks that were due after the end, and returns those that are never freed.
-fn Round.finish(take self, edit out: Writer) -> List<LiveBlock> {
+fn Round.finish<E>(take self, edit out: Writer, write: fn([u8]) fails E) -> List<LiveBlock> {
   proved require every id: Int { @holds(id) <= out.live(id) }
-  claim every id: Int { count_id(result, id) <= out.live(id) }
+  claim if succeeds {
+    every id: Int { count_id(result, id) <= out.live(id) }
+  }
 
-  @play_large(Int.max_value(), Int.max_value(), edit out)
+  claim if succeeds { out.flushed == old out.flushed + sent() }
+
+  @play_large(Int.max_value(), Int.max_value(), edit out, write)
   @loners.free_due(Int.max_value(), edit out)
   for edit family in @families {
     invariant every id: Int { @holds(id) <= out.live(id) }

@@ -214,3 +214,28 @@ test "any routines give a valid trace of the right length, and give it again" (
   expect audit.lives(text).size == length
   expect generated(model.decode(model.encode(recipe)), seed, length) == text
 }
+
+// Each of these is played with no break between one cohort's runs and the next.
+fn unbroken_models() -> List<Model> {
+  var one_run = steady(5, [Family { group_sizes: always_is(10) }])
+  one_run.phases[0].cohorts[0].runs = 1
+  one_run.phases[0].cohorts[0].births[0].count = 30_000
+
+  var one_routine = Model { ..taking_turns(), phases: [] }
+  short_rounds = copy one_routine
+  if edit one_routine.routines is some(plans) {
+    for edit step in plans[0].steps { step.times.count = 30_000 }
+  }
+
+  [one_run, one_routine, short_rounds]
+}
+
+test "a workload is passed on in small pieces of whole lines, whatever plays it" {
+  var total = 0
+  generate(unbroken_models()[each(0..3)], 1, 30_000, piece => {
+    expect piece.size < 70_000 and (piece.is_empty() or piece.ends_with("\n"))
+    total += piece.size
+  })
+
+  expect total > 400_000
+}

@@ -5,6 +5,8 @@
 // LiveBlocks also has a `holds` that counts them, and claims that it neither gains nor loses one.
 import ./lines { Line, allocation_count, is_valid, text_of, times_allocated, times_freed }
 
+const flush_bytes = 1 << 16
+
 pub unique type LiveBlock { pub readonly id: Size }
 
 pub spec fn count_id(blocks: [LiveBlock], id: Int) -> Int { blocks.count(block => block.id == id) }
@@ -71,6 +73,14 @@ pub fn Writer.free_all(edit self, take blocks: List<LiveBlock>) {
 
     @free(block)
   }
+}
+
+// Call this in every loop that allocates, since any of them may play most of the workload.
+pub fn Writer.flush_if_full<E>(edit self, write: fn([u8]) fails E) {
+  claim @allocations == old @allocations and @lines == old @lines
+  claim if succeeds { @flushed == old @flushed + sent() }
+
+  if @pending.size >= flush_bytes { @flush(write) }
 }
 
 pub fn Writer.flush<E>(edit self, write: fn([u8]) fails E) {
