@@ -31,6 +31,7 @@ type Command =
   | compare(original: cli.FileOrDash, imitation: cli.FileOrDash, CompareOptions)
 
 data LearnOptions {
+  measures: Bool,        // also record the trace's peaks and holes, for check and trial
   out: cli.FileOrDash?,  // save the model here, and don't print it
 }
 
@@ -105,7 +106,7 @@ fn refuse_to_overwrite(input: Path?, output: Path?) {
 
 fn learn(file: cli.FileOrDash, options: LearnOptions) {
   refuse_to_overwrite(file.path(), options.out?.path())
-  var learner = Learner()
+  var learner = Learner(takes_measures: options.measures)
   read_trace(file, line => learner.read_line(line))
   warn_of_unmatched_frees(file, learner.reader.totals)
   text = learner.finish() else fail error.other("the trace has no allocations")

@@ -228,8 +228,10 @@ fn disguised(steps: [Step], seed: u64) -> Text {
 
 test "other addresses and labels give the very same model" (steps: List<Step>) with scenarios {
   with_tool(() => {
-    first = run_command("learn -", input: disguised(steps, 1))
-    expect first.exit_code == 0 and run_command("learn -", input: disguised(steps, 2)) == first
+    for command in ["learn -", "learn - --measures"] {
+      first = run_command(command, input: disguised(steps, 1))
+      expect first.exit_code == 0 and run_command(command, input: disguised(steps, 2)) == first
+    }
   })
 }
 
@@ -286,6 +288,20 @@ test "any trace can be learned, imitated and compared" (steps: List<Step>, repea
 
     outcome = run_command("compare - imitation", input: original)
     expect outcome.exit_code == if outcome.stdout.contains("MISMATCH") { 1 } else { 0 }
+  })
+}
+
+test "measures come at the end of the same model, and don't change its workloads" (
+  steps: List<Step>,
+  seed: u64,
+) with scenarios {
+  with_tool(() => {
+    plain = run_command("learn -", input: disguised(steps, 1)).stdout
+    measured = run_command("learn - --measures", input: disguised(steps, 1)).stdout
+    expect not plain.contains("measures")
+    expect measured.starts_with(plain.trim_suffix("}\n") + ",\n\"measures\":")
+    expect run_command("generate - -s {seed}", input: measured)
+      == run_command("generate - -s {seed}", input: plain)
   })
 }
 

@@ -4,13 +4,15 @@
 // death is the number before its free, so the shortest lifetime is 1.
 import json { Json }
 import ./histogram { Count, Histogram, Value }
+import ./measures { Measures }
 import ./routine { Routine }
 
 // A lifetime is long if this many of them would fill the trace.
 pub const long_lives_per_trace = 16
 
-// Each block is in one cohort of a phase, or else in one routine.
-pub data Model { phases: List<Phase>, routines: List<Routine>? = none }
+// Each block is in one cohort of a phase, or else in one routine. The measures are only for judging
+// a workload, and play no part in making one.
+pub data Model { phases: List<Phase>, routines: List<Routine>? = none, measures: Measures? = none }
   where 1 <= count_blocks(phases) + routine.count_blocks(routines else []) <= histogram.max_value,
     "must have from 1 to 2^48 blocks"
 
@@ -77,10 +79,18 @@ fn count_blocks(phases: [Phase]) -> i128 {
   phases.sum(phase => phase.cohorts.sum(cohort => i128(cohort.blocks())))
 }
 
-// Each phase, cohort, routine and step starts a line.
+// Each phase, cohort, routine and step starts a line. So do the measures, and each heap's.
 pub fn encode(model: Model) -> Text {
   var text = json.encode(model)
-  for opening in [`{"start"`, `{"births"`, `{"first_state"`, `{"from"`] {
+  for opening in [
+    `{"start"`,
+    `{"births"`,
+    `{"first_state"`,
+    `{"from"`,
+    `"measures"`,
+    `"first_fit"`,
+    `"size_class"`,
+  ] {
     text = text.replace(opening, "\n{opening}")
   }
 

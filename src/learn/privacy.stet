@@ -2,8 +2,12 @@
 part of learner
 
 // Two traces that differ only in their addresses, labels and comments give the same model, byte for
-// byte, or are refused at the same line for the same reason.
-pub fn hides_addresses_and_labels(first: [List<u8>], second: [List<u8>]) -> Bool fails nothing {
+// byte, or are refused at the same line for the same reason. That holds with measures or without.
+pub fn hides_addresses_and_labels(
+  first: [List<u8>],
+  second: [List<u8>],
+  takes_measures: Bool,
+) -> Bool fails nothing {
   proved require first.size == second.size
   proved require every at in 0..first.size {
     trace.meaning(first[..at], first[at]) == trace.meaning(second[..at], second[at])
@@ -11,7 +15,7 @@ pub fn hides_addresses_and_labels(first: [List<u8>], second: [List<u8>]) -> Bool
 
   claim result
 
-  var one = Learner(), other = Learner()
+  var one = Learner(takes_measures), other = Learner(takes_measures)
   for at in 0..first.size {
     invariant one.reader.has_read(first[..at]) and other.reader.has_read(second[..at])
     invariant one.is_like(other)
@@ -29,7 +33,7 @@ pub fn hides_addresses_and_labels(first: [List<u8>], second: [List<u8>]) -> Bool
 }
 
 spec fn Learner.is_like(self, other: Learner) -> Bool {
-  @reader.is_like(other.reader) and identical(@pass, other.pass)
+  @reader.is_like(other.reader) and identical(@pass, other.pass) and identical(@heaps, other.heaps)
 }
 
 fn read_both(
