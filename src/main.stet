@@ -4,7 +4,7 @@ import error
 import io
 import json
 import system
-import ./comparison { Tolerance }
+import ./comparison { Comparison, Tolerance }
 import ./generate/generator
 import ./learn/learner { Learner }
 import ./model { Model }
@@ -29,6 +29,8 @@ type Command =
   | replay(trace: cli.FileOrDash)
   // say how closely two traces agree in each heap
   | compare(original: cli.FileOrDash, imitation: cli.FileOrDash, CompareOptions)
+  // compare a trace with the measures in a model
+  | check(model: cli.FileOrDash, trace: cli.FileOrDash, CompareOptions)
 
 data LearnOptions {
   measures: Bool,        // also record the trace's peaks and holes, for check and trial
@@ -145,15 +147,54 @@ fn compare(original: cli.FileOrDash, imitation: cli.FileOrDash, tolerance: Toler
 
   real = measure(original)
   if real.allocations == 0 { fail EmptyTrace { file: original.text() } }
+  judge(real, imitation, tolerance)
+}
+
+type NoMeasures { file: Text }
+
+NoMeasures is Shown {
+  fn text(self) -> LogLine { "{@file} has no measures, so learn it again with --measures" }
+}
+
+fn check(file: cli.FileOrDash, imitation: cli.FileOrDash, tolerance: Tolerance) -> u8 {
+  claim if succeeds { reports_by_model(file, imitation, tolerance, result) }
+
+  if file.file() is none and imitation.file() is none {
+    fail error.other("the model and the trace can't both be standard input")
+  }
+
+  real = read_model(file).measures else fail NoMeasures { file: file.text() }
+  judge(real, imitation, tolerance)
+}
+
+fn judge(real: Usage, imitation: cli.FileOrDash, tolerance: Tolerance) -> u8 {
   copied = measure(imitation)
   if copied.allocations == 0 { fail EmptyTrace { file: imitation.text() } }
 
   compared = comparison.compare(real, copied, tolerance)
   io.write_stdout(report.comparison_table(compared, tolerance))
+  exit_code(compared)
+}
+
+fn exit_code(compared: Comparison) -> u8 {
   if compared.mismatch_count() == 0 { 0 } else { mismatch_code }
 }
 
-// Both traces were measured, all that was printed is their table, and the exit code is its verdict.
+// The imitation was measured, all that was printed is its table, and the exit code is its verdict.
+spec fn reports_against(
+  real: Usage,
+  imitation: cli.FileOrDash,
+  tolerance: Tolerance,
+  code: u8,
+) -> Bool {
+  any measure(second) returned copied {
+    second == imitation
+      and code == (if comparison.usages_agree(real, copied, tolerance) { 0 } else { 1 })
+      and io.printed()
+        == report.comparison_table(comparison.compare(real, copied, tolerance), tolerance)
+  }
+}
+
 spec fn reports_on(
   original: cli.FileOrDash,
   imitation: cli.FileOrDash,
@@ -161,12 +202,20 @@ spec fn reports_on(
   code: u8,
 ) -> Bool {
   any measure(first) returned real {
-    first == original and any measure(second) returned copied {
-      second == imitation
-        and code == (if comparison.usages_agree(real, copied, tolerance) { 0 } else { 1 })
-        and io.printed()
-          == report.comparison_table(comparison.compare(real, copied, tolerance), tolerance)
-    }
+    first == original and reports_against(real, imitation, tolerance, code)
+  }
+}
+
+spec fn reports_by_model(
+  file: cli.FileOrDash,
+  imitation: cli.FileOrDash,
+  tolerance: Tolerance,
+  code: u8,
+) -> Bool {
+  any read_model(first) returned recipe {
+    first == file
+      and recipe.measures is some(real)
+      and reports_against(real, imitation, tolerance, code)
   }
 }
 
@@ -175,11 +224,16 @@ fn run(command: Command) -> u8 {
     reports_on(original, imitation, options.tolerance, result)
   }
 
+  claim if succeeds and command is :check(file, imitation, options) {
+    reports_by_model(file, imitation, options.tolerance, result)
+  }
+
   match command {
     :learn(file, options) => learn(file, options)
     :generate(file, options) => generate(file, options)
     :replay(file) => io.write_stdout(report.usage_table(measure(file)))
     :compare(original, imitation, options) => return compare(original, imitation, options.tolerance)
+    :check(file, imitation, options) => return check(file, imitation, options.tolerance)
   }
 
   0

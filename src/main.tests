@@ -9,8 +9,18 @@ const holed = "a 0x10 100\na 0x20 200\na 0x30 100\nf 0x20\na 0x40 300\n"
 
 const small: Str = embed "../test/data/small.model"
 
+const churn: Str = embed "../test/data/churn.trace"
+
 fn with_tool(scene: fn()) {
   scenarios.run(main, autostart: false, files: [("holed", holed), ("small", small)], scene)
+}
+
+// Also learns the model "shared", with measures.
+fn with_measures(scene: fn()) {
+  with_tool(() => {
+    expect run_command("learn - --measures -o shared", input: churn) == CommandResult {}
+    scene()
+  })
 }
 
 fn refusal(message: Str) -> CommandResult {
@@ -95,8 +105,10 @@ test "every command refuses a carriage return anywhere but before a line feed" w
   text = "a 1 8 x\r\n# y\n\nf 1 z"
   at = each(0..=text.size)
   (before, after) = (text[..at], text[at..])
-  with_tool(
-    () => for command in ["replay -", "learn -", "compare - holed", "compare holed -"] {
+  with_measures(
+    () => for command in [
+      "replay -", "learn -", "compare - holed", "compare holed -", "check shared -",
+    ] {
       expected = if after.starts_with("\n") and not before.ends_with("\r") {
         run_command(command, input: text)
       } else {
@@ -464,5 +476,96 @@ test "a phased trace's imitation matches it, and another program doesn't" with s
     outcome = run_command("compare original -", input: imitate(original, "-s 1"))
     expect outcome.stdout.ends_with("match: every measure is within 10%\n")
     expect run_command("compare original -", input: workloads.message_queue()).exit_code == 1
+  })
+}
+
+test "check judges a trace by a model's measures" with scenarios {
+  same = """
+    measure                     original  imitation  difference
+    peak live bytes                  992        992       0.00%  ok
+    first-fit peak use             1,296      1,296       0.00%  ok
+    first-fit bytes in holes         112        112       0.00%  ok
+    first-fit mean hole size          42         42       0.00%  ok
+    first-fit holes under 1 B      0.00%      0.00%       0.00%  ok
+    size-class peak use           45,056     45,056       0.00%  ok
+    size-class bytes in holes     43,304     43,304       0.00%  ok
+    size-class mean hole size         74         74       0.00%  ok
+    size-class holes under 1 B     0.00%      0.00%       0.00%  ok
+
+    match: every measure is within 0%
+    """
+  other = """
+    measure                      original  imitation  difference
+    peak live bytes                   992        172      82.67%  MISMATCH
+    first-fit peak use              1,296        192      85.19%  MISMATCH
+    first-fit bytes in holes          112         20      82.15%  MISMATCH
+    first-fit mean hole size           42         80      92.86%  MISMATCH
+    first-fit holes under 64 B     80.25%      0.00%      80.25%  MISMATCH
+    size-class peak use            45,056     45,056       0.00%  ok
+    size-class bytes in holes      43,304     31,624      26.98%  MISMATCH
+    size-class mean hole size          74         83      12.39%  MISMATCH
+    size-class holes under 64 B    58.59%     66.56%       7.97%  ok
+
+    MISMATCH: 7 measures outside 10%
+    """
+  with_measures(() => {
+    expect run_command("check shared - --tolerance 0", input: churn)
+      == CommandResult { stdout: "{same}\n" }
+    expect run_command("check shared -", input: "a 1 24\na 2 100\na 3 48\nf 2\na 4 24\n")
+      == CommandResult { exit_code: 1, stdout: "{other}\n" }
+  })
+}
+
+// Returns what check says of the imitation, which has to be just what compare says.
+fn checked(original: Str, imitation: Str, tolerance: Str) -> CommandResult {
+  write_file("imitation", imitation)
+  learned = run_command("learn - --measures", input: original)
+  outcome = run_command("check - imitation -t {tolerance}", input: learned.stdout)
+  compared = run_command("compare - imitation -t {tolerance}", input: original)
+  expect outcome
+    == CommandResult { ..compared, stderr: compared.stderr.trim_prefix(learned.stderr) }
+  outcome
+}
+
+test "check says what compare would, of any two traces" (
+  original: List<Step>,
+  imitation: List<Step>,
+  tolerance: u8,
+) with scenarios {
+  with_tool(() => {
+    expect checked(disguised(original, 1), disguised(imitation, 2), "{tolerance}").exit_code < 2
+    expect checked(disguised(original, 1), disguised(original, 2), "0").exit_code == 0
+  })
+}
+
+test "check rounds nothing, even in the largest heap" with scenarios {
+  // The holes' bytes add up to far more than 64 bits hold, and the last block changes that by 16.
+  holes = largest_heap()
+    + List.filled_by(255, name => "f {name}\n").join("")
+    + "a 0 16\nf 0\n".repeat(1000)
+  with_tool(() => {
+    expect checked(holes + "a 0 16\n", holes + "a 0 16\n", "0").exit_code == 0
+    expect checked(holes + "a 0 16\n", holes + "a 0 32\n", "0").stdout
+      .lines()[3]
+      .ends_with(" 0.01%  MISMATCH")
+  })
+}
+
+test "check has compare's warnings and refusals" with scenarios {
+  with_measures(() => {
+    expect checked(churn, "f 1\n{churn}", "0").stderr.contains("unmatched frees skipped: 1")
+    expect checked(churn, "a 1 8\na 1 8\n", "10").exit_code == 2
+    expect checked(churn, churn, "0.001").exit_code == 2
+    expect run_command("check shared -", input: "# nothing was written\nf 9\n")
+      == refusal("-: unmatched frees skipped: 1\nheapsynth: \"-\" has no allocations")
+    expect run_command("check - -")
+      == refusal("the model and the trace can't both be standard input")
+  })
+}
+
+test "check refuses a model with no measures before it reads the trace" with scenarios {
+  with_tool(() => {
+    expect run_command("check small {each("holed", "missing", "small")}")
+      == refusal(`"small" has no measures, so learn it again with --measures`)
   })
 }
