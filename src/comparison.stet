@@ -51,6 +51,18 @@ pub fn Comparison.mismatch_count(self) -> Int {
   Int(@peak_live.is_mismatch) + @first_fit.mismatch_count() + @size_class.mismatch_count()
 }
 
+// Returns the measures in the order that they're shown.
+pub fn Comparison.list(self) -> List<Measure> {
+  claim result == @measures()
+
+  var all: List<Measure> = [@peak_live]
+  for heap in [@first_fit, @size_class] {
+    all.extend([heap.peak, heap.hole_bytes, heap.hole_size, heap.hole_shares])
+  }
+
+  all
+}
+
 fn HeapComparison.mismatch_count(self) -> Int {
   Int(@peak.is_mismatch)
     + Int(@hole_bytes.is_mismatch)

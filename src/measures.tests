@@ -1,17 +1,8 @@
 import json
 import ./model { Model }
-import ./replay { Replay }
+import ./replaying { usage_of }
 
 const small: Str = embed "../test/data/small.model"
-
-fn usage_of(text: Str) -> Usage {
-  var reader = trace.Reader(), heaps = Replay()
-  for line in text.lines() {
-    if reader.read_line(line) is some(event) { heaps.apply(event) }
-  }
-
-  heaps.usage(reader.totals)
-}
 
 // A free's number chooses among the live blocks. A size is shifted down, so that all are likely.
 type Step = allocate(trace.BlockSize, shift: u8) | free(Size)
