@@ -11,6 +11,7 @@ import ./model { Model }
 import ./replay { Replay, Usage }
 import ./report
 import ./trace
+import ./trial
 
 const mismatch_code: u8 = 1
 const error_code: u8 = 2
@@ -31,6 +32,8 @@ type Command =
   | compare(original: cli.FileOrDash, imitation: cli.FileOrDash, CompareOptions)
   // compare a trace with the measures in a model
   | check(model: cli.FileOrDash, trace: cli.FileOrDash, CompareOptions)
+  // check a model's workloads for several seeds, and name the best
+  | trial(model: cli.FileOrDash, TrialOptions)
 
 data LearnOptions {
   measures: Bool,        // also record the trace's peaks and holes, for check and trial
@@ -47,6 +50,12 @@ data CompareOptions {
   tolerance: Tolerance = 10,  // how far a measure may be from the original's
 }
 
+data TrialOptions {
+  seeds: trial.Seed = 5,  // try the seeds from 1 to this
+  allocations: Size?,  // how many blocks each workload allocates (default: as many as the original)
+  tolerance: Tolerance = 10,  // how far a measure may be from the original's
+}
+
 Command is cli.Cli
 
 LearnOptions is cli.Cli { out as "-o --out" }
@@ -56,6 +65,10 @@ GenerateOptions is cli.Cli {
 }
 
 CompareOptions is cli.Cli { tolerance as "-t --tolerance PERCENT" }
+
+TrialOptions is cli.Cli {
+  allocations as "-n --allocations", tolerance as "-t --tolerance PERCENT"
+}
 
 type BadLine { file: Text, number: Int, problem: trace.Problem }
 
@@ -176,6 +189,20 @@ fn judge(real: Usage, imitation: cli.FileOrDash, tolerance: Tolerance) -> u8 {
   exit_code(compared)
 }
 
+fn run_trial(file: cli.FileOrDash, options: TrialOptions) -> u8 {
+  recipe = read_model(file)
+  real = recipe.measures else fail NoMeasures { file: file.text() }
+  allocations = options.allocations else recipe.allocations()
+  if allocations == 0 {
+    fail error.other("a workload with no allocations can't be judged")
+  }
+
+  compared = trial.try_seeds(recipe, real, options.seeds, allocations, options.tolerance)
+  best = trial.best_seed(compared)
+  io.write_stdout(report.trial_report(compared, best, options.tolerance))
+  exit_code(compared[best - 1])
+}
+
 fn exit_code(compared: Comparison) -> u8 {
   if compared.mismatch_count() == 0 { 0 } else { mismatch_code }
 }
@@ -234,6 +261,7 @@ fn run(command: Command) -> u8 {
     :replay(file) => io.write_stdout(report.usage_table(measure(file)))
     :compare(original, imitation, options) => return compare(original, imitation, options.tolerance)
     :check(file, imitation, options) => return check(file, imitation, options.tolerance)
+    :trial(file, options) => return run_trial(file, options)
   }
 
   0

@@ -569,3 +569,152 @@ test "check refuses a model with no measures before it reads the trace" with sce
       == refusal(`"small" has no measures, so learn it again with --measures`)
   })
 }
+
+test "trial tries five seeds, and names the best" with scenarios {
+  printed = """
+    measure                    closest  furthest
+    peak live bytes              2.42%    15.33%  MISMATCH on 2 of 5
+    first-fit peak use           0.00%    13.59%  MISMATCH on 2 of 5
+    first-fit bytes in holes     8.34%    24.53%  MISMATCH on 4 of 5
+    first-fit mean hole size     3.58%    12.45%  MISMATCH on 1 of 5
+    first-fit hole shares        3.27%     7.77%  ok
+    size-class peak use          0.00%     0.00%  ok
+    size-class bytes in holes    0.03%     0.09%  ok
+    size-class mean hole size    0.67%     0.82%  ok
+    size-class hole shares       0.25%     0.39%  ok
+
+    best seed: 3
+
+    measure                      original  imitation  difference
+    peak live bytes                   992        916       7.67%  ok
+    first-fit peak use              1,296      1,296       0.00%  ok
+    first-fit bytes in holes          112        131      16.67%  MISMATCH
+    first-fit mean hole size           42         46       8.63%  ok
+    first-fit holes under 32 B     30.25%     25.29%       4.96%  ok
+    size-class peak use            45,056     45,056       0.00%  ok
+    size-class bytes in holes      43,304     43,320       0.04%  ok
+    size-class mean hole size          74         75       0.77%  ok
+    size-class holes under 64 B    58.59%     58.25%       0.35%  ok
+
+    MISMATCH: 1 measure outside 10%
+    """
+  expected = CommandResult { exit_code: 1, stdout: "{printed}\n" }
+  with_measures(() => {
+    expect run_command("trial shared") == expected
+    expect run_command("trial -", input: read_file("shared") else panic("it was learned"))
+      == expected
+  })
+}
+
+test "trial takes a number of seeds, a length and a tolerance" with scenarios {
+  printed = """
+    measure                    closest  furthest
+    peak live bytes              2.42%    10.09%  MISMATCH on 1 of 3
+    first-fit peak use           0.00%     8.65%  ok
+    first-fit bytes in holes     1.31%    15.12%  MISMATCH on 2 of 3
+    first-fit mean hole size     0.63%     7.18%  ok
+    first-fit hole shares        3.56%     6.69%  ok
+    size-class peak use          0.00%     0.00%  ok
+    size-class bytes in holes    0.02%     0.06%  ok
+    size-class mean hole size    0.02%     0.38%  ok
+    size-class hole shares       0.02%     0.16%  ok
+
+    best seed: 1
+
+    measure                      original  imitation  difference
+    peak live bytes                   992        968       2.42%  ok
+    first-fit peak use              1,296      1,408       8.65%  ok
+    first-fit bytes in holes          112        111       1.31%  ok
+    first-fit mean hole size           42         45       6.95%  ok
+    first-fit holes under 32 B     30.25%     26.42%       3.83%  ok
+    size-class peak use            45,056     45,056       0.00%  ok
+    size-class bytes in holes      43,304     43,312       0.02%  ok
+    size-class mean hole size          74         74       0.02%  ok
+    size-class holes under 64 B    58.59%     58.57%       0.02%  ok
+
+    match: every measure is within 8.65%
+    """
+  with_measures(() => {
+    expect run_command("trial shared --seeds 3 -n 120 -t 8.65")
+      == CommandResult { stdout: "{printed}\n" }
+  })
+}
+
+// A row of check's table, whose difference is also given as a number.
+data Shown { difference: Text, percent: F64, is_mismatch: Bool }
+
+fn rows_of(outcome: CommandResult) -> List<Shown> {
+  outcome.stdout.lines()[1..10].map(line => {
+    [.., difference, verdict] = line.words().list() else panic("a row has these")
+    percent = difference.trim_suffix("%").to_float() else F64.infinity()
+    Shown { difference, percent, is_mismatch: verdict == "MISMATCH" }
+  })
+}
+
+type FewSeeds = Int where 1 <= it <= 4
+
+test "what trial says follows from generating and checking each seed's workload" (
+  steps: List<Step>,
+  seeds: FewSeeds,
+  length: u8?,
+  tolerance: u8,
+) with scenarios {
+  sized = if length is some(count) { " -n {Int(count) + 1}" } else { "" }
+  with_tool(() => {
+    expect run_command("learn - --measures -o model", input: disguised(steps, 1)).exit_code == 0
+    checks = List.filled_by(seeds, at => {
+      workload = run_command("generate model -s {at + 1}{sized}").stdout
+      run_command("check model - -t {tolerance}", input: workload)
+    })
+
+    tables = checks.map(rows_of)
+    ranks = List.filled_by(seeds, at => {
+      rows = tables[at].sorted_by(row => row.percent)
+      (rows.count(row => row.is_mismatch), rows[8].percent, at)
+    })
+
+    best = ranks.sorted()[0].2
+    outcome = run_command("trial model --seeds {seeds} -t {tolerance}{sized}")
+    expect outcome.exit_code == checks[best].exit_code
+    expect outcome.stdout.ends_with("\n\nbest seed: {best + 1}\n\n{checks[best].stdout}")
+    for at, line in outcome.stdout.lines()[1..10] {
+      rows = tables.map(table => table[at]).sorted_by(row => row.percent)
+      misses = rows.count(row => row.is_mismatch)
+      verdict = if misses == 0 { "ok" } else { "MISMATCH on {misses} of {seeds}" }
+      expect line.words()
+        .list()
+        .join(" ")
+        .ends_with(" {rows[0].difference} {rows[seeds - 1].difference} {verdict}")
+    }
+  })
+}
+
+test "trial refuses a model with no measures, no allocations, or seeds out of range"
+    with scenarios {
+  with_measures(() => {
+    expect run_command("trial small")
+      == refusal(`"small" has no measures, so learn it again with --measures`)
+    expect run_command("trial shared --allocations 0")
+      == refusal("a workload with no allocations can't be judged")
+    for seeds in [-1, 0, 101] {
+      outcome = run_command("trial shared --seeds {seeds}")
+      expect outcome.exit_code == 2 and outcome.stdout.is_empty()
+    }
+
+    expect run_command("trial shared --seeds 100 -n 1").stdout.contains("MISMATCH on 100 of 100")
+  })
+}
+
+test "trial refuses a workload that check would" with scenarios {
+  with_measures(() => {
+    shared = read_file("shared") else panic("it was learned")
+    huge = List.filled(3, "{trace.max_block_size}").join(",")
+    write_file(
+      "huge",
+      shared.replace("[[31,32,33,2],", "[[31,32,33,900],").replace("[24,24,24,4]", "[{huge},900]"),
+    )
+    expect run_command("check huge -", input: run_command("generate huge").stdout).exit_code == 2
+    expect run_command("trial huge")
+      == refusal("the workload of seed 1: more than 2^56 bytes are live at once")
+  })
+}

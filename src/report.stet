@@ -1,8 +1,9 @@
-// The tables that show a replay's measures, and a comparison's.
+// The tables that show a replay's measures, a comparison's and a trial's.
 import unicode
 import ./comparison { Comparison, HeapComparison, Measure, Tolerance, Unit }
 import ./fraction { Fraction, Total }
 import ./replay { HeapUsage, Usage }
+import ./trial { Comparisons, Difference, Seed, Spread }
 
 type Row = List<Text>
 
@@ -82,9 +83,48 @@ fn measure_row(title: Str, measure: Measure) -> Row {
     if unit is :share_below(band) { "{title} under {u64(1) << band} B" } else { title },
     amount_text(unit, original),
     amount_text(unit, imitation),
-    if difference is some(hundredths) { percent_text(hundredths) } else { "infinite" },
+    difference_text(difference),
     if is_mismatch { "MISMATCH" } else { "ok" },
   ]
+}
+
+const trial_titles: List<Text> = [
+  "peak live bytes",
+  "first-fit peak use",
+  "first-fit bytes in holes",
+  "first-fit mean hole size",
+  "first-fit hole shares",
+  "size-class peak use",
+  "size-class bytes in holes",
+  "size-class mean hole size",
+  "size-class hole shares",
+]
+
+pub fn trial_report(compared: Comparisons, best: Seed, tolerance: Tolerance) -> Text {
+  rows = unicode.format_table(trial_rows(compared), [:left, :right, :right])
+  "{rows}\nbest seed: {best}\n\n{comparison_table(compared[best - 1], tolerance)}"
+}
+
+fn trial_rows(compared: Comparisons) -> List<Row> {
+  var rows: List<Row> = [["measure", "closest", "furthest"]]
+  for at, title in trial_titles {
+    rows.push(spread_row(title, trial.spread(compared, at), compared.size))
+  }
+
+  rows
+}
+
+fn spread_row(title: Str, spread: Spread, seeds: Size) -> Row {
+  [
+    title,
+    difference_text(spread.closest),
+    difference_text(spread.furthest),
+    if spread.mismatches == 0 { "ok" } else { "MISMATCH on {spread.mismatches} of {seeds}" },
+  ]
+}
+
+fn difference_text(difference: Difference) -> Text {
+  if difference is some(hundredths) { percent_text(hundredths) } else { "infinite" }
 }
 
 fn amount_text(unit: Unit, amount: Fraction) -> Text {
