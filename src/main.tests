@@ -718,3 +718,39 @@ test "trial refuses a workload that check would" with scenarios {
       == refusal("the workload of seed 1: more than 2^56 bytes are live at once")
   })
 }
+
+// Returns where each number of a model's measures starts and ends.
+fn measured_numbers(text: Str) -> List<(Int, Int)> {
+  digits = ascii_set("0123456789")
+  var spans = List<(Int, Int)>(), at = text.find_bytes("\"measures\"") else panic("it has them")
+  while text[at..].find_in(digits) is some(gap) {
+    start = at + gap
+    at = text.skip(start, digits)
+    spans.push((start, at))
+  }
+
+  spans
+}
+
+test "no number in the measures can be negative, and no other value crashes a command"
+    with scenarios {
+  set_time_limit(120s)
+  value = each(i128(-1), 0, 1, 1 << 56, Int.max_value(), i128.max_value())
+  with_tool(() => {
+    text = run_command("learn holed --measures").stdout
+    for (start, end) in measured_numbers(text) {
+      edited = "{text[..start]}{value}{text[end..]}"
+      outcomes = ["generate -", "check - holed", "trial - --seeds 1"].map(
+        command => run_command(command, input: edited)
+      )
+      if value < 0 or outcomes[0].exit_code != 0 {
+        expect outcomes[0].stderr.starts_with("heapsynth: \"-\" isn't a model: ")
+        expect outcomes.all(
+          outcome => outcome == CommandResult { exit_code: 2, stderr: outcomes[0].stderr }
+        )
+      } else {
+        expect outcomes.all(outcome => outcome.exit_code < 2 and outcome.stderr.is_empty())
+      }
+    }
+  })
+}

@@ -1,6 +1,8 @@
 import json
 import ./model { Model }
 import ./replaying { usage_of }
+import ./report
+import ./comparison
 
 const small: Str = embed "../test/data/small.model"
 
@@ -25,7 +27,7 @@ test "any replay's measures are possible" (first: trace.BlockSize, steps: List<S
 }
 
 // The longest trace and the largest heaps, with this many holes, which are all of one size.
-pub fn longest(count: Total, size: Int) -> Usage {
+fn longest(count: Total, size: Int) -> Usage {
   (allocations, total) = (histogram.max_value, count * size)
   var holes = Holes {
     mean_total_bytes: Fraction { total, count: allocations },
@@ -85,4 +87,22 @@ test "measures can't go beyond the longest trace, or have holes that fill a heap
   var narrow = longest(1, 1 << 60)
   narrow.first_fit.peak_bytes = 1 << 60
   expect not is_possible(narrow)
+}
+
+// The least and the most that each mean and share can be.
+fn extremes() -> List<Measures> {
+  [
+    usage_of("a 1 0\n"),
+    longest(0, 1),
+    longest(1, 1),
+    longest(1, Int.max_value() - 1),
+    longest(i128(Int.max_value()) * histogram.max_value - 1, 1),
+    longest(histogram.max_value, Int.max_value() - 1),
+  ].map(usage => Measures.of(usage) else panic("it's possible"))
+}
+
+test "the most extreme measures can be compared and shown" {
+  (original, imitation) = (extremes()[each(0..6)], extremes()[each(0..6)])
+  table = report.comparison_table(comparison.compare(original, imitation, 0), 0)
+  expect table.contains("MISMATCH") == (original != imitation)
 }
