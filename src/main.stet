@@ -190,6 +190,8 @@ fn judge(real: Usage, imitation: cli.FileOrDash, tolerance: Tolerance) -> u8 {
 }
 
 fn run_trial(file: cli.FileOrDash, options: TrialOptions) -> u8 {
+  claim if succeeds { reports_trial(file, options, result) }
+
   recipe = read_model(file)
   real = recipe.measures else fail NoMeasures { file: file.text() }
   allocations = options.allocations else recipe.allocations()
@@ -246,6 +248,22 @@ spec fn reports_by_model(
   }
 }
 
+// All that was printed is the report on the seeds and the length that were asked for, and the exit
+// code is the best seed's verdict.
+spec fn reports_trial(file: cli.FileOrDash, options: TrialOptions, code: u8) -> Bool {
+  any read_model(first) returned recipe {
+    first == file and any trial.try_seeds(tried, real, seeds, length, tolerance) returned compared {
+      best = trial.best_seed(compared)
+      tried == recipe
+        and recipe.measures == real
+        and (seeds, tolerance) == (options.seeds, options.tolerance)
+        and length == (options.allocations else recipe.allocations())
+        and code == (if compared[best - 1].mismatch_count() == 0 { 0 } else { 1 })
+        and io.printed() == report.trial_report(compared, best, tolerance)
+    }
+  }
+}
+
 fn run(command: Command) -> u8 {
   claim if succeeds and command is :compare(original, imitation, options) {
     reports_on(original, imitation, options.tolerance, result)
@@ -254,6 +272,8 @@ fn run(command: Command) -> u8 {
   claim if succeeds and command is :check(file, imitation, options) {
     reports_by_model(file, imitation, options.tolerance, result)
   }
+
+  claim if succeeds and command is :trial(file, options) { reports_trial(file, options, result) }
 
   match command {
     :learn(file, options) => learn(file, options)

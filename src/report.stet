@@ -88,6 +88,8 @@ fn measure_row(title: Str, measure: Measure) -> Row {
   ]
 }
 
+const trial_alignments: List<unicode.Align> = [:left, :right, :right]
+
 const trial_titles: List<Text> = [
   "peak live bytes",
   "first-fit peak use",
@@ -101,11 +103,25 @@ const trial_titles: List<Text> = [
 ]
 
 pub fn trial_report(compared: Comparisons, best: Seed, tolerance: Tolerance) -> Text {
-  rows = unicode.format_table(trial_rows(compared), [:left, :right, :right])
+  require best <= compared.size
+
+  claim result
+    == unicode.format_table(trial_rows(compared), trial_alignments)
+      + "\nbest seed: "
+      + signed_decimal(best)
+      + "\n\n"
+      + comparison_table(compared[best - 1], tolerance)
+
+  rows = unicode.format_table(trial_rows(compared), trial_alignments)
   "{rows}\nbest seed: {best}\n\n{comparison_table(compared[best - 1], tolerance)}"
 }
 
 fn trial_rows(compared: Comparisons) -> List<Row> {
+  claim result.size == 10
+  claim every at in 0..9 {
+    shows_spread(result[at + 1], trial_titles[at], trial.spread(compared, at), compared.size)
+  }
+
   var rows: List<Row> = [["measure", "closest", "furthest"]]
   for at, title in trial_titles {
     rows.push(spread_row(title, trial.spread(compared, at), compared.size))
@@ -115,6 +131,8 @@ fn trial_rows(compared: Comparisons) -> List<Row> {
 }
 
 fn spread_row(title: Str, spread: Spread, seeds: Size) -> Row {
+  claim shows_spread(result, title, spread, seeds)
+
   [
     title,
     difference_text(spread.closest),
@@ -156,8 +174,25 @@ spec fn shows(row: Row, title: [u8], measure: Measure) -> Bool {
     and row[0] == title + band_name(measure.unit)
     and row[1] == figure(measure.unit, measure.original)
     and row[2] == figure(measure.unit, measure.imitation)
-    and row[3] == (if difference is some(hundredths) { percent(hundredths) } else { "infinite" })
+    and row[3] == percent_or_infinite(difference)
     and row[4] == if measure.is_mismatch { "MISMATCH" } else { "ok" }
+}
+
+spec fn shows_spread(row: Row, title: [u8], spread: Spread, seeds: Int) -> Bool {
+  row.size == 4
+    and row[0] == title
+    and row[1] == percent_or_infinite(spread.closest)
+    and row[2] == percent_or_infinite(spread.furthest)
+    and row[3]
+      == if spread.mismatches == 0 {
+        "ok"
+      } else {
+        "MISMATCH on " + signed_decimal(spread.mismatches) + " of " + signed_decimal(seeds)
+      }
+}
+
+spec fn percent_or_infinite(difference: Difference) -> [u8] {
+  if difference is some(hundredths) { percent(hundredths) } else { "infinite" }
 }
 
 spec fn band_name(unit: Unit) -> [u8] {

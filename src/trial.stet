@@ -25,8 +25,20 @@ pub fn try_seeds(
 ) -> Comparisons uses nothing {
   require allocations > 0
 
+  claim if succeeds { result.size == last_seed }
+  claim if succeeds {
+    every at in 0..last_seed { is_outcome(result[at], original, at + 1, tolerance) }
+  }
+
+  claim before generator.generate(played, _, length, _) {
+    played == recipe and length == allocations
+  }
+
   var compared = List<Comparison>()
   for seed in 1..last_seed + 1 {
+    invariant compared.size == seed - 1
+    invariant every at in 0..compared.size { is_outcome(compared[at], original, at + 1, tolerance) }
+
     compared.push(
       comparison.compare(original, measure_workload(recipe, seed, allocations), tolerance)
     )
@@ -37,6 +49,9 @@ pub fn try_seeds(
 
 // Reads the generator's own text, a piece at a time, so this sees just what `check` would.
 fn measure_workload(recipe: Model, seed: Seed, allocations: Size) -> Usage {
+  claim if succeeds { result.allocations == allocations }
+  claim before generator.generate(_, drawn, _, _) { drawn == seed }
+
   var reader = trace.Reader(), heaps = Replay()
   generator.generate(
     recipe,
@@ -63,10 +78,14 @@ fn difference_of(measure: Measure) -> Difference {
 fn rank(difference: Difference) -> (Bool, i128) { (difference is none, difference else 0) }
 
 fn least(differences: [Difference]) -> Difference {
+  claim differences.has(result) and every other in differences { is_at_most(result, other) }
+
   differences[differences.find_min_by(rank) else panic("there's a difference")]
 }
 
 fn greatest(differences: [Difference]) -> Difference {
+  claim differences.has(result) and every other in differences { is_at_most(other, result) }
+
   differences[differences.find_max_by(rank) else panic("there's a difference")]
 }
 
@@ -75,6 +94,16 @@ pub data Spread { closest: Difference, furthest: Difference, mismatches: Int }
 
 // `at` is the measure's position in a comparison's list.
 pub fn spread(compared: Comparisons, at: Int) -> Spread {
+  require 0 <= at < 9
+
+  claim every one in compared {
+    is_at_most(result.closest, shown(one, at)) and is_at_most(shown(one, at), result.furthest)
+  }
+
+  claim any one in compared { shown(one, at) == result.closest }
+  claim any one in compared { shown(one, at) == result.furthest }
+  claim result.mismatches == compared.count(one => one.measures()[at].is_mismatch)
+
   found = compared.map(each_seed => each_seed.list()[at])
   differences = found.map(difference_of)
   Spread {
@@ -84,9 +113,51 @@ pub fn spread(compared: Comparisons, at: Int) -> Spread {
   }
 }
 
+fn greatest_difference(compared: Comparison) -> Difference {
+  claim every at in 0..9 { is_at_most(shown(compared, at), result) }
+  claim any at in 0..9 { shown(compared, at) == result }
+
+  greatest(compared.list().map(difference_of))
+}
+
 pub fn best_seed(compared: Comparisons) -> Seed {
-  best = compared.find_min_by(
-    one => (one.mismatch_count(), rank(greatest(one.list().map(difference_of))))
-  )
+  claim result <= compared.size
+  claim every at, other in compared {
+    if at + 1 < result {
+      is_better(compared[result - 1], other)
+    } else {
+      not is_better(other, compared[result - 1])
+    }
+  }
+
+  // Nobody is sent to a seed that fails, when one that was tried would pass.
+  claim if compared.any(one => one.mismatch_count() == 0) {
+    compared[result - 1].mismatch_count() == 0
+  }
+
+  best = compared.find_min_by(one => (one.mismatch_count(), rank(greatest_difference(one))))
   1 + (best else panic("there's a seed"))
+}
+
+spec fn is_outcome(compared: Comparison, original: Usage, seed: Int, tolerance: Tolerance) -> Bool {
+  any measure_workload(_, measured, _) returned usage {
+    measured == seed and compared == comparison.compare(original, usage, tolerance)
+  }
+}
+
+spec fn is_at_most(first: Difference, second: Difference) -> Bool {
+  second is none or (first is some(low) and second is some(high) and low <= high)
+}
+
+spec fn shown(compared: Comparison, at: Int) -> Difference {
+  require 0 <= at < 9
+
+  measure = compared.measures()[at]
+  comparison.difference(measure.unit, measure.original, measure.imitation)
+}
+
+spec fn is_better(first: Comparison, second: Comparison) -> Bool {
+  first.mismatch_count() < second.mismatch_count()
+    or (first.mismatch_count() == second.mismatch_count()
+      and not is_at_most(greatest_difference(second), greatest_difference(first)))
 }
