@@ -29,22 +29,54 @@ match: every measure is within 10%
 - A model and a seed give the same trace within one version of heapsynth only. Older models still work, but learn them again to get their large blocks right.
 - `--out` replaces its file all at once. If it's interrupted, it may leave a hidden file beside it, whose name has `.saving~` in it. You can delete that.
 
+## Judging a workload without the trace
+    tmp/heapsynth learn tmp/private.trace --measures -o tmp/server.model  # in the company
+    tmp/heapsynth trial tmp/server.model --seeds 5                        # anywhere
+    tmp/heapsynth generate tmp/server.model --seed 1 | tmp/heapsynth check tmp/server.model -
+
+`learn --measures` also records all that `compare` needs of the original, with nothing rounded. The model gives the same workloads as it would without them. `check MODEL TRACE` then prints just what `compare ORIGINAL TRACE` would, with the same exit code.
+
+`trial MODEL` tells bad luck from a poor model. It checks the workloads of seeds 1 to `--seeds`, which is 5 by default and at most 100, and writes no file. It takes `--allocations` as `generate` does, and `--tolerance` as `check` does.
+
+```
+measure                    closest  furthest
+peak live bytes              2.54%     3.31%  ok
+first-fit peak use           2.39%     2.91%  ok
+first-fit bytes in holes     2.98%     5.64%  ok
+first-fit mean hole size     0.17%     1.30%  ok
+first-fit hole shares        1.12%     1.75%  ok
+size-class peak use          1.56%     3.02%  ok
+size-class bytes in holes    2.65%    11.90%  MISMATCH on 1 of 5
+size-class mean hole size    1.11%    15.20%  MISMATCH on 1 of 5
+size-class hole shares       1.26%     4.99%  ok
+
+best seed: 1
+```
+
+Then comes what `check` prints for the best seed, and the exit code is that check's. The best has the fewest mismatches. Ties go to the seed whose greatest difference is least, and then to the lowest. Both commands refuse a model that has no measures, and every command refuses one whose measures are impossible. They can't tell whether possible ones are honest.
+
+**What the measures reveal.** They're the model's last three lines, from `"measures"` on, and take under 7 KB. They have no address or label, and all of them are exact:
+- `allocations` and `peak_live_bytes` are the trace's own.
+- For each heap, `peak_bytes` is its peak use. Its holes are counted after every allocation, and those counts are added up. `count` is how many that makes (or 1 if there were none), and `counts_below` how many were under 1, 2, 4, 8 and so on bytes, up to 2^63. The two means are fractions, whose `total` is those holes' bytes.
+
+So they show how much memory the program needs, and how badly it fragments these heaps. In a very short trace they can show a single block's size, and anyone who has a copy or an exact guess of the trace can use them to confirm it.
+
 ## Traces
     # A comment
     a 0x7f3a0010 48 an optional label
     f 0x7f3a0010
 
-`a` allocates that many bytes, and `f` frees them. An address is a 64-bit number, in decimal or in hex after `0x`. Write a realloc as a free and an allocation. A free that matches nothing is skipped with a warning, and allocating a live address is an error. Lines end in LF or CRLF, and any other carriage return is an error, even in a label or a comment. A trace has no end mark, so one that was cut short may be read as if it were whole. `learn` and `compare` refuse a trace with no allocations, and `replay` shows zeros for it.
+`a` allocates that many bytes, and `f` frees them. An address is a 64-bit number, in decimal or in hex after `0x`. Write a realloc as a free and an allocation. A free that matches nothing is skipped with a warning, and allocating a live address is an error. Lines end in LF or CRLF, and any other carriage return is an error, even in a label or a comment. A trace has no end mark, so one that was cut short may be read as if it were whole. `learn`, `compare` and `check` refuse a trace with no allocations, and `replay` shows zeros for it.
 
 ## The model
-Time is counted in allocations, and a *group* is the blocks that are freed with no allocation between them. `learn` finds up to 12 phases, and divides each one's blocks into *cohorts*, which have histograms of their births, sizes and lifetimes. A cohort's blocks die alone, in groups of some usual size, all at one moment, or never. Large blocks have *routines* instead (see below). The file is JSON, which src/model.stet and src/routine.stet describe, and its bytes have no cap. Sizes and times aren't private: a model can show the exact size and time of a single block, or of every large one.
+Time is counted in allocations, and a *group* is the blocks that are freed with no allocation between them. `learn` finds up to 12 phases, and divides each one's blocks into *cohorts*, which have histograms of their births, sizes and lifetimes. A cohort's blocks die alone, in groups of some usual size, all at one moment, or never. Large blocks have *routines* instead (see below). The file is JSON, which src/model.stet, src/routine.stet and src/measures.stet describe, and its bytes have no cap. Sizes and times aren't private: a model can show the exact size and time of a single block, or of every large one.
 
-Run `compare` before you rely on a model. On a trace of CPython parsing its own library, with a model that had no routines, the peaks and the bytes in holes were within 2%, but the mean hole sizes were 24% and 34% too small. Some programs fare much worse:
+Run `compare` or `trial` before you rely on a model. For four real programs, peaks were within 11%, but mean hole sizes were up to 82% off. One measure was from under 1% to 31% off, by the seed alone. Some programs fare badly whatever the seed:
 - **Exact orders aren't kept.** A program that slowly unwinds a stack, or frees every second block, can get very different holes.
 - **Near sizes can blur.** Blocks of 3,600 and 4,096 bytes are imitated by all the sizes between, which leave more small holes.
 
 ## Large blocks
-Large blocks that took turns still do in an imitation, and those that overlapped still overlap. For each of up to 32 parts of the trace, a routine records the mixes of large blocks that were live, and each *step* from one mix to another, with its waits. An imitation takes the same steps as often, in an order of its own. So at the original's length it has as many large blocks, of the same sizes and with the same peak. A longer one has that peak too, and a shorter one's can be lower. examples/buffers.awk has five such programs.
+Within the limits below, large blocks that took turns still do in an imitation, and those that overlapped still overlap. For each of up to 32 parts of the trace, a routine records the mixes of large blocks that were live, and each *step* from one mix to another, with its waits. An imitation takes the same steps as often, in an order of its own. So at the original's length it has as many large blocks, of the same sizes and with the same peak. A longer one has that peak too, and a shorter one's can be lower. examples/buffers.awk has five such programs.
 
 **A block is large if it's over 4 KB.** That rises to 8 KB if the trace's peak live bytes are over 1 MB, to 16 KB over 2 MB, and to 32 KB over 4 MB. This is where it stops:
 - **At most 128 can be live at once.** If there are ever more, the threshold doubles, for the whole trace, until there aren't. Blocks at or under it are in cohorts, where they overlap by chance, so a queue of a few hundred buffers still gets too high a peak.
@@ -60,27 +92,36 @@ Peak use is the furthest that a heap's end reached. Holes are averaged over the 
 ## Speed
 On a 740 MB trace of 30 million allocations, `learn` took 7 seconds and 90 MB, and `generate` and `replay` took 11 seconds each. A trace of nothing but large blocks takes about twice as long to learn. Memory grows with the live blocks and with how varied they are. One with every size up to 1 MB and every lifetime took `learn` 900 MB.
 
+`--measures` makes `learn` take about half as long again. `check` takes as long as `replay`, and `trial` as long as `generate` and `replay` for each seed.
+
 ## What's proved, and what's tested
 Proved, for calls that return:
-- **A model has nothing of the addresses or labels.** Take two traces that allocate the same sizes and free the same blocks, line for line. Whatever their addresses, and whatever their labels and comments hold but a carriage return, they give the same model byte for byte, or are refused at the same line for the same reason. The proof runs from the lines to the model's text. Reading a number's digits, splitting the file into lines, saving the text and wording the messages are only tested.
+- **A model has nothing of the addresses or labels.** Take two traces that allocate the same sizes and free the same blocks, line for line. Whatever their addresses, and whatever their labels and comments hold but a carriage return, they give the same model byte for byte, or are refused at the same line for the same reason. That holds with measures or without. The proof runs from the lines to the model's text. Reading a number's digits, splitting the file into lines, saving the text and wording the messages are only tested.
 - **A line with a carriage return inside it is refused.** Taking off the line's ending is only tested.
 - **Every generated free matches one earlier allocation that's still live,** in the whole text that the generator passes on, for any model, seed and length. Allocations are numbered 1, 2, 3 and so on. The call that hands each piece to the file or standard output is only tested, and so is that every block but the survivors gets freed.
 - **A measure is a mismatch exactly when it's outside the tolerance,** with nothing rounded first. Given the two replays' measures, each row has its own name, figures, difference and verdict. A "holes under" row shows a power of two at which the traces differ most. The last line starts with `match` and the exit code is 0 exactly when no measure is outside, and otherwise they're `MISMATCH` and 1. If the command fails, it exits with 2. Reading the command line, taking the measures, lining up the columns, the end of the last line and `replay`'s table are only tested.
-- **`compare` gives a verdict only if both replays counted an allocation.** That it accepts all other traces, and which file its refusal names, are only tested.
+- **`check` prints the table and gives the exit code that `compare` would, for an original with the model's measures.** That `learn` records the original's measures, and that they're read back exactly, are only tested.
+- **`trial` reports truly on each seed's measures.** It runs the generator with the model, the length and each of the seeds that were asked for. A row has the least and the greatest difference, and the number of seeds that mismatched. The best seed is the one that the rule above gives, so it matches if any does. The last part and the exit code are that seed's. Measuring the generator's text, the table's headings and row names, and lining up its columns are only tested.
+- **`compare`, `check` and `trial` give a verdict only if both sides counted an allocation.** For a trial's workloads, that rests on a count that's checked on every run. That they accept all other traces, and which file a refusal names, are only tested.
+- **Deciding whether measures are possible never panics,** whatever their figures.
 - **A model's phases have a limit that doesn't depend on the trace's length.** There are at most 12, each with at most 64 families and 13,810 cohorts. A cohort's sizes have at most 16 bins, and other histograms have 8. That's a loose limit. The examples' models are under 600 KB, but a trace with sizes up to 64 GB, made to be as varied as possible, got one of 2.6 MB.
 
 Checked on every run:
 - A workload has exactly as many allocations as were asked for.
 - There are at most 64 mass deaths, which the limit on cohorts relies on.
 - A model has at most 32 routines, with 4,096 steps in all.
+- Measures are tested for being possible, whenever they're learned or read.
 
 Only tested:
 - The same model and seed give the same trace. (The compiler checks that the generator can't reach a clock, a file or outside randomness.)
 - The imitations of a few made-up programs resemble their originals, and phases are found where they are. Blocks die at the moments that a model gives, even in the middle of a long load.
 - Large blocks keep their number, sizes and peak. For each program in examples/buffers.awk, peak live bytes are within 10%, at its length and at ten times that, and the 1 MB buffers' mean lifetime is within 20%. slow/buffers.sh tries 20 seeds.
+- `check` says just what `compare` does, on generated pairs of traces and in the largest heap. All that `trial` prints follows from running `generate` and `check` for each seed.
+- Measures leave the rest of a model and its workloads as they were, and take under 7 KB at their largest. Impossible ones are refused. Neither an edit to any one number nor the most extreme possible measures crash a command.
+- The generator passes a workload on in pieces of about 64 KB, plus the blocks that die at once, so `trial` never holds a whole one.
 - `--out` never replaces the input, whether that's named, linked or redirected.
 - Both heaps give the same addresses as plain versions, and a replay has all the same measures. Blocks don't overlap, and no bytes are lost.
 - A long trace can be piped in. The model of examples/server.awk is under 100 KB. That of examples/varied.awk, which is made to be irregular, is under 600 KB at 200,000 allocations and at 2 million.
 - Once a steady trace of small blocks has settled, learning more of its lines allocates nothing.
 
-Measured by hand, and neither proved nor tested: the memory of a whole command. `learn` took 13 MB on a steady trace, at 1 million allocations and at 64 million. On examples/varied.awk it took 135 MB at 1 million, 250 MB at 4 million and 340 MB at 16 million, as it met more kinds of block.
+Measured by hand, and neither proved nor tested: the memory of a whole command. `learn` took 13 MB on a steady trace, at 1 million allocations and at 64 million. On examples/varied.awk it took 135 MB at 1 million, 250 MB at 4 million and 340 MB at 16 million, as it met more kinds of block. `trial` took under 2 MB for 50 million allocations with one block live, and 165 MB for five seeds of examples/server.awk at 30 million.
