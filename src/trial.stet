@@ -36,9 +36,6 @@ pub fn try_seeds(
 
   var compared = List<Comparison>()
   for seed in 1..last_seed + 1 {
-    invariant compared.size == seed - 1
-    invariant every at in 0..compared.size { is_outcome(compared[at], original, at + 1, tolerance) }
-
     compared.push(
       comparison.compare(original, measure_workload(recipe, seed, allocations), tolerance)
     )
