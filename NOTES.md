@@ -1,14 +1,14 @@
 # Notes
 
 ## Open questions
-None.
+- Should `--skip` show the blocks that are still live when its output begins? The ticket has the output go on "as that workload does", but the workload goes on to free them, and those frees would match nothing in the output, against rule 1. Allocating them first would break the ticket's rule that the output begins with allocation K + 1. So their frees are left out, and the output starts on an empty heap.
 
 ## Rules that must always hold
-1. Every generated free matches one earlier allocation that is still live.
+1. Every generated free matches one earlier allocation that is still live, in the same output, with `--skip` or without.
 2. The model contains none of the original addresses or labels, with measures or without.
 3. The same model and seed give the same trace, within one version. Its measures make no difference to that.
 4. Any measure outside the chosen tolerance is reported as a mismatch, and no other is.
-5. A workload has exactly as many allocations as were asked for.
+5. A workload has exactly as many allocations as were asked for. With `--skip`, `--allocations` counts those that are written.
 6. The trace is read once, and is never held in memory. `learn` keeps the live blocks and a count for each kind of block, and nothing for each allocation. However long the trace is, the model has at most 12 phases, of at most 13,810 cohorts each, and at most 32 routines, with 4,096 steps in all. Its measures are a fixed number of figures. With `--measures`, `learn` also keeps the two heaps.
 7. A simulated heap never gives the same bytes to two live blocks, and never loses any.
 8. `compare`, `check` and `trial` give a verdict only on two traces that both have allocations.
@@ -16,13 +16,16 @@ None.
 10. Checking a workload against a model gives exactly the figures and verdict that comparing it with the original would.
 11. What `trial` says of a seed is true of the workload that `generate` gives for that seed and length. It writes no file, and holds no workload in memory.
 12. Every command that reads a model refuses one with impossible measures, and no edit to the measures crashes a command.
+13. The allocations that `--skip` writes are exactly the last ones of the whole workload, with the same numbers and sizes, in the same order. `--skip 0` changes nothing.
 
 ## Other rules
 - A workload that's longer than the original plays whole rounds, and then a shortened one. Blocks that the original never freed are freed between rounds, and are left live after the last.
 - A shortened round keeps lifetimes of up to a sixteenth of its length. Longer ones shrink with it, so its peak can be lower.
 - A shortened round has its share of the large blocks, from the start of each routine. So it has fewer bursts, and some are only partly there.
 - A large block is freed early, newest first, if a new one would take them past their routine's peak. That's needed only with rounded sizes, or in a shortened round.
-- A generated trace's addresses are 1, 2, 3 and so on, and none is used twice.
+- A generated trace's addresses are 1, 2, 3 and so on, and none is used twice. With `--skip K` they start at K + 1.
+- `--skip` leaves out both the allocation and the free of each block that it passes over, and no other line.
+- `--skip` and `--allocations` can add up to at most 2^56. A number that its option can't take by itself is refused in that option's name.
 - A large block needn't die with its request's small blocks.
 - A group's size leaves out its large blocks.
 - Fewer than four blocks that die together aren't modeled as a group, unless they were born together or are a mass death.
