@@ -22,6 +22,23 @@ pub fn lives(trace: Str) -> List<Life> {
   found
 }
 
+// What `--skip` should leave of a whole workload: all from the next allocation on, but for the
+// frees that would then match nothing.
+pub fn tail(workload: Str, skipped: Int) -> Text {
+  var kept = "", allocations = 0, written = Set<Text>()
+  for line in workload.lines() {
+    [kind, id, ..] = line.words().list() else panic("a line names a block")
+    if kind == "a" {
+      allocations += 1
+      if allocations > skipped { written.add(id) }
+    }
+
+    if written.has(id) { kept.add("{line}\n") }
+  }
+
+  kept
+}
+
 pub fn sizes(blocks: [Life]) -> List<Int> { blocks.map(life => life.size) }
 
 pub fn lifetimes(blocks: [Life]) -> List<Int> {

@@ -134,7 +134,7 @@ fn generate(file: cli.FileOrDash, options: GenerateOptions) {
   allocations = options.allocations else recipe.allocations()
   io.save_or_print(
     options.out?.path(),
-    add => generator.generate(recipe, options.seed, allocations, add),
+    add => generator.generate(recipe, options.seed, allocations, skipped: 0, add),
   )
 }
 

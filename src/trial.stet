@@ -30,8 +30,8 @@ pub fn try_seeds(
     every at in 0..last_seed { is_outcome(result[at], original, at + 1, tolerance) }
   }
 
-  claim before generator.generate(played, _, length, _) {
-    played == recipe and length == allocations
+  claim before generator.generate(played, _, length, skipped, _) {
+    played == recipe and length == allocations and skipped == 0
   }
 
   var compared = List<Comparison>()
@@ -47,13 +47,14 @@ pub fn try_seeds(
 // Reads the generator's own text, a piece at a time, so this sees just what `check` would.
 fn measure_workload(recipe: Model, seed: Seed, allocations: Size) -> Usage {
   claim if succeeds { result.allocations == allocations }
-  claim before generator.generate(_, drawn, _, _) { drawn == seed }
+  claim before generator.generate(_, drawn, _, _, _) { drawn == seed }
 
   var reader = trace.Reader(), heaps = Replay()
   generator.generate(
     recipe,
     u64(seed),
     allocations,
+    skipped: 0,
     piece => for line in piece.split('\n') {
       if reader.read_line(line) is some(event) { heaps.apply(event) }
     },

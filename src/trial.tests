@@ -44,6 +44,6 @@ const small: Str = embed "../test/data/small.model"
 test "a workload is measured as its whole text is, however many pieces it comes in" {
   (recipe, allocations) = (model.decode(small), each(1, 16, 20_000))
   var text = List<u8>()
-  generator.generate(recipe, 3, allocations, piece => text.extend(piece))
+  generator.generate(recipe, 3, allocations, skipped: 0, piece => text.extend(piece))
   expect measure_workload(recipe, 3, allocations) == replaying.usage_of(text.utf8_lossy())
 }

@@ -15,13 +15,21 @@ import ./writer { LiveBlock, Writer, count_id, sent }
 
 // Plays as many whole rounds as fit, and then a shortened one. A round's survivors are freed before
 // the next begins, as if the program were restarted, so that the peak doesn't grow with the length.
-// The text is passed on in pieces, which each have whole lines.
-pub fn generate<E>(recipe: Model, seed: u64, allocations: Size, write: fn([u8]) fails E)
-    uses nothing {
-  // Each free in the whole text matches one earlier allocation that's still live.
-  claim if succeeds { lines.is_workload(sent(), allocations) }
+// The text is passed on in pieces, which each have whole lines. It has no line for any of the first
+// `skipped` blocks, which `allocations` includes.
+pub fn generate<E>(
+  recipe: Model,
+  seed: u64,
+  allocations: Size,
+  skipped: Size,
+  write: fn([u8]) fails E,
+) uses nothing {
+  require skipped <= allocations
 
-  var out = Writer(), survivors = List<LiveBlock>()
+  // Each free in the whole text matches one earlier allocation that's still live.
+  claim if succeeds { lines.is_workload(sent(), allocations, skipped) }
+
+  var out = Writer(skipped), survivors = List<LiveBlock>()
   full_length = recipe.allocations()
   for start in 0..allocations by full_length {
     invariant out.flushed == sent()
@@ -39,7 +47,7 @@ pub fn generate<E>(recipe: Model, seed: u64, allocations: Size, write: fn([u8]) 
   out.flush(write)
 
   // The writer's lines are valid, and by now all of their text has been passed on.
-  prove lines.describes(lines.Script { lines: out.lines }, sent(), allocations)
+  prove lines.describes(lines.Script { lines: out.lines }, sent(), allocations, skipped)
 }
 
 // A cohort as it's being played. `held` has its live blocks, unless they expire.

@@ -7,9 +7,9 @@ import ../routine { Change, Choice, Routine, Step }
 
 const small: Str = embed "../../test/data/small.model"
 
-fn generated(recipe: Model, seed: u64, allocations: Size) -> Text {
+fn generated(recipe: Model, seed: u64, allocations: Size, skipped: Size = 0) -> Text {
   var bytes = List<u8>()
-  generate(recipe, seed, allocations, piece => bytes.extend(piece))
+  generate(recipe, seed, allocations, skipped, piece => bytes.extend(piece))
   bytes.into_text() else panic("a trace is ASCII")
 }
 
@@ -215,6 +215,27 @@ test "any routines give a valid trace of the right length, and give it again" (
   expect generated(model.decode(model.encode(recipe)), seed, length) == text
 }
 
+test "skipping leaves the rest of any workload as it was, and a valid trace" (
+  cohorts: List<(Cohort, FewBlocks)>,
+  family: Family,
+  routines: List<Routine>,
+  seed: u64,
+  skipped: u8,
+  written: u8,
+) {
+  recipe = Model { ..model_of(cohorts, family), routines: routines.map(routine_of) }
+  length = Int(skipped) + written
+  text = generated(recipe, seed, length, skipped)
+  expect text == audit.tail(generated(recipe, seed, length), skipped)
+  expect audit.lives(text).size == written
+}
+
+// Blocks 2 to 4 have a mass death, 5, 7 and 9 die in a group with 10, and 8 dies alone.
+test "a block that was skipped is never freed, though the rest of its group is" {
+  expect generated(model.decode(small), 7, 16, skipped: 9).lines().join(",")
+    == "a 10 32,a 11 32,f 10,a 12 8,f 12,a 13 24,a 14 24,a 15 24,f 15,f 14,f 13,f 11,a 16 8,f 16"
+}
+
 // Each of these is played with no break between one cohort's runs and the next.
 fn unbroken_models() -> List<Model> {
   var one_run = steady(5, [Family { group_sizes: always_is(10) }])
@@ -232,7 +253,7 @@ fn unbroken_models() -> List<Model> {
 
 test "a workload is passed on in small pieces of whole lines, whatever plays it" {
   var total = 0
-  generate(unbroken_models()[each(0..3)], 1, 30_000, piece => {
+  generate(unbroken_models()[each(0..3)], 1, 30_000, skipped: 0, piece => {
     expect piece.size < 70_000 and (piece.is_empty() or piece.ends_with("\n"))
     total += piece.size
   })
