@@ -40,8 +40,11 @@ data LearnOptions {
   out: cli.FileOrDash?,  // save the model here, and don't print it
 }
 
+type Skip = Int where it >= 0
+
 data GenerateOptions {
-  allocations: Size?,    // how many blocks to allocate (default: as many as the original)
+  allocations: Size?,    // how many allocations to write (default: up to the original's length)
+  skip: Skip = 0,        // pass over this many allocations first, and leave out their frees
   seed: u64 = 1,         // the same model and seed give the same trace
   out: cli.FileOrDash?,  // save the trace here, and don't print it
 }
@@ -61,7 +64,7 @@ Command is cli.Cli
 LearnOptions is cli.Cli { out as "-o --out" }
 
 GenerateOptions is cli.Cli {
-  allocations as "-n --allocations", seed as "-s --seed", out as "-o --out"
+  allocations as "-n --allocations", skip as "--skip K", seed as "-s --seed", out as "-o --out"
 }
 
 CompareOptions is cli.Cli { tolerance as "-t --tolerance PERCENT" }
@@ -128,13 +131,35 @@ fn learn(file: cli.FileOrDash, options: LearnOptions) {
   io.save_or_print(options.out?.path(), add => add(text))
 }
 
+type BadSkip = past_original(length: Size) | too_long
+
+BadSkip is Shown {
+  fn text(self) -> LogLine {
+    match self {
+      :past_original(length) =>
+        "--skip must be under the original's length of {length}, unless --allocations is given"
+      :too_long => "--skip and --allocations must add up to at most 2^56"
+    }
+  }
+}
+
+// The length of the whole workload, including the part that's skipped.
+fn whole_length(options: GenerateOptions, original: Size) -> Size {
+  if options.allocations is some(written) {
+    return Size.of(i128(options.skip) + written) else fail BadSkip.too_long
+  }
+
+  if options.skip >= original { fail BadSkip.past_original(original) }
+  original
+}
+
 fn generate(file: cli.FileOrDash, options: GenerateOptions) {
   refuse_to_overwrite(file.path(), options.out?.path())
   recipe = read_model(file)
-  allocations = options.allocations else recipe.allocations()
+  length = whole_length(options, recipe.allocations())
   io.save_or_print(
     options.out?.path(),
-    add => generator.generate(recipe, options.seed, allocations, skipped: 0, add),
+    add => generator.generate(recipe, options.seed, length, options.skip, add),
   )
 }
 

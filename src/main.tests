@@ -9,6 +9,8 @@ const holed = "a 0x10 100\na 0x20 200\na 0x30 100\nf 0x20\na 0x40 300\n"
 
 const small: Str = embed "../test/data/small.model"
 
+const brief: Str = embed "../test/data/brief.model"
+
 const churn: Str = embed "../test/data/churn.trace"
 
 fn with_tool(scene: fn()) {
@@ -211,6 +213,96 @@ test "generate refuses a bad model or length, and won't overwrite its model" wit
       == refusal("the output would overwrite the input")
     expect read_file("small") == small
   })
+}
+
+// Returns what `generate` prints, with a comma after each line.
+fn brief_workload(options: Str) -> Text {
+  outcome = run_command("generate - {options}", input: brief)
+  expect outcome.exit_code == 0 and outcome.stderr.is_empty()
+  outcome.stdout.replace("\n", ",")
+}
+
+test "generate begins after the allocations that it skips" with scenarios {
+  with_tool(() => {
+    expect brief_workload("--skip 11")
+      == "a 12 100,a 13 100,f 12,f 13,a 14 8192,a 15 24,f 15,f 14,a 16 64,"
+    expect brief_workload("--skip 0")
+      == "a 1 100,f 1,a 2 100,a 3 24,a 4 48,f 2,f 3,f 4,a 5 100,a 6 100,f 5,f 6,a 7 100,f 7,"
+        + "a 8 48,f 8,a 9 100,a 10 24,f 9,f 10,a 11 100,f 11,a 12 100,a 13 100,f 12,f 13,"
+        + "a 14 8192,a 15 24,f 15,f 14,a 16 64,"
+    expect brief_workload("--seed 7 --skip 1")
+      == "a 2 48,a 3 24,a 4 100,f 2,f 3,f 4,a 5 100,a 6 100,f 5,f 6,a 7 100,f 7,a 8 48,f 8,"
+        + "a 9 24,a 10 100,f 9,f 10,a 11 100,f 11,a 12 100,a 13 100,f 12,f 13,a 14 8192,a 15 24,"
+        + "f 15,f 14,a 16 64,"
+    expect brief_workload("--skip 2 --allocations 10")
+      == "a 3 100,f 3,a 4 100,f 4,a 5 48,f 5,a 6 24,a 7 100,f 6,f 7,a 8 100,f 8,a 9 100,f 9,"
+        + "a 10 8192,a 11 24,f 11,a 12 64,f 10,"
+    expect brief_workload("--skip 20 -n 10")
+      == "a 21 100,a 22 100,f 21,f 22,a 23 100,f 23,a 24 48,f 24,a 25 100,f 25,a 26 100,"
+        + "a 27 100,f 26,f 27,a 28 8192,a 29 24,f 29,f 28,a 30 64,"
+    expect brief_workload("--skip 4 -n 0") == ""
+  })
+}
+
+// Blocks 2 and 3 die with 4, and the large block 14 dies with 15.
+test "generate frees no block that it skipped" with scenarios {
+  with_tool(() => {
+    expect brief_workload("--skip 3").starts_with("a 4 48,f 4,a 5 100,")
+    expect brief_workload("--skip 14") == "a 15 24,f 15,a 16 64,"
+    expect brief_workload("--skip 15") == "a 16 64,"
+  })
+}
+
+test "a skipped workload can be saved, and replayed with no warning" with scenarios {
+  with_tool(() => {
+    whole = run_command("generate small -s 9 -n 40").stdout
+    for skip in 0..=40 {
+      expect run_command("generate small -s 9 --skip {skip} -n {40 - skip} -o out")
+        == CommandResult {}
+      expect read_file("out") == audit.tail(whole, skip)
+      expect run_command("replay out").stderr.is_empty()
+    }
+  })
+}
+
+test "generate refuses a skip that's out of range, and leaves its output alone" with scenarios {
+  out = each("", "-o holed", "-o new")
+  with_tool(() => {
+    for skip in [16, 17, (1 << 56) + 1, Int.max_value()] {
+      expect run_command("generate small --skip {skip} {out}") == refusal(
+        "--skip must be under the original's length of 16, unless --allocations is given"
+      )
+    }
+
+    for (skip, written) in [(1 << 56, 1), (1, 1 << 56), ((1 << 56) + 1, 0), (Int.max_value(), 1)] {
+      expect run_command("generate small --skip {skip} -n {written} {out}")
+        == refusal("--skip and --allocations must add up to at most 2^56")
+    }
+
+    for skip in ["-1", "-1 -n 5"] {
+      expect run_command("generate small --skip {skip} {out}")
+        == refusal("--skip must be at least 0 (see --help)")
+    }
+
+    expect run_command("generate small --skip 99999999999999999999 -n 5 {out}")
+      == refusal("--skip is out of range (see --help)")
+    expect read_file("holed") == holed and read_file("new") is none
+  })
+}
+
+test "no other command takes --skip" with scenarios {
+  with_measures(
+    () => for command in [
+      "learn holed",
+      "replay holed",
+      "compare holed holed",
+      "check shared holed",
+      "trial shared",
+    ] {
+      outcome = run_command("{command} --skip 0")
+      expect outcome.exit_code == 2 and outcome.stderr.contains("unknown option --skip")
+    }
+  )
 }
 
 // There are few names, so that a trace often uses one again.
