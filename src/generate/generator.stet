@@ -29,9 +29,12 @@ pub fn generate<E>(
   // Each free in the whole text matches one earlier allocation that's still live.
   claim if succeeds { lines.is_workload(sent(), allocations, skipped) }
 
-  var out = Writer(skipped), survivors = List<LiveBlock>()
+  // A round has its own random numbers and inherits no block, so one that's all skipped isn't
+  // played.
   full_length = recipe.allocations()
-  for start in 0..allocations by full_length {
+  unplayed = if skipped == allocations { skipped } else { skipped - skipped % full_length }
+  var out = Writer(unplayed, skipped), survivors = List<LiveBlock>()
+  for start in unplayed..allocations by full_length {
     invariant out.flushed == sent()
 
     out.free_all(survivors)

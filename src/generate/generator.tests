@@ -236,6 +236,17 @@ test "a block that was skipped is never freed, though the rest of its group is" 
     == "a 10 32,a 11 32,f 10,a 12 8,f 12,a 13 24,a 14 24,a 15 24,f 15,f 14,f 13,f 11,a 16 8,f 16"
 }
 
+test "rounds that are all skipped take no time" {
+  longest = 1 << 56
+  text = generated(taking_turns(), 1, longest, skipped: longest - 2000)
+  expect audit.lives(text).size == 2000
+  expect text.starts_with("a {longest - 1999} ") and text.contains("\na {longest} ")
+
+  var one_round = steady(1)
+  one_round.phases[0].cohorts[0].births[0].count = 1 << 48
+  expect generated(one_round, 1, 1 << 47, skipped: 1 << 47) == ""
+}
+
 // Each of these is played with no break between one cohort's runs and the next.
 fn unbroken_models() -> List<Model> {
   var one_run = steady(5, [Family { group_sizes: always_is(10) }])

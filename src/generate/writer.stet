@@ -35,7 +35,12 @@ pub spec fn Writer.live(self, id: Int) -> Int {
   times_live(@lines, id) + times_live(@unwritten, id)
 }
 
-pub fn Writer.new(skipped: Size) -> Writer { Writer { skipped } }
+// Numbering goes on from `allocations`, which counts skipped blocks that needn't be played at all.
+pub fn Writer.new(allocations: Size, skipped: Size) -> Writer {
+  require allocations <= skipped
+
+  Writer { skipped, allocations }
+}
 
 pub fn Writer.allocate(edit self, size: Size) -> LiveBlock {
   // Each block's id is higher than all before it.
