@@ -145,6 +145,16 @@ BadSkip is Shown {
 
 // The length of the whole workload, including the part that's skipped.
 fn whole_length(options: GenerateOptions, original: Size) -> Size {
+  claim if options.allocations is some(written) {
+    if options.skip + written > 1 << 56 {
+      fails
+    } else {
+      succeeds and result - options.skip == written
+    }
+  } else {
+    if options.skip >= original { fails } else { succeeds and result == original }
+  }
+
   if options.allocations is some(written) {
     return Size.of(i128(options.skip) + written) else fail BadSkip.too_long
   }
@@ -154,6 +164,14 @@ fn whole_length(options: GenerateOptions, original: Size) -> Size {
 }
 
 fn generate(file: cli.FileOrDash, options: GenerateOptions) {
+  claim before generator.generate(played, seed, length, skipped, _) {
+    (seed, skipped) == (options.seed, options.skip)
+      and whole_length(options, played.allocations()) returned length
+  }
+
+  // A skip that's refused never touches the output.
+  claim before io.save_or_print(_, _) { whole_length returned _ }
+
   refuse_to_overwrite(file.path(), options.out?.path())
   recipe = read_model(file)
   length = whole_length(options, recipe.allocations())

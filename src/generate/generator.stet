@@ -246,6 +246,8 @@ fn free_due_groups(edit families: [GroupQueue], edit rng: Rng, edit out: Writer)
       == (old out).live(id) - families_hold(old families, id)
   }
 
+  claim out.skipped == old out.skipped and out.flushed == old out.flushed
+
   for edit family in families {
     if family.is_due(out.allocations) { family.free_group(edit rng, edit out) }
   }

@@ -32,6 +32,8 @@ pub type Writer {
 
 // This is 1 if the block is live, and 0 if it isn't.
 pub spec fn Writer.live(self, id: Int) -> Int {
+  opaque  // Other modules need only the claims on how it changes.
+
   times_live(@lines, id) + times_live(@unwritten, id)
 }
 
