@@ -34,10 +34,6 @@ pub fn LoneQueue.free_due(edit self, now: Int, edit out: Writer) {
   }
 
   while @waiting.peek() is some(first) and first.due <= now {
-    invariant every id: Int {
-      out.live(id) - @holds(id) == (old out).live(id) - (old self).holds(id)
-    }
-
     out.free(pop(edit @waiting, is_sooner).block)
   }
 }

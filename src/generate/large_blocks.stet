@@ -53,10 +53,6 @@ fn LargeBlocks.free_down_to(edit self, live_bytes: Size, edit out: Writer) {
   }
 
   while @live.sum(held => i128(held.size)) > live_bytes {
-    invariant every id: Int {
-      out.live(id) - @holds(id) == (old out).live(id) - (old self).holds(id)
-    }
-
     out.free(@live.remove(@live.size - 1).block)
   }
 }

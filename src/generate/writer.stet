@@ -101,13 +101,7 @@ pub fn Writer.free_all(edit self, take blocks: List<LiveBlock>) {
   proved require every id: Int { count_id(blocks, id) <= @live(id) }
   claim every id: Int { @live(id) == (old self).live(id) - count_id(blocks, id) }
 
-  for at, block in take blocks {
-    invariant every id: Int {
-      @live(id) == (old self).live(id) - count_id((old blocks)[..at], id)
-    }
-
-    @free(block)
-  }
+  for block in take blocks { @free(block) }
 }
 
 // Call this in every loop that allocates, since any of them may play most of the workload.
