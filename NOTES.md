@@ -25,7 +25,7 @@
 - A large block is freed early, newest first, if a new one would take them past their routine's peak. That's needed only with rounded sizes, or in a shortened round.
 - A generated trace's addresses are 1, 2, 3 and so on, and none is used twice. With `--skip K` they start at K + 1.
 - `--skip` leaves out both the allocation and the free of each block that it passes over, and no other line.
-- `--skip` and `--allocations` can add up to at most 2^56. A number that its option can't take by itself is refused in that option's name.
+- `--skip` and `--allocations` can add up to at most 2^56. A K of 2^63 or more is refused with a message that names only `--skip`, and an N over 2^56 with one that names only `--allocations`.
 - A large block needn't die with its request's small blocks.
 - A group's size leaves out its large blocks.
 - Fewer than four blocks that die together aren't modeled as a group, unless they were born together or are a mass death.

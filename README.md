@@ -29,6 +29,17 @@ match: every measure is within 10%
 - A model and a seed give the same trace within one version of heapsynth only. Older models still work, but learn them again to get their large blocks right.
 - `--out` replaces its file all at once. If it's interrupted, it may leave a hidden file beside it, whose name has `.saving~` in it. You can delete that.
 
+## Starting partway through
+`generate --skip K` passes over a workload's first K allocations. Blocks keep their numbers, so the first is K + 1, and each can be looked up in the whole workload. To begin at a phase, skip its `start` in the model:
+
+    grep -o '"start":[0-9]*' tmp/server.model                             # 0, 49152 and 696320
+    tmp/heapsynth generate tmp/server.model --seed 7 --skip 696320 -o tmp/last-phase.trace
+
+- That writes the rest of the original's length, so K has to be less than that length.
+- With `--allocations N`, it writes the last N of a workload of K + N, which can be any length up to 2^56. If K + N is less than the original's length, the phases shrink, and no longer begin at their `start`.
+- **The output starts on an empty heap.** A skipped block is neither allocated nor freed in it, even if it would still be live. So its peaks and holes can be far from those of the same stretch in the whole workload. `check` and `compare` still judge it against the whole original.
+- A skip takes no longer than generating the original's length once, however large K is.
+
 ## Judging a workload without the trace
     tmp/heapsynth learn tmp/private.trace --measures -o tmp/server.model  # in the company
     tmp/heapsynth trial tmp/server.model --seeds 5                        # anywhere
@@ -98,7 +109,8 @@ On a 740 MB trace of 30 million allocations, `learn` took 7 seconds and 90 MB, a
 Proved, for calls that return:
 - **A model has nothing of the addresses or labels.** Take two traces that allocate the same sizes and free the same blocks, line for line. Whatever their addresses, and whatever their labels and comments hold but a carriage return, they give the same model byte for byte, or are refused at the same line for the same reason. That holds with measures or without. The proof runs from the lines to the model's text. Reading a number's digits, splitting the file into lines, saving the text and wording the messages are only tested.
 - **A line with a carriage return inside it is refused.** Taking off the line's ending is only tested.
-- **Every generated free matches one earlier allocation that's still live,** in the whole text that the generator passes on, for any model, seed and length. Allocations are numbered 1, 2, 3 and so on. The call that hands each piece to the file or standard output is only tested, and so is that every block but the survivors gets freed.
+- **Every generated free matches one earlier allocation that's still live,** in the whole text that the generator passes on, for any model, seed, length and skip. Allocations are numbered 1, 2, 3 and so on, or from K + 1 with `--skip K`. The call that hands each piece to the file or standard output is only tested, and so is that every block but the survivors gets freed.
+- **`--skip K` is refused exactly when K + N is over 2^56, or when there's no N and K is the original's length or more,** and before the output is touched. Otherwise the generator is given that K, the seed, and a length of K + N or the original's. Refusing a negative K and wording the messages are only tested.
 - **A measure is a mismatch exactly when it's outside the tolerance,** with nothing rounded first. Given the two replays' measures, each row has its own name, figures, difference and verdict. A "holes under" row shows a power of two at which the traces differ most. The last line starts with `match` and the exit code is 0 exactly when no measure is outside, and otherwise they're `MISMATCH` and 1. If the command fails, it exits with 2. Reading the command line, taking the measures, lining up the columns, the end of the last line and `replay`'s table are only tested.
 - **`check` prints the table and gives the exit code that `compare` would, for an original with the model's measures.** That `learn` records the original's measures, and that they're read back exactly, are only tested.
 - **`trial` reports truly on each seed's measures.** It runs the generator with the model, the length and each of the seeds that were asked for. A row has the least and the greatest difference, and the number of seeds that mismatched. The best seed is the one that the rule above gives, so it matches if any does. The last part and the exit code are that seed's. Measuring the generator's text, the table's headings and row names, and lining up its columns are only tested.
@@ -114,6 +126,7 @@ Checked on every run:
 
 Only tested:
 - The same model and seed give the same trace. (The compiler checks that the generator can't reach a clock, a file or outside randomness.)
+- `--skip` writes exactly the whole workload's lines for the blocks after K, with the same sizes and in the same order.
 - The imitations of a few made-up programs resemble their originals, and phases are found where they are. Blocks die at the moments that a model gives, even in the middle of a long load.
 - Large blocks keep their number, sizes and peak. For each program in examples/buffers.awk, peak live bytes are within 10%, at its length and at ten times that, and the 1 MB buffers' mean lifetime is within 20%. slow/buffers.sh tries 20 seeds.
 - `check` says just what `compare` does, on generated pairs of traces and in the largest heap. All that `trial` prints follows from running `generate` and `check` for each seed.
