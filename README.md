@@ -38,7 +38,7 @@ match: every measure is within 10%
 - That writes the rest of the original's length, so K has to be less than that length.
 - With `--allocations N`, it writes the last N of a workload of K + N, which can be any length up to 2^56. If K + N is less than the original's length, the phases shrink, and no longer begin at their `start`.
 - **The output starts on an empty heap.** A skipped block is neither allocated nor freed in it, even if it would still be live. So its peaks and holes can be far from those of the same stretch in the whole workload. `check` and `compare` still judge it against the whole original.
-- A skip takes no longer than generating the original's length once, however large K is.
+- However large K is, skipping takes at most about as long as generating the original's length once.
 
 ## Judging a workload without the trace
     tmp/heapsynth learn tmp/private.trace --measures -o tmp/server.model  # in the company
@@ -110,7 +110,7 @@ Proved, for calls that return:
 - **A model has nothing of the addresses or labels.** Take two traces that allocate the same sizes and free the same blocks, line for line. Whatever their addresses, and whatever their labels and comments hold but a carriage return, they give the same model byte for byte, or are refused at the same line for the same reason. That holds with measures or without. The proof runs from the lines to the model's text. Reading a number's digits, splitting the file into lines, saving the text and wording the messages are only tested.
 - **A line with a carriage return inside it is refused.** Taking off the line's ending is only tested.
 - **Every generated free matches one earlier allocation that's still live,** in the whole text that the generator passes on, for any model, seed, length and skip. Allocations are numbered 1, 2, 3 and so on, or from K + 1 with `--skip K`. The call that hands each piece to the file or standard output is only tested, and so is that every block but the survivors gets freed.
-- **`--skip K` is refused exactly when K + N is over 2^56, or when there's no N and K is the original's length or more,** and before the output is touched. Otherwise the generator is given that K, the seed, and a length of K + N or the original's. Refusing a negative K and wording the messages are only tested.
+- **`--skip K` is refused when K + N is over 2^56, or when there's no N and K is the original's length or more,** and before the output is touched. The generator is only ever given that K, the seed, and a length of K + N or the original's. Refusing a negative K, writing a workload for every other K, and wording the messages are only tested.
 - **A measure is a mismatch exactly when it's outside the tolerance,** with nothing rounded first. Given the two replays' measures, each row has its own name, figures, difference and verdict. A "holes under" row shows a power of two at which the traces differ most. The last line starts with `match` and the exit code is 0 exactly when no measure is outside, and otherwise they're `MISMATCH` and 1. If the command fails, it exits with 2. Reading the command line, taking the measures, lining up the columns, the end of the last line and `replay`'s table are only tested.
 - **`check` prints the table and gives the exit code that `compare` would, for an original with the model's measures.** That `learn` records the original's measures, and that they're read back exactly, are only tested.
 - **`trial` reports truly on each seed's measures.** It runs the generator with the model, the length and each of the seeds that were asked for. A row has the least and the greatest difference, and the number of seeds that mismatched. The best seed is the one that the rule above gives, so it matches if any does. The last part and the exit code are that seed's. Measuring the generator's text, the table's headings and row names, and lining up its columns are only tested.
