@@ -106,28 +106,33 @@ On a 740 MB trace of 30 million allocations, `learn` took 7 seconds and 90 MB, a
 `--measures` makes `learn` take about half as long again. `check` takes as long as `replay`, and `trial` as long as `generate` and `replay` for each seed.
 
 ## What's proved, and what's tested
-Proved, for calls that return:
-- **A model has nothing of the addresses or labels.** Take two traces that allocate the same sizes and free the same blocks, line for line. Whatever their addresses, and whatever their labels and comments hold but a carriage return, they give the same model byte for byte, or are refused at the same line for the same reason. That holds with measures or without. The proof runs from the lines to the model's text. Reading a number's digits, splitting the file into lines, saving the text and wording the messages are only tested.
-- **A line with a carriage return inside it is refused.** Taking off the line's ending is only tested.
-- **Every generated free matches one earlier allocation that's still live,** in the whole text that the generator passes on, for any model, seed, length and skip. Allocations are numbered 1, 2, 3 and so on, or from K + 1 with `--skip K`. The call that hands each piece to the file or standard output is only tested, and so is that every block but the survivors gets freed.
-- **`--skip K` is refused when K + N is over 2^56, or when there's no N and K is the original's length or more,** and before the output is touched. The generator is only ever given that K, the seed, and a length of K + N or the original's. Refusing a negative K, writing a workload for every other K, and wording the messages are only tested.
-- **A measure is a mismatch exactly when it's outside the tolerance,** with nothing rounded first. Given the two replays' measures, each row has its own name, figures, difference and verdict. A "holes under" row shows a power of two at which the traces differ most. The last line starts with `match` and the exit code is 0 exactly when no measure is outside, and otherwise they're `MISMATCH` and 1. If the command fails, it exits with 2. Reading the command line, taking the measures, lining up the columns, the end of the last line and `replay`'s table are only tested.
-- **`check` prints the table and gives the exit code that `compare` would, for an original with the model's measures.** That `learn` records the original's measures, and that they're read back exactly, are only tested.
-- **`trial` reports truly on each seed's measures.** It runs the generator with the model, the length and each of the seeds that were asked for. A row has the least and the greatest difference, and the number of seeds that mismatched. The best seed is the one that the rule above gives, so it matches if any does. The last part and the exit code are that seed's. Measuring the generator's text, the table's headings and row names, and lining up its columns are only tested.
-- **`compare`, `check` and `trial` give a verdict only if both sides counted an allocation.** For a trial's workloads, that rests on a count that's checked on every run. That they accept all other traces, and which file a refusal names, are only tested.
-- **Deciding whether measures are possible never panics,** whatever their figures.
-- **A model's phases have a limit that doesn't depend on the trace's length.** There are at most 12, each with at most 64 families and 13,810 cohorts. A cohort's sizes have at most 16 bins, and other histograms have 8. That's a loose limit. The examples' models are under 600 KB, but a trace with sizes up to 64 GB, made to be as varied as possible, got one of 2.6 MB.
+**Nothing proves that a workload resembles its original.** A `match` says that its peaks and holes are close. It doesn't judge sizes, lifetimes, phases or groups.
+
+The proofs share two gaps. They don't rule out a crash or a hang, or that good input is refused. And the work around them is only tested: reading the command line and the files, splitting a trace into lines and reading its numbers, measuring a trace, saving the output, lining up columns and wording messages.
+
+Proved:
+- **A model has nothing of the addresses or labels,** with measures or without. Two traces that differ only in their addresses, labels and the text of their comments give the same model byte for byte, or are refused at the same line for the same reason. That holds for any label or comment without a carriage return.
+- **A line with a carriage return inside it is refused,** even if that's in a label or a comment.
+- **Every generated free matches one earlier allocation that's still live,** for any model, seed, length and skip. Allocations are numbered 1, 2, 3 and so on, or from K + 1 with `--skip K`. That every block which should be freed does get freed is only tested.
+- **A `--skip K` that's too large is refused before the output is touched.** With `--allocations N`, that's when K + N is over 2^56. Without it, that's when K is the original's length or more. A workload is only ever generated with the skip, seed and length that were asked for.
+- **A measure is a mismatch exactly when it's outside the tolerance,** with nothing rounded first. Each of `compare`'s rows shows its own measure's name, figures, difference and verdict. A "holes under" row shows a power of two at which the traces differ most.
+- **`compare` says `match` and exits with 0 exactly when no measure is a mismatch.** Otherwise it says `MISMATCH` and exits with 1. If it stops with an error, it exits with 2.
+- **`check` prints what `compare` would, with the same exit code, for an original that has the model's measures.** That `learn` records the original's measures, and that they're read back exactly, are only tested.
+- **`trial` judges the seeds and the length that were asked for, and names the best seed.** If any seed matches, the best one does. Each row has the least and the greatest difference, and the number of seeds that mismatched. The second table and the exit code are the best seed's. The first table's headings and row names are only tested.
+- **`compare`, `check` and `trial` give a verdict only if both sides have an allocation.** For a model's measures and a trial's workloads, that rests on the checks below.
+- **The test of whether a model's measures are possible never crashes,** whatever their figures.
+- **A model's phases have a limit that doesn't depend on the trace's length.** There are at most 12, each with at most 13,810 cohorts and 64 histograms of group sizes. A histogram of a cohort's sizes has at most 16 bins, and a phase's other histograms have at most 8. That's a loose limit, and doesn't prove that a model is small. The examples' models are under 600 KB, but a trace with sizes up to 64 GB, made to be as varied as possible, got one of 2.6 MB.
 
 Checked on every run:
 - A workload has exactly as many allocations as were asked for.
-- There are at most 64 mass deaths, which the limit on cohorts relies on.
-- A model has at most 32 routines, with 4,096 steps in all.
+- A learned model has at most 64 mass deaths, which are the moments when whole cohorts die at once. The limit on cohorts relies on that.
+- A learned model has at most 32 routines, with 4,096 steps in all.
 - Measures are tested for being possible, whenever they're learned or read.
 
 Only tested:
 - The same model and seed give the same trace. (The compiler checks that the generator can't reach a clock, a file or outside randomness.)
 - `--skip` writes exactly the whole workload's lines for the blocks after K, with the same sizes and in the same order.
-- The imitations of a few made-up programs resemble their originals, and phases are found where they are. Blocks die at the moments that a model gives, even in the middle of a long load.
+- The imitations of a few made-up programs resemble their originals, and phases are found where they are. Blocks that die alone or in a mass death do so at the moments that a model gives, even in the middle of a long load. That test leaves out other groups, whose blocks can live far too long (see REVIEWS.md).
 - Large blocks keep their number, sizes and peak. For each program in examples/buffers.awk, peak live bytes are within 10%, at its length and at ten times that, and the 1 MB buffers' mean lifetime is within 20%. slow/buffers.sh tries 20 seeds.
 - `check` says just what `compare` does, on generated pairs of traces and in the largest heap. All that `trial` prints follows from running `generate` and `check` for each seed.
 - Measures leave the rest of a model and its workloads as they were, and take under 7 KB at their largest. Impossible ones are refused. Neither an edit to any one number nor the most extreme possible measures crash a command.
