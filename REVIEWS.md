@@ -48,3 +48,51 @@ README.md or NOTES.md names each of these, but they could hurt a user.
 - Odd addresses and sizes, a byte-order mark, UTF-16, gzip, CRLF at the edges of buffers, a 128 MB line, and models that were cut short, doubled or reformatted.
 - Odd options, skips at 2^56, one pipe named twice, and a full or closed standard output.
 - 2^56 bytes live, 5 million live blocks at aligned addresses, and 3 million different sizes. No command took more than about 6 seconds on those.
+
+## 2027-01-08, a second review, at 5127b73
+Three more bugs, worst first. The code is as it was above, so those three are still open too.
+
+### 4. Large blocks that were never freed all die early, and brief buffers stay in their place
+A program keeps 20 tables of 64 KB for good. Each of 2,100 requests has one buffer of 33,000 to 65,000 bytes, and frees it at once:
+
+    awk 'BEGIN { for (i = 2; i <= 21; i++) print "a", i, 65536; for (r = 0; r < 2100; r++) { print "a 1", 33000 + r * 7919 % 32000 "\nf 1"; for (i = 0; i < 200; i++) print "a 0 32\nf 0" } }' > tmp/t
+    tmp/main learn tmp/t | tmp/main generate - -o tmp/g
+    awk '$1 == "a" { size[$2] = $3; born[$2] = n++ } $1 == "f" && size[$2] == 65536 { tables++ } $1 == "f" && size[$2] > 32 && size[$2] < 65536 { sum += n - born[$2]; k++ } END { print tables + 0, "tables freed, and buffers live for", sum / k }' tmp/g
+
+- **Right:** no table is freed, and a buffer lives for about 1 allocation. SPEC.md asks for similar lifetimes. This is past the limit on steps, but the only costs that README.md gives for that are similar sizes and a lower peak. With 2,000 requests, both figures are exact.
+- **Seen:** all 20 tables are freed in the first fifth of the workload, and the buffers' mean lifetime is 3,200. Buffers that never overlapped now do, and 20 are never freed. Seeds 1 to 5 all do this. `compare` reports a mismatch: 139,381 first-fit bytes in holes, where the original has none.
+
+### 5. At other lengths, large buffers that took turns pile up, and a permanent table is freed almost at once
+Each request replaces the last one's buffer of about 1 MB, in five sizes. Partway through, the program takes a 1 GB table and keeps it. There are 501,001 allocations:
+
+    awk 'BEGIN { for (r = 1; r <= 1000; r++) { print "a", r, 1048576 + (r - 1) % 5 * 65536; if (r > 1) print "f", r - 1; for (i = 0; i < 500; i++) print "a 0 32\nf 0"; if (r == 301) print "a 9999 1000000000" } }' > tmp/t
+    tmp/main learn tmp/t | tmp/main generate - -n 450000 -o tmp/g
+    awk '$1 == "a" { size[$2] = $3; born[$2] = n++ } size[$2] > 32 && size[$2] < 1e9 { k += $1 == "a" ? 1 : -1; if (k > most) most = k } $1 == "f" && size[$2] == 1e9 { print "the table lives for", n - born[$2] } END { print most, "buffers at once" }' tmp/g
+
+- **Right:** at most 2 buffers are live at once, and the table lasts to the end. Rule 9 in NOTES.md says that large blocks which took turns don't pile up. The trace is far within README.md's limits, with 3 large blocks live and 322 steps.
+- **Seen:** 11 buffers are live at once. The table is freed after 417 allocations, so the last 70% of the workload runs in about 1% of the heap that it should have. NOTES.md allows an early free in a shortened round, but not the pile-up. `compare` passes all three peaks, and reports only the holes.
+- It comes and goes with the length. For seeds 1 to 5, it happens at 100,000, 250,000, 300,000 and 400,000, and in the last round of 750,000. It doesn't at 200,000, 500,000 or 1,000,000.
+
+### 6. A slow leak disappears if the program also loads something at startup
+A program loads 10,000 blocks and keeps them. Then it leaks one block in every 10,000 allocations:
+
+    awk 'BEGIN { for (i = 1; i <= 10000; i++) print "a", i, 200; for (r = 1; r <= 100; r++) { for (i = 0; i < 10000; i++) print "a 0 32\nf 0"; print "a", 10000 + r, 24 } }' > tmp/t
+    tmp/main learn tmp/t | tmp/main generate - -s 3 -o tmp/g
+    awk '$1 == "a" && ++n > 20000 && $3 != 32 { k++; if (n > last + 1) places++; last = n } END { print k + 0, "blocks leak, in", places + 0, "places" }' tmp/g
+
+- **Right:** about 100 blocks leak after startup, one at a time, all through the run. Scattered survivors are a usual cause of the fragmentation that the outsider is asked to study. The model has their births spread from 20,000 to 1,010,099, and without the load the workload has 95 to 100 places.
+- **Seen:** nothing leaks after startup, for seeds 3, 4, 7 and 10. The other seeds up to 10 leak from 11 to 195 blocks, in one place or two. `compare` reports a mismatch for these. With a load of 5,000 and leaks of 200 bytes, seeds 3 and 4 have two places, and get a `match`.
+
+### More gaps, for the owner to decide
+- **Bursts of small blocks that recur too often to be phases are flattened.** Take 200 bursts that each build up 200 blocks of 1,000 bytes among other work, and then free them one at a time. The peak is 42% to 81% too low, depending on how fast they're freed. `compare` reports it, but README.md's list of programs that fare badly doesn't have it.
+- **A change to a near size isn't a phase.** 50,000 blocks of 520 bytes and then 50,000 of 760 make one phase. The workload mixes the two sizes throughout, and gets a `match`. So do 100 and 128, where 32 and 48 make two phases. Neither README.md nor NOTES.md gives this limit.
+- **`learn` finds that it can't write `--out` only after it has read the whole trace.** If the folder is misspelled and the trace was piped from a production run, that run is lost.
+- **`learn trace >> trace` adds the model to the end of the trace,** and exits with 0. Only `--out` is guarded.
+
+### Tried, with no bug found
+- Both heaps against a simulator written for this review, on 300 random traces with sizes at the edges of the classes. Peak use, bytes in holes and every count of holes were exactly the same.
+- Models from three earlier versions (07f501a, 282ef2b and d0c44f3), which all still work. `--skip 0` is byte for byte what d0c44f3 gives, and as fast.
+- `--out` as a link, a dangling link, a named pipe, a descriptor, `/dev/stdout`, a folder and a 250-byte name. A private file stays private. A write that's interrupted or over the size limit leaves the old file, and four writers at once leave one whole workload.
+- A trace that's replaced while `learn` reads it, a name that isn't UTF-8, and a model and a trace given the wrong way round.
+- Learning from its own workload five times over. The example server's peak drifted up by 9% in all.
+- Slow cases for large blocks: a buffer that grows 3 million times, 1,000 sizes in rotation, and a queue of 128 that 2 million pass through. No `learn` or `generate` took 5 seconds.
