@@ -1,7 +1,7 @@
 # Notes
 
 ## Open questions
-- Should `--skip` show the blocks that are still live when its output begins? The ticket has the output go on "as that workload does", but the workload goes on to free them, and those frees would match nothing in the output, against rule 1. Allocating them first would break the ticket's rule that the output begins with allocation K + 1. So their frees are left out, and the output starts on an empty heap.
+None.
 
 ## Rules that must always hold
 1. Every generated free matches one earlier allocation that is still live, in the same output, with `--skip` or without.
@@ -24,7 +24,7 @@
 - A shortened round has its share of the large blocks, from the start of each routine. So it has fewer bursts, and some are only partly there.
 - A large block is freed early, newest first, if a new one would take them past their routine's peak. That's needed only with rounded sizes, or in a shortened round.
 - A generated trace's addresses are 1, 2, 3 and so on, and none is used twice. With `--skip K` they start at K + 1.
-- `--skip` leaves out both the allocation and the free of each block that it passes over, and no other line.
+- `--skip` leaves out both the allocation and the free of each block that it passes over, and no other line. So its output starts on an empty heap, as the owner has decided.
 - `--skip` and `--allocations` can add up to at most 2^56. A K of 2^63 or more is refused with a message that names only `--skip`, and an N over 2^56 with one that names only `--allocations`.
 - A large block needn't die with its request's small blocks.
 - A group's size leaves out its large blocks.
