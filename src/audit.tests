@@ -45,6 +45,18 @@ pub fn lifetimes(blocks: [Life]) -> List<Int> {
   blocks.filter_map(life => life.death.map(death => death - life.birth))
 }
 
+pub fn mean_lifetime(blocks: [Life]) -> F64 {
+  F64(lifetimes(blocks).sum()) / F64(lifetimes(blocks).size)
+}
+
+// How many of these blocks are freed together, on average over their groups.
+pub fn mean_group_size(blocks: [Life]) -> F64 {
+  deaths = blocks.filter_map(life => life.death)
+  F64(deaths.size) / F64(Set.of(deaths).size)
+}
+
+pub fn of_size(blocks: [Life], size: Int) -> List<Life> { blocks.filter(life => life.size == size) }
+
 pub fn large(blocks: [Life], floor: Int = 4096) -> List<Life> {
   blocks.filter(life => life.size > floor)
 }

@@ -538,6 +538,15 @@ test "a large block that followed a mass death still does" with scenarios {
   })
 }
 
+test "a job's blocks die together, and don't wait for the next job's" with scenarios {
+  text = (workloads.job([24; 4]) + workloads.brief(40)).repeat(100)
+  with_tool(() => {
+    jobs = audit.of_size(audit.lives(imitate(text, "--seed 7")), 24)
+    expect 1.25 <= audit.mean_lifetime(jobs) <= 5.0
+    expect 2.0 <= audit.mean_group_size(jobs) <= 8.0
+  })
+}
+
 test "sizes, lifetimes, group deaths and phases are similar at any length" with scenarios {
   set_time_limit(120s)
   (length, rounds) = each((10_000, 1), (20_000, 1), (40_000, 2))

@@ -126,3 +126,12 @@ pub fn three_phases() -> Text {
 
   program.text
 }
+
+// Blocks of 32 bytes, which are each freed at once.
+pub fn brief(count: Int) -> Text { "a 0 32\nf 0\n".repeat(count) }
+
+// Allocates these blocks one after another, and then frees them all.
+pub fn job(sizes: [Int]) -> Text {
+  births = List.filled_by(sizes.size, at => "a {at + 1} {sizes[at]}\n")
+  (births + List.filled_by(sizes.size, at => "f {at + 1}\n")).join("")
+}
