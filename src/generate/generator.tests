@@ -155,6 +155,26 @@ test "dying in groups leaves the mean lifetime as it was" {
   for life in lives[..880] { expect life.death == life.birth / 11 * 11 + 5 + 50 }
 }
 
+// However rarely a family's blocks are born, they mustn't wait long for others to die with.
+test "dying in groups never makes the mean lifetime more than half as long again" (
+  lifetime: FewBlocks,
+  group_size: FewBlocks,
+  run_length: FewBlocks,
+  rarity: FewBlocks,
+  seed: u64,
+) {
+  var recipe = steady(lifetime, [Family { group_sizes: always_is(group_size) }])
+  recipe.phases[0].cohorts[0].runs = 1000 / run_length
+
+  var others = steady(1).phases[0].cohorts[0]
+  others.births[0].count = 200 * rarity
+  others.sizes = always_is(32)
+  recipe.phases[0].cohorts.push(others)
+
+  members = audit.of_size(audit.lives(generated(recipe, seed, recipe.allocations())), 8)
+  expect audit.mean_lifetime(members) <= 1.5 * F64(lifetime) + 1.0
+}
+
 test "only survivors are left at the end" (seed: u64, length: u8) {
   for life in audit.lives(generated(model.decode(small), seed, length)) {
     expect life.death is not none or life.size == 4096
