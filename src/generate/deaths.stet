@@ -5,6 +5,9 @@ import ./writer { LiveBlock, Writer }
 
 pub data Doomed { due: Int, block: LiveBlock }
 
+// A block's id is one more than its birth.
+fn Doomed.lifetime(self) -> Int { @due - (@block.id - 1) }
+
 // Ties go by id, so that neighbors end up in the same group.
 fn is_sooner(a: Doomed, b: Doomed) -> Bool { (a.due, a.block.id) < (b.due, b.block.id) }
 
@@ -47,6 +50,7 @@ pub type GroupQueue {
   group_size: Int = 0,
   chosen: Heap<Doomed> = Heap(),  // The one that's due last is on top.
   chosen_due_total: i128 = 0,
+  chosen_lifetime_total: i128 = 0,
   waiting: Heap<Doomed> = Heap(),
 }
 
@@ -70,6 +74,7 @@ pub fn GroupQueue.add(edit self, take doomed: Doomed, edit rng: Rng) {
 
   if @chosen.peek() is some(last) and is_sooner(doomed, last) {
     @chosen_due_total += doomed.due - last.due
+    @chosen_lifetime_total += doomed.lifetime() - last.lifetime()
     @waiting.push(@chosen.replace_first(doomed, is_later), is_sooner)
   } else {
     @waiting.push(doomed, is_sooner)
@@ -78,8 +83,11 @@ pub fn GroupQueue.add(edit self, take doomed: Doomed, edit rng: Rng) {
   @choose(edit rng)
 }
 
+// The rest of a group may not be born for a long time, so one that isn't whole waits for only half
+// of its blocks' mean lifetime, and then dies as it is.
 pub fn GroupQueue.is_due(self, now: Int) -> Bool {
-  0 < @group_size == @chosen.size and @chosen_due_total <= i128(now) * @group_size
+  patience = if @chosen.size < @group_size { @chosen_lifetime_total / 2 } else { 0 }
+  @chosen.size > 0 and @chosen_due_total + patience <= i128(now) * @chosen.size
 }
 
 pub fn GroupQueue.free_group(edit self, edit rng: Rng, edit out: Writer) {
@@ -92,6 +100,7 @@ pub fn GroupQueue.free_group(edit self, edit rng: Rng, edit out: Writer) {
   free_all(replace(edit @chosen, Heap()).into_list(), edit out)
   @group_size = 0
   @chosen_due_total = 0
+  @chosen_lifetime_total = 0
   @choose(edit rng)
 }
 
@@ -117,6 +126,7 @@ fn GroupQueue.choose(edit self, edit rng: Rng) {
 
     doomed = @waiting.pop(is_sooner) else return
     @chosen_due_total += doomed.due
+    @chosen_lifetime_total += doomed.lifetime()
     @chosen.push(doomed, is_later)
   }
 }

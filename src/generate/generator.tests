@@ -72,7 +72,7 @@ test "a seed's trace stays as it is" {
 test "a seed's trace stays as it is, with long runs, large batches and a shortened round" {
   recipe = model.decode(small.replace(`[[4,9,15,8]],"runs":8`, `[[4,9,15,800]],"runs":100`))
   expect codec.hex(sha256.sha256(generated(recipe, 7, 1000)))
-    == "97a7203a66ad1195543b4763044314afcbde9a140dac6b7acc370eb767d0ebbf"
+    == "d2e6b3901a585cfbe5cb1a25d9810a260d8b05df75b65e289b330b44acf8127a"
 }
 
 test "another seed gives another trace" {
