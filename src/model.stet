@@ -25,13 +25,17 @@ pub data Phase { start: Value, families: List<Family>, cohorts: List<Cohort> }
 pub data Family { group_sizes: Histogram }
   where group_sizes.all(bin => bin.low >= 1), "has an empty group"
 
-// Blocks that were born in one phase, and that die in the same way.
+// Blocks that were born in one phase, and that die in the same way. A job is a run that was about a
+// whole group by itself, so it needs no other blocks of its family to die with.
 pub data Cohort {
   births: Histogram,
   runs: Count,  // How many stretches of consecutive allocations they came in.
   sizes: Histogram,
   fate: Fate,
+  job_sizes: JobSizes? = none,  // If the runs were jobs, how many blocks they had.
 }
+
+pub type JobSizes = Histogram where it.all(bin => bin.low >= 1), "has an empty job"
 
 pub type Fate =
   | survive            // They're never freed.

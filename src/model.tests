@@ -14,6 +14,7 @@ test "a model that makes no sense is refused" {
     ("[100,150,200,3]", "[100,150,200,0]"),
     ("[100,150,200,3]", "[-1,150,200,3]"),
     ("[100,150,200,3]", ""),
+    (`"runs":8`, `"runs":8,"job_sizes":[[0,4,8,2]]`),
     ("[1,2,3,3]", "[1,2,3,281474976710656]"),
   ] {
     expect decode(small.replace(good, bad)) fails json.Error { .. }

@@ -115,7 +115,12 @@ fn Round.new(recipe: Model, start: Int, scale: Scale, take rng: Rng) -> Round {
       blocks_before += cohort.blocks()
       if count == 0 { continue }
 
-      family: Size? = if cohort.family() is some(at) { first_family + at } else { none }
+      family: Size? = if cohort.family() is some(at) and cohort.job_sizes is none {
+        first_family + at
+      } else {
+        none
+      }
+
       if family is some(at) { round.families[at].enroll(count) }
       round.players.push(Player { source: Source(cohort, count, mass_deaths), family })
       round.schedule(round.players.size - 1)
@@ -187,6 +192,9 @@ fn Round.allocate_run<E>(
   }
 
   middle_birth = out.allocations + run.length / 2
+
+  // A job's blocks can't die together until they've all been born.
+  soonest = if @players[index].source.has_jobs() { out.allocations + run.length } else { 0 }
   for _ in 0..run.length {
     invariant every id: Int { @holds(id) <= out.live(id) }
 
@@ -195,7 +203,7 @@ fn Round.allocate_run<E>(
     block = out.allocate(player.source.draw_size(edit @rng))
     match (lifetime, player.family) {
       (none, _) => player.held.push(block)
-      (some(span), none) => @loners.add(Doomed { due: middle_birth + span, block })
+      (some(span), none) => @loners.add(Doomed { due: max(middle_birth + span, soonest), block })
       (some(span), some(at)) => @families[at].add(Doomed { due: birth + span, block }, edit @rng)
     }
 

@@ -9,6 +9,7 @@ const max_runs_per_batch = 4096
 pub type Source {
   births: Histogram,
   sizes: Urn,
+  job_sizes: Urn?,
   pub ending: Ending,
   count: Int,
   ranks_per_block: F64,  // How many of the original's blocks each of these stands for.
@@ -41,6 +42,7 @@ pub fn Source.new(cohort: Cohort, count: Int, mass_deaths: [Int]) -> Source {
   Source {
     births: cohort.births,
     sizes: Urn(cohort.sizes),
+    job_sizes: cohort.job_sizes.map(bins => Urn(bins)),
     ending: match cohort.fate {
       :survive => :survive
       :mass_death(moment) => :mass_death(moment)
@@ -57,6 +59,8 @@ pub fn Source.new(cohort: Cohort, count: Int, mass_deaths: [Int]) -> Source {
   }
 }
 
+pub fn Source.has_jobs(self) -> Bool { @job_sizes is not none }
+
 // The runs' lengths add up to exactly `count`.
 pub fn Source.next_run(edit self, edit rng: Rng) -> Run? {
   if @planned.is_empty() { @plan_batch(edit rng) }
@@ -72,7 +76,12 @@ fn Source.plan_batch(edit self, edit rng: Rng) {
   first = @born
   stop = @stops.first_where(born => born > first) else @count
   while @born < stop and @planned.size < @runs_per_batch {
-    drawn = draw_run_length(@count - @born, @runs_left, edit rng)
+    drawn = if edit @job_sizes is some(lengths) {
+      lengths.draw(edit rng)
+    } else {
+      draw_run_length(@count - @born, @runs_left, edit rng)
+    }
+
     length = min(drawn, stop - @born)
     @planned.push(Run { middle: 0, length })
     @born += length

@@ -12,6 +12,7 @@ spec fn is_bounded(phase: Phase) -> Bool {
 spec fn has_few_bins(cohort: Cohort) -> Bool {
   cohort.births.size <= 8
     and cohort.sizes.size <= 16
+    and (cohort.job_sizes?.size else 0) <= 8
     and if cohort.fate is :expire(expiry) {
       match expiry.due {
         :after(bins) | :during(bins) => bins.size <= 8

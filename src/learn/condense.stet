@@ -17,6 +17,9 @@ const max_detailed_cohorts = 160
 const min_importance = 0.002
 const pooled_lifetime_grades = 8
 
+// A cohort's runs are jobs if there are at most this many to a group.
+const max_runs_per_job = 1.5
+
 const max_size_bins = 16
 const max_other_bins = 8
 
@@ -161,12 +164,19 @@ fn importance(cohort: Cell, found: Findings) -> F64 {
 }
 
 // A cohort in the making. `dues` has its lifetimes or its deaths, if it expires.
-type Draft { births: Bins = Bins(), sizes: Bins = Bins(), dues: Bins = Bins(), runs: Int = 0 }
+type Draft {
+  births: Bins = Bins(),
+  sizes: Bins = Bins(),
+  dues: Bins = Bins(),
+  group_sizes: Bins = Bins(),
+  runs: Int = 0,
+}
 
 fn add_to_draft(edit drafts: Map<CohortKey, Draft>, key: CohortKey, cell: Cell, windows: Windows) {
   edit draft = drafts.get_or_insert(key, Draft {})
   draft.runs += cell.runs
   draft.sizes.add(cell.sizes, cell.size_grade())
+  draft.group_sizes.add(cell.group_sizes, cell.group_grade())
 
   window = windows.birth_window(cell)
   match key.ending {
@@ -186,11 +196,14 @@ fn add_to_draft(edit drafts: Map<CohortKey, Draft>, key: CohortKey, cell: Cell, 
 fn Draft.cohort(self, key: CohortKey) -> Cohort {
   claim has_few_bins(result)
 
+  runs = max(@runs, 1)  // Its only run may have begun in another cohort.
+  has_jobs = key.family is not none and F64(runs) <= max_runs_per_job * @group_sizes.weight()
   Cohort {
     births: @births.summary(max_other_bins),
-    runs: max(@runs, 1),  // Its only run may have begun in another cohort.
+    runs,
     sizes: @sizes.summary(max_size_bins),
     fate: @fate(key.ending, key.family),
+    job_sizes: if has_jobs { @group_sizes.summary(max_other_bins) } else { none },
   }
 }
 

@@ -17,6 +17,14 @@ test "a survivor, a family and a mass death each get a cohort" {
   expect phase.cohorts[1].fate == :mass_death(1026) and phase.cohorts[2].fate == :survive
 }
 
+test "runs that were whole groups are jobs, and those that died with other runs aren't" {
+  jobs = learned(batch(10, 16).repeat(100)).phases[0].cohorts
+  expect jobs.map(cohort => cohort.job_sizes) == [some(exactly(10, 100))]
+
+  halves = "a 1 16\na 2 16\na 0 16\nf 0\na 3 16\na 4 16\nf 1\nf 2\nf 3\nf 4\n"
+  expect learned(halves.repeat(100)).phases[0].cohorts.all(cohort => cohort.job_sizes is none)
+}
+
 test "groups of near sizes are one family, and those of far sizes aren't" {
   for (larger, count) in [(9, 1), (40, 2)] {
     text = (batch(3, 8) + batch(7, 8) + batch(larger, 8)).repeat(70)

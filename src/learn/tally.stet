@@ -45,6 +45,8 @@ pub fn Bins.absorb(edit self, other: Bins) {
   for (key, subkey), values in other.tallies { @add(values, key, subkey) }
 }
 
+pub fn Bins.weight(self) -> F64 { @tallies.values().sum(values => values.weight) }
+
 pub fn Bins.histogram(self) -> Histogram { @tallies.map((_, values) => values.bin()) }
 
 pub fn Bins.summary(self, max_bins: Int) -> Histogram {
