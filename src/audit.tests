@@ -74,6 +74,12 @@ pub fn peak(blocks: [Life]) -> Int {
   most
 }
 
+// How many stretches of consecutive allocations these blocks were born in.
+pub fn places(blocks: [Life]) -> Int {
+  births = Set.of(blocks.map(life => life.birth))
+  births.count(birth => not births.has(birth - 1))
+}
+
 // For each freed block, how many were freed at the same time.
 pub fn group_sizes(blocks: [Life]) -> List<Int> {
   deaths = blocks.filter_map(life => life.death)

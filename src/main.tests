@@ -547,6 +547,17 @@ test "a job's blocks die together, and don't wait for the next job's" with scena
   })
 }
 
+test "a slow leak is still there after a load" with scenarios {
+  load = List.filled_by(300, at => "a {at + 1} 200\n")
+  leaks = List.filled_by(100, at => workloads.brief(400) + "a {at + 1000} 24\n")
+  with_tool(() => {
+    lives = audit.lives(imitate((load + leaks).join(""), "--seed 3"))
+    leaked = lives[600..].filter(life => life.death is none)
+    expect 80 <= leaked.size <= 120 and audit.places(leaked) >= 50
+    expect audit.of_size(leaked, 24).size > leaked.size / 2
+  })
+}
+
 test "sizes, lifetimes, group deaths and phases are similar at any length" with scenarios {
   set_time_limit(120s)
   (length, rounds) = each((10_000, 1), (20_000, 1), (40_000, 2))
