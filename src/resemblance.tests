@@ -45,3 +45,54 @@ test "a job's blocks keep their lifetimes and their groups, whatever comes betwe
   expect is_near(audit.mean_lifetime(real), audit.mean_lifetime(copied))
   expect is_near(audit.mean_group_size(real), audit.mean_group_size(copied))
 }
+
+type Load = Int where 0 <= it <= 500
+type Few = Int where 0 <= it <= 2
+
+// Near sizes blur, as README.md says, so these are far apart.
+table SmallSize | bytes: Int {
+  tiny          | 24
+  middling      | 200
+  wide          | 1000
+}
+
+// The load may have brief blocks among its own. Each leak is 1, 5 or 25 blocks in a row.
+data Leaky {
+  load: Load,
+  load_size: SmallSize,
+  load_pause: Few,
+  leak_size: SmallSize,
+  leak_power: Few,
+  frees_at_exit: Bool,
+}
+
+test "a slow leak keeps its size and stays spread out, whatever was loaded before it" (
+  program: Leaky,
+  seed: u64,
+) {
+  var text = "", ids = 0
+  for _ in 0..program.load {
+    ids += 1
+    text += "a {ids} {program.load_size.bytes}\n" + workloads.brief(program.load_pause)
+  }
+
+  for _ in 0..100 {
+    text += workloads.brief(600)
+    for _ in 0..5.pow(program.leak_power) {
+      ids += 1
+      text += "a {ids} {program.leak_size.bytes}\n"
+    }
+  }
+
+  if program.frees_at_exit { text += List.filled_by(ids, at => "f {at + 1}\n").join("") }
+
+  // Brief blocks come at a steady rate in a workload, so its startup can take twice as long.
+  after_startup = played(learned(text), seed)[2 * program.load * (1 + program.load_pause)..]
+  leaked = after_startup.filter(life => life.size != 32)
+  real = ids - program.load
+  expect real * 8 / 10 <= leaked.size <= real * 12 / 10 and audit.places(leaked) >= 50
+  expect audit.of_size(leaked, program.leak_size.bytes).size > leaked.size / 2
+  for quarter in after_startup.chunks(after_startup.size.ceil_div(4)) {
+    expect quarter.any(life => life.size != 32)
+  }
+}
