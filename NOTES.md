@@ -9,7 +9,7 @@ None.
 3. The same model and seed give the same trace, within one version. Its measures make no difference to that.
 4. Any measure outside the chosen tolerance is reported as a mismatch, and no other is.
 5. A workload has exactly as many allocations as were asked for. With `--skip`, `--allocations` counts those that are written.
-6. The trace is read once, and is never held in memory. `learn` keeps the live blocks and a count for each kind of block, and nothing for each allocation. However long the trace is, the model has at most 12 phases, of at most 13,810 cohorts each, and at most 32 routines, with 4,096 steps in all. Its measures are a fixed number of figures. With `--measures`, `learn` also keeps the two heaps.
+6. The trace is read once, and is never held in memory. `learn` keeps the live blocks and a count for each kind of block, and nothing for each allocation. However long the trace is, the model has at most 12 phases, of at most 20,635 cohorts each, and at most 32 routines, with 4,096 steps in all. Its measures are a fixed number of figures. With `--measures`, `learn` also keeps the two heaps.
 7. A simulated heap never gives the same bytes to two live blocks, and never loses any.
 8. `compare`, `check` and `trial` give a verdict only on two traces that both have allocations.
 9. Within the limits in README.md's "Large blocks", large blocks that took turns in the original don't pile up in the imitation, and those that overlapped still do.

@@ -121,7 +121,7 @@ Proved:
 - **`trial` judges the seeds and the length that were asked for, and names the best seed.** If any seed matches, the best one does. Each row has the least and the greatest difference, and the number of seeds that mismatched. The second table and the exit code are the best seed's. The first table's headings and row names are only tested.
 - **`compare`, `check` and `trial` give a verdict only if both sides have an allocation.** For a model's measures and a trial's workloads, that rests on the checks below.
 - **The test of whether a model's measures are possible never crashes,** whatever their figures.
-- **A model's phases have a limit that doesn't depend on the trace's length.** There are at most 12, each with at most 13,810 cohorts and 64 histograms of group sizes. A histogram of a cohort's sizes has at most 16 bins, and a phase's other histograms have at most 8. That's a loose limit, and doesn't prove that a model is small. The examples' models are under 600 KB, but a trace with sizes up to 64 GB, made to be as varied as possible, got one of 2.6 MB.
+- **A model's phases have a limit that doesn't depend on the trace's length.** There are at most 12, each with at most 20,635 cohorts and 64 histograms of group sizes. A histogram of a cohort's sizes has at most 16 bins, and a phase's other histograms have at most 8. That's a loose limit, and doesn't prove that a model is small. The examples' models are under 600 KB, but a trace with sizes up to 64 GB, made to be as varied as possible, got one of 2.6 MB.
 
 Checked on every run:
 - A workload has exactly as many allocations as were asked for.

@@ -9,6 +9,10 @@ const max_windows = 128
 // Deaths are kept in eras of four windows.
 const era_bits = 2
 
+// How thinly blocks that all end at one moment were born, from the longest runs to the rarest
+// strays. It tells a load from a slow leak.
+pub type Spread = Int where 0 <= it < 8
+
 pub data Cell {
   births: Tally,
   deaths: Tally,
@@ -16,6 +20,7 @@ pub data Cell {
   lifetimes: Tally,
   group_sizes: Tally,  // Each group has a weight of 1, which its blocks share.
   runs: Int,
+  spread: Spread,  // It's 0 unless they're survivors or have a mass death.
 }
 
 pub fn Cell.absorb(edit self, other: Cell) {
@@ -70,6 +75,7 @@ fn Windows.key(self, cell: Cell) -> Int {
     cell.size_grade(),
     cell.lifetime_grade(),
     cell.group_grade(),
+    cell.spread,
   ] {
     key = (key << 8) | u8(part)
   }

@@ -5,7 +5,7 @@
 part bounds
 
 import ../model { Cohort, Expiry, Family, Fate, Model, Phase }
-import ./cells { Cell, Windows, size_tier }
+import ./cells { Cell, Spread, Windows, size_tier }
 import ./families { Families, GroupCounts }
 import ./phases
 import ./survey { Findings, MassDeath }
@@ -27,8 +27,8 @@ const max_other_bins = 8
 type CohortKey { phase: Int, ending: Ending, family: Size?, size_tier: Int }
 
 type Ending =
-  | survive
-  | mass_death(moment: Int)
+  | survive(Spread)
+  | mass_death(moment: Int, Spread)
   | after(lifetime_grade: Int)
   | during(era: Int)
   | pooled(lifetime_range: Int)
@@ -78,10 +78,17 @@ fn Outline.phase_of(self, cell: Cell) -> Int {
 
 fn Outline.key(self, cell: Cell, ending: Ending) -> CohortKey {
   claim result.ending == ending and 0 <= result.size_tier < 15
-  claim if result.family is some(family) { family < 64 and ending is not :survive | :mass_death(_) }
+  claim if result.family is some(family) {
+    family < 64 and ending is not :survive(_) | :mass_death(_, _)
+  }
 
   phase = @phase_of(cell)
-  family = if ending is :survive | :mass_death(_) { none } else { @families[phase].find(cell) }
+  family = if ending is :survive(_) | :mass_death(_, _) {
+    none
+  } else {
+    @families[phase].find(cell)
+  }
+
   CohortKey { phase, ending, family, size_tier: size_tier(cell.sizes.mean()) }
 }
 
@@ -99,7 +106,7 @@ fn describe_families(found: Findings, outline: Outline, phase: Int) -> List<Fami
 }
 
 fn draft_cohorts(found: Findings, outline: Outline) -> Map<CohortKey, Draft> {
-  claim every phase: Int { result.keys().count(key => key.phase == phase) <= 13_810 }
+  claim every phase: Int { result.keys().count(key => key.phase == phase) <= 20_635 }
 
   detailed = choose_detailed(found, outline)
   var drafts = Map<CohortKey, Draft>()
@@ -114,17 +121,18 @@ fn draft_cohorts(found: Findings, outline: Outline) -> Map<CohortKey, Draft> {
 
   for death in found.mass_deaths {
     for cell in death.cells {
-      add_to_draft(edit drafts, outline.key(cell, :mass_death(death.moment)), cell, found.windows)
+      key = outline.key(cell, :mass_death(death.moment, cell.spread))
+      add_to_draft(edit drafts, key, cell, found.windows)
     }
   }
 
   for cell in found.survivors {
     invariant every key, _ in drafts { is_possible(key, detailed.keys(), found.mass_deaths) }
 
-    add_to_draft(edit drafts, outline.key(cell, :survive), cell, found.windows)
+    add_to_draft(edit drafts, outline.key(cell, :survive(cell.spread)), cell, found.windows)
   }
 
-  prove every phase: Int { drafts.keys().count(key => key.phase == phase) <= 13_810 } by {
+  prove every phase: Int { drafts.keys().count(key => key.phase == phase) <= 20_635 } by {
     few_are_possible(
       drafts.keys().filter(key => key.phase == phase),
       phase,
@@ -181,7 +189,7 @@ fn add_to_draft(edit drafts: Map<CohortKey, Draft>, key: CohortKey, cell: Cell, 
   window = windows.birth_window(cell)
   match key.ending {
     // These all end at one moment, so their ages place the last births more finely than windows do.
-    :survive | :mass_death(_) => draft.births.add(cell.births, window, cell.lifetime_grade())
+    :survive(_) | :mass_death(_, _) => draft.births.add(cell.births, window, cell.lifetime_grade())
     :after(_) | :pooled(_) => {
       draft.births.add(cell.births, window)
       draft.dues.add(cell.lifetimes, cell.lifetime_grade())
@@ -209,8 +217,8 @@ fn Draft.cohort(self, key: CohortKey) -> Cohort {
 
 fn Draft.fate(self, ending: Ending, family: Size?) -> Fate {
   match ending {
-    :survive => :survive
-    :mass_death(moment) => :mass_death(moment)
+    :survive(_) => :survive
+    :mass_death(moment, _) => :mass_death(moment)
     :after(_) | :pooled(_) => :expire(Expiry { due: :after(@dues.summary(max_other_bins)), family })
     :during(_) => :expire(Expiry { due: :during(@dues.summary(max_other_bins)), family })
   }

@@ -2,7 +2,7 @@
 // cells. The largest groups are kept apart, since a heap's peak often depends on just when they
 // die.
 import ../trace { Block, Event }
-import ./cells { Cell, CellTable, Windows, size_tier }
+import ./cells { Cell, CellTable, Spread, Windows, size_tier }
 import ./large { LargeFindings, LargeSurvey }
 import ./tally { Tally }
 
@@ -10,6 +10,11 @@ const max_mass_deaths = 64
 
 // A mass death frees at least this percentage of the peak.
 const min_mass_death_percent = 1
+
+// A spread reaches 16 times as far as the last. A run is long if it has that many blocks, and the
+// spacing around a shorter one is averaged over that many.
+const spread_bits = 4
+const long_run = 1 << spread_bits
 
 pub data MassDeath { moment: Int, bytes: Int, cells: List<Cell> }
 
@@ -89,7 +94,7 @@ fn Survey.close_group(edit self) {
 
   bytes = @dying.sum(block => block.size)
   if bytes <= @largest_ordinary_bytes {
-    count_group(edit @dying, @now, @large.floor, edit @ordinary)
+    count_group(edit @dying, @now, @large.floor, edit @ordinary, is_ordinary: true)
   } else {
     @candidates.push(
       MassDeath { moment: @now, bytes, cells: tabulate(edit @dying, @now, @large.floor) },
@@ -104,31 +109,37 @@ fn Survey.close_group(edit self) {
 fn Survey.demote_smallest(edit self) {
   smallest = @candidates.pop(is_smaller) else panic("the caller saw a candidate")
   @largest_ordinary_bytes = smallest.bytes
-  for cell in smallest.cells { @ordinary.add(cell) }
+  for cell in smallest.cells { @ordinary.add(Cell { ..cell, spread: 0 }) }
 }
 
 fn is_smaller(a: MassDeath, b: MassDeath) -> Bool { (a.bytes, a.moment) < (b.bytes, b.moment) }
 
 fn tabulate(edit group: [Block], death: Int, large_floor: Int) -> List<Cell> {
   var counts = CellTable()
-  count_group(edit group, death, large_floor, edit counts)
+  count_group(edit group, death, large_floor, edit counts, is_ordinary: false)
   counts.into_cells()
 }
 
 // Large blocks will be freed by their routines, so a family mustn't wait for them to fill a group.
-fn count_group(edit group: [Block], death: Int, large_floor: Int, edit counts: CellTable) {
+fn count_group(
+  edit group: [Block],
+  death: Int,
+  large_floor: Int,
+  edit counts: CellTable,
+  is_ordinary: Bool,
+) {
   small = group.count(block => block.size <= large_floor)
   if small < group.size {
     group.sort_by_int(block => Int(block.size > large_floor))
-    count_runs(edit group[small..], death, edit counts)
+    count_runs(edit group[small..], death, edit counts, is_ordinary)
   }
 
-  count_runs(edit group[..small], death, edit counts)
+  count_runs(edit group[..small], death, edit counts, is_ordinary)
 }
 
 // Blocks that were born one after another, and die together, leave one large hole. So they're
 // counted as a run, and all get the lifetime of the middle one.
-fn count_runs(edit group: [Block], death: Int, edit counts: CellTable) {
+fn count_runs(edit group: [Block], death: Int, edit counts: CellTable, is_ordinary: Bool) {
   group.sort_by_int(block => block.birth)
   group_sizes = Tally(group.size, 1.0 / F64(group.size))
   var start = 0
@@ -137,6 +148,7 @@ fn count_runs(edit group: [Block], death: Int, edit counts: CellTable) {
 
     run = group[start..end]
     lifetimes = Tally(death - run[run.size / 2].birth)
+    spread: Spread = if is_ordinary { 0 } else { spread_of(group, start, run.size) }
     for at, block in run {
       starts_run = at == 0 or size_tier(block.size) != size_tier(run[at - 1].size)
       counts.add(Cell {
@@ -146,9 +158,26 @@ fn count_runs(edit group: [Block], death: Int, edit counts: CellTable) {
         lifetimes,
         group_sizes,
         runs: Int(starts_run),
+        spread,
       })
     }
 
     start = end
   }
 }
+
+// The first three spreads are for long runs, by their length. The others go by the spacing on a
+// run's more crowded side, so that a load with other blocks among it still has sharp ends.
+fn spread_of(group: [Block], run_start: Int, run_size: Int) -> Spread {
+  if run_size >= long_run { return 3 - min(scale_of(run_size), 3) }
+
+  reach = min(long_run, group.size - 1)
+  (left, right) = (max(run_start - reach, 0), min(run_start, group.size - 1 - reach))
+  span = min(
+    group[left + reach].birth - group[left].birth,
+    group[right + reach].birth - group[right].birth,
+  )
+  3 + min(scale_of(span / max(reach, 1)), 4)
+}
+
+fn scale_of(amount: Int) -> Int { max(amount.bit_width() - 1, 0) / spread_bits }
