@@ -74,6 +74,11 @@ pub fn peak(blocks: [Life]) -> Int {
   most
 }
 
+// The most of these blocks that are live at once.
+pub fn most_live(blocks: [Life]) -> Int { peak(blocks.map(life => Life { ..life, size: 1 })) }
+
+pub fn survivors(blocks: [Life]) -> List<Life> { blocks.filter(life => life.death is none) }
+
 // How many stretches of consecutive allocations these blocks were born in.
 pub fn places(blocks: [Life]) -> Int {
   births = Set.of(blocks.map(life => life.birth))

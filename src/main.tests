@@ -523,6 +523,23 @@ test "a shorter workload still has whole bursts, and none that are deeper" with 
   })
 }
 
+test "a shorter workload has its buffers take turns, and keeps its table" with scenarios {
+  var text = ""
+  for request in 1..=300 {
+    text += "a {request} {1_048_576 + (request - 1) % 5 * 65_536}\n"
+    if request > 1 { text += "f {request - 1}\n" }
+    text += workloads.brief(3)
+    if request == 91 { text += "a 9999 1000000000\n" }
+  }
+
+  with_tool(() => {
+    lives = audit.lives(imitate(text, "--seed 7 -n 1080"))
+    expect lives.size == 1080
+    expect audit.most_live(audit.large(lives).filter(life => life.size < 1_000_000_000)) <= 2
+    expect audit.of_size(lives, 1_000_000_000).map(life => life.death) == [none]
+  })
+}
+
 test "buffers that took a table's place don't come before it's dropped" with scenarios {
   text = workloads.table_then_bursts()
   with_tool(() => {
