@@ -96,3 +96,53 @@ test "a slow leak keeps its size and stays spread out, whatever was loaded befor
     expect quarter.any(life => life.size != 32)
   }
 }
+
+type Slot = Int where 0 <= it < 4
+
+// A toggle frees the slot's buffer, or else allocates one.
+type Act = toggle(Slot, size: Slot) | pause(Few)
+
+// It repeats its acts, and frees its buffers at the end. It also takes some tables for good, which
+// may have the same sizes as the buffers. Each comes after that many 256ths of the acts.
+data Server { acts: List<Act>, tables: List<(u8, Slot)> }
+
+fn Server.trace(self, act_count: Int, size_of: fn(Slot, Int) -> Int) -> Text {
+  var text = workloads.brief(1), live = Set<Slot>()
+  acts = @acts + [Act.toggle(0, 0)]
+  for now in 0..act_count {
+    for at, (when, size) in @tables.first_items(20) {
+      if act_count * when / 256 == now { text += "a {100 + at} {100_000 * (size + 1)}\n" }
+    }
+
+    match acts[now % acts.size] {
+      :toggle(slot, _) if live.has(slot) => {
+        live.swap_remove(slot)
+        text += "f {slot + 1}\n"
+      }
+      :toggle(slot, size) => {
+        live.add(slot)
+        text += "a {slot + 1} {size_of(size, now)}\n"
+      }
+      :pause(blocks) => text += workloads.brief(blocks)
+    }
+  }
+
+  text + live.map(slot => "f {slot + 1}\n").join("")
+}
+
+fn kept_sizes(blocks: [Life]) -> List<Int> { audit.sizes(audit.survivors(blocks)).sorted() }
+
+test "at any length, large blocks don't pile up, and every table is there to the end" (
+  program: Server,
+  length: u16,
+  seed: u64,
+) {
+  text = program.trace(600, (size, _) => 100_000 * (size + 1))
+  (recipe, real) = (learned(text), audit.large(audit.lives(text)))
+  allocations = Int(length) % (2 * recipe.allocations()) + 1
+  copied = audit.large(played(recipe, seed, allocations))
+  expect audit.most_live(copied) <= audit.most_live(real) and audit.peak(copied) <= audit.peak(real)
+
+  last_round = (allocations - 1) % recipe.allocations() + 1
+  if last_round >= kept_sizes(real).size { expect kept_sizes(copied) == kept_sizes(real) }
+}
