@@ -9,8 +9,8 @@ import ./histogram { Bin, Count, Histogram, Value }
 // What the large blocks did in one part of the trace.
 pub data Routine {
   first_state: Size,
-  peak_bytes: Size,  // The most that they had live after any step.
-  last_bytes: Size,  // What they had live after the last.
+  peak_bytes: Size,          // The most that they had live after any step.
+  last_bytes: Size? = none,  // Only older models have this, and it isn't used.
   steps: List<Step>,
 } where not steps.is_empty(), "has no steps"
 

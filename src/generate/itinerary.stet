@@ -5,10 +5,11 @@
 import random { Rng }
 import ../routine { Routine }
 import ./scale { Scale }
-import ./walk { Move, Order, Walk }
+import ./walk { Mix, Move, Order, Walk }
 
-// `quota` is how many large blocks the round should have by the end of this walk.
-type Leg { route: Walk, quota: Int, last_bytes: Size }
+// `quota` is how many large blocks the round should have by the end of this walk, and `last_mix` is
+// what the original had live then.
+type Leg { route: Walk, quota: Int, last_mix: Mix }
 
 // Whether the last move allocated or freed, unless a walk was cut short since the last allocation.
 type Trend = rising | falling | interrupted
@@ -24,11 +25,17 @@ pub type Itinerary {
 }
 
 pub fn Itinerary.new(routines: [Routine], scale: Scale, edit rng: Rng) -> Itinerary {
-  var moves = Itinerary { scale }
+  var moves = Itinerary { scale }, mix: Mix = Map()
   for plan in routines {
+    for step in plan.steps {
+      sign = if step.change is :free(_) { -1 } else { 1 }
+      mix.get_or_insert(step.nominal_size, 0) += sign * step.times.count
+    }
+
+    mix.retain((_, count) => count > 0)
     moves.all_blocks += Int(plan.blocks())
     quota = scale.shrink(moves.all_blocks)
-    moves.legs.push_back(Leg { route: Walk(plan), quota, last_bytes: plan.last_bytes })
+    moves.legs.push_back(Leg { route: Walk(plan), quota, last_mix: mix })
   }
 
   moves.upcoming = moves.move_after(0, edit rng)
@@ -62,10 +69,11 @@ fn Itinerary.move_after(edit self, last_time: Int, edit rng: Rng) -> Move? {
     finished = try @legs.pop_front()
     if next is not none { @trend = :interrupted }
 
-    // This stands for the frees that were left out.
+    // This stands for the frees that were left out. The next walk frees only the blocks that it
+    // expects, so any others would pile up.
     if @scale.length < @scale.full_length {
       time = max(@scale.shrink(finished.route.end()), last_time)
-      return Move { time, order: :free_down_to(finished.last_bytes) }
+      return Move { time, order: :free_down_to(finished.last_mix) }
     }
   }
 

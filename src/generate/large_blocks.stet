@@ -1,5 +1,5 @@
 // Holds the live blocks that routines allocated.
-import ./walk { Order }
+import ./walk { Mix, Order }
 import ./writer { LiveBlock, Writer, count_id }
 
 type Held { nominal_size: Int, size: Size, block: LiveBlock }
@@ -21,16 +21,16 @@ pub fn LargeBlocks.obey(edit self, order: Order, edit out: Writer) {
   }
 
   match order {
-    // Room has to be made only if the model rounds its sizes, or if a walk was cut short.
+    // Room has to be made only if the model rounds its sizes.
     :allocate(nominal_size, size, max_live_bytes) => {
-      @free_down_to(max(max_live_bytes - size, 0), edit out)
+      @make_room(max(max_live_bytes - size, 0), edit out)
       @live.push(Held { nominal_size, size, block: out.allocate(size) })
     }
     // If there are too few, this block was never allocated, or was freed to make room.
     :free(nominal_size, among, position) => {
       if @find(nominal_size, among, position) is some(at) { out.free(@live.remove(at).block) }
     }
-    :free_down_to(live_bytes) => @free_down_to(live_bytes, edit out)
+    :free_down_to(mix) => @free_down_to(mix, edit out)
   }
 }
 
@@ -46,7 +46,20 @@ fn LargeBlocks.find(self, nominal_size: Int, among: Int, position: Int) -> Int? 
 }
 
 // The newest go first, since the oldest may be meant to last.
-fn LargeBlocks.free_down_to(edit self, live_bytes: Size, edit out: Writer) {
+fn LargeBlocks.free_down_to(edit self, mix: Mix, edit out: Writer) {
+  proved require every id: Int { @holds(id) <= out.live(id) }
+  claim every id: Int {
+    out.live(id) - @holds(id) == (old out).live(id) - (old self).holds(id)
+  }
+
+  for at in reverse 0..@live.size {
+    nominal_size = @live[at].nominal_size
+    alike = @live.count(held => held.nominal_size == nominal_size)
+    if alike > (mix.get(nominal_size) else 0) { out.free(@live.remove(at).block) }
+  }
+}
+
+fn LargeBlocks.make_room(edit self, live_bytes: Size, edit out: Writer) {
   proved require every id: Int { @holds(id) <= out.live(id) }
   claim every id: Int {
     out.live(id) - @holds(id) == (old out).live(id) - (old self).holds(id)

@@ -8,7 +8,10 @@ pub data Move { time: Int, order: Order }
 pub type Order =
   | allocate(nominal_size: Int, size: Size, max_live_bytes: Size)
   | free(nominal_size: Int, among: Int, position: Int)
-  | free_down_to(live_bytes: Size)
+  | free_down_to(Mix)
+
+// How many blocks there are of each nominal size.
+pub type Mix = Map<Int, Int>
 
 // A step that's still to be taken. `due` is about when the original took it next.
 type Exit { step: Step, draws: Draws, taken: Int = 0, due: Int }

@@ -34,7 +34,6 @@ type RoutineDraft {
   opening: StepKey,
   opening_wait: Int,
   peak_bytes: Size = 0,
-  last_bytes: Size = 0,
   steps: Map<StepKey, StepDraft> = Map(),
 }
 
@@ -95,7 +94,6 @@ fn Tracker.record(edit self, event: Event, now: Int) {
 
   edit draft = @drafts[@drafts.size - 1]
   draft.peak_bytes = max(draft.peak_bytes, @live_bytes)
-  draft.last_bytes = @live_bytes
 
   waits: Tally? = if opens_routine { none } else { Tally(wait) }
   seen = StepDraft { to: 0, times: Tally(now), waits, positions: Tally(position) }
@@ -133,7 +131,6 @@ fn Tracker.refile(edit self) {
     )
     edit whole = @drafts[@drafts.size - 1]
     whole.peak_bytes = max(whole.peak_bytes, draft.peak_bytes)
-    whole.last_bytes = draft.last_bytes
     for (key, step) in take steps {
       if edit whole.steps.get(key) is some(same) {
         same.absorb(step)
@@ -169,7 +166,6 @@ pub fn Tracker.finish(take self) -> List<Routine> {
   @drafts.map(draft => Routine {
     first_state: draft.opening.from,
     peak_bytes: draft.peak_bytes,
-    last_bytes: draft.last_bytes,
     steps: draft.steps.map((key, step) => @describe(key, step)),
   })
 }
