@@ -540,6 +540,20 @@ test "a shorter workload has its buffers take turns, and keeps its table" with s
   })
 }
 
+test "buffers of too many sizes to tell apart don't take the place of tables" with scenarios {
+  text = workloads.tables_and_buffers(2100)
+  with_tool(() => {
+    expect run_command("learn - --measures -o model", input: text) == CommandResult {}
+    lives = audit.lives(run_command("generate model").stdout)
+    expect audit.of_size(lives, 65_536).map(life => life.death) == [none; 20]
+    expect audit.lifetimes(lives) == List.filled(2101, 1)
+
+    outcome = run_command("trial model")
+    expect outcome.exit_code == 0
+    expect outcome.stdout.lines()[1..10].all(line => line.ends_with(" 0.00%     0.00%  ok"))
+  })
+}
+
 test "buffers that took a table's place don't come before it's dropped" with scenarios {
   text = workloads.table_then_bursts()
   with_tool(() => {

@@ -130,6 +130,14 @@ pub fn three_phases() -> Text {
 // Blocks of 32 bytes, which are each freed at once.
 pub fn brief(count: Int) -> Text { "a 0 32\nf 0\n".repeat(count) }
 
+// Takes 20 tables of 64 KB and one brief block of 1 MB. Then each request has a buffer of a size of
+// its own, and frees it at once.
+pub fn tables_and_buffers(requests: Int) -> Text {
+  tables = List.filled_by(20, at => "a {at + 2} 65536\n")
+  buffers = List.filled_by(requests, at => "a 1 {33_000 + at * 7919 % 32_000}\nf 1\n")
+  tables.join("") + "a 1 1048576\nf 1\n" + buffers.join("")
+}
+
 // Allocates these blocks one after another, and then frees them all.
 pub fn job(sizes: [Int]) -> Text {
   births = List.filled_by(sizes.size, at => "a {at + 1} {sizes[at]}\n")
