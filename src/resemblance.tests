@@ -146,3 +146,25 @@ test "at any length, large blocks don't pile up, and every table is there to the
   last_round = (allocations - 1) % recipe.allocations() + 1
   if last_round >= kept_sizes(real).size { expect kept_sizes(copied) == kept_sizes(real) }
 }
+
+// No buffer has just a table's size, but they're near enough to count as alike.
+test "however varied its buffers are, a program's tables are never freed" (
+  program: Server,
+  is_shortened: Bool,
+  seed: u64,
+) {
+  text = program.trace(8000, (size, now) => 100_000 * (size + 1) - 1 - now * 7919 % 20_000)
+  (recipe, real) = (learned(text), audit.large(audit.lives(text)))
+  allocations = if is_shortened { recipe.allocations() * 2 / 3 } else { recipe.allocations() }
+  copied = audit.large(played(recipe, seed, allocations))
+  expect kept_sizes(copied) == kept_sizes(real)
+  expect copied.all(life => life.size % 100_000 != 0 or life.death is none)
+  expect audit.most_live(copied) <= audit.most_live(real) and audit.peak(copied) <= audit.peak(real)
+}
+
+// These tables aren't permanent, so only their age tells them from the buffers.
+test "tables that are freed at exit last until then, however varied the buffers are" (seed: u64) {
+  frees = List.filled_by(20, at => "f {at + 2}\n")
+  lives = played(learned(workloads.tables_and_buffers(each(2100, 5000)) + frees.join("")), seed)
+  expect audit.of_size(lives, 65_536).map(life => life.death) == [some(lives.size); 20]
+}
