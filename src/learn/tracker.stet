@@ -15,15 +15,28 @@ const precisions = [49, 5, 4, 3, 2, 1]
 
 type StepKey { from: Size, nominal_size: Int, is_free: Bool }
 
+// A freed block's position among those that were alike, at each precision. Rounding makes more
+// blocks alike, and by then it's too late to count them.
+type Positions = [Tally; precisions.size]
+
 // A step in the making. It has no waits if all that it did was to open its routine.
-type StepDraft { to: Size, times: Tally, waits: Tally?, positions: Tally, sizes: Bins = Bins() }
+type StepDraft {
+  to: Size,
+  times: Tally,
+  waits: Tally?,
+  positions: Positions?,
+  sizes: Bins = Bins(),
+}
 
 fn StepDraft.add_waits(edit self, waits: Tally) { @waits = @waits?.plus(waits) else waits }
 
 fn StepDraft.absorb(edit self, other: StepDraft) {
   @times = @times.plus(other.times)
   if other.waits is some(waits) { @add_waits(waits) }
-  @positions = @positions.plus(other.positions)
+  if edit @positions is some(ours) and other.positions is some(theirs) {
+    for at, position in theirs { ours[at] = ours[at].plus(position) }
+  }
+
   @sizes.absorb(other.sizes)
 }
 
@@ -73,10 +86,10 @@ pub fn Tracker.observe(edit self, event: Event, now: Int) -> Bool {
 fn Tracker.record(edit self, event: Event, now: Int) {
   :allocate(block) | :free(block) = event
   key = StepKey { from: @state, nominal_size: @round(block.size), is_free: event is :free(_) }
-  var position = 0
+  var positions: Positions? = none
   if key.is_free {
     at = @live.partition_point(member => member.birth < block.birth)
-    position = @live[..at].count(member => member.nominal_size == key.nominal_size)
+    positions = @positions_of(at)
     _ = @live.remove(at)
     @live_bytes -= block.size
   } else {
@@ -96,7 +109,7 @@ fn Tracker.record(edit self, event: Event, now: Int) {
   draft.peak_bytes = max(draft.peak_bytes, @live_bytes)
 
   waits: Tally? = if opens_routine { none } else { Tally(wait) }
-  seen = StepDraft { to: 0, times: Tally(now), waits, positions: Tally(position) }
+  seen = StepDraft { to: 0, times: Tally(now), waits, positions }
   known = draft.steps.size
   at = draft.steps.position_or_insert(key, seen)
   edit step = draft.steps.value_at(at)
@@ -111,8 +124,30 @@ fn Tracker.record(edit self, event: Event, now: Int) {
   @state = step.to
 }
 
+// Leaves 0 for the precisions that have been given up.
+fn Tracker.positions_of(self, at: Int) -> Positions {
+  var positions = [Tally(0); precisions.size], alike = 0
+  size = @live[at].nominal_size
+  for level in @roundings..precisions.size {
+    // Once all are alike, they stay so.
+    if alike < at {
+      unit = rounding_unit(size, precisions[level])
+      (low, high) = (size.round_up(unit) - unit, size.round_up(unit))
+      alike = @live[..at].count(member => low < member.nominal_size <= high)
+    }
+
+    positions[level] = Tally(alike)
+  }
+
+  positions
+}
+
 fn Tracker.round(self, size: Int) -> Int {
-  size.round_up(1 << max((size - 1).bit_width() - precisions[@roundings], 0))
+  size.round_up(rounding_unit(size, precisions[@roundings]))
+}
+
+fn rounding_unit(size: Int, precision: Int) -> Int {
+  1 << max((size - 1).bit_width() - precision, 0)
 }
 
 // Merges the states, steps and routines that can no longer be told apart.
@@ -171,9 +206,9 @@ pub fn Tracker.finish(take self) -> List<Routine> {
 }
 
 fn Tracker.describe(self, key: StepKey, step: StepDraft) -> Step {
-  change: Change = if key.is_free {
+  change: Change = if step.positions is some(positions) {
     among = @mixes.key_at(key.from).count(size => size == key.nominal_size)
-    :free(Choice { among, positions: step.positions.bin() })
+    :free(Choice { among, positions: positions[@roundings].bin() })
   } else {
     :allocate(step.sizes.histogram())
   }
