@@ -21,13 +21,19 @@ test "a model that makes no sense is refused" {
   }
 }
 
-test "a routine that could free a missing block, or go on freeing, is refused" {
+test "a routine that could free or keep a missing block, or go on freeing, is refused" {
   text = `{"phases":[],"routines":[{"first_state":0,"peak_bytes":5000,"last_bytes":0,"steps":[`
     + `{"from":0,"to":1,"nominal_size":5000,"times":[0,0,0,1],"waits":[0,0,0,1],`
     + `"change":{"allocate":[[5000,5000,5000,1]]}},`
     + `{"from":1,"to":0,"nominal_size":5000,"times":[1,1,1,1],"waits":[1,1,1,1],`
     + `"change":{"free":{"among":1,"positions":[0,0,0,1]}}}]}]}`
   expect decode(text).allocations() == 1
-  (good, bad) = each((`"to":0`, `"to":1`), (`"positions":[0,0,0,1]`, `"positions":[0,0,1,1]`))
+  survivor = `{"birth":0,"size":5000}`
+  (good, bad) = each(
+    (`"to":0`, `"to":1`),
+    (`"positions":[0,0,0,1]`, `"positions":[0,0,1,1]`),
+    (`"to":0`, `"to":0,"survivors":[` + survivor + "]"),
+    (`"to":1`, `"to":1,"survivors":[` + survivor + "," + survivor + "]"),
+  )
   expect decode(text.replace(good, bad)) fails json.Error { .. }
 }

@@ -148,11 +148,7 @@ test "at any length, large blocks don't pile up, and every table is there to the
 }
 
 // No buffer has just a table's size, but they're near enough to count as alike.
-test "however varied its buffers are, a program's tables are never freed" (
-  program: Server,
-  is_shortened: Bool,
-  seed: u64,
-) {
+fn check_tables(program: Server, is_shortened: Bool, seed: u64) {
   text = program.trace(8000, (size, now) => 100_000 * (size + 1) - 1 - now * 7919 % 20_000)
   (recipe, real) = (learned(text), audit.large(audit.lives(text)))
   allocations = if is_shortened { recipe.allocations() * 2 / 3 } else { recipe.allocations() }
@@ -160,6 +156,18 @@ test "however varied its buffers are, a program's tables are never freed" (
   expect kept_sizes(copied) == kept_sizes(real)
   expect copied.all(life => life.size % 100_000 != 0 or life.death is none)
   expect audit.most_live(copied) <= audit.most_live(real) and audit.peak(copied) <= audit.peak(real)
+}
+
+test "however varied its buffers are, a program's tables are never freed" (
+  program: Server,
+  is_shortened: Bool,
+  seed: u64,
+) {
+  check_tables(program, is_shortened, seed)
+}
+
+test "a buffer that stands in for a table has a buffer's size" {
+  check_tables(Server { acts: [:toggle(0, 0), :toggle(1, 1)], tables: [(142, 1)] }, false, seed: 8)
 }
 
 // These tables aren't permanent, so only their age tells them from the buffers.

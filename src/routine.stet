@@ -22,7 +22,14 @@ pub data Step {
   times: Bin,           // When it was taken, and how often.
   waits: Bin,           // The time since the step before.
   change: Change,
-} where change is :allocate(_) or to < from, "has to lead to a lower state if it frees a block"
+  survivors: List<Survivor>? = none,  // Those of its blocks that were never freed, oldest first.
+}
+  where change is :allocate(_) or to < from, "has to lead to a lower state if it frees a block",
+    (survivors?.size else 0) <= if change is :allocate(_) { times.count } else { 0 },
+    "has more survivors than blocks"
+
+// Every workload has each of these, at just this size. A step's `sizes` are for its other blocks.
+pub data Survivor { birth: Value, size: Value }
 
 pub type Change = allocate(sizes: Histogram) | free(Choice)
 
@@ -33,5 +40,7 @@ pub data Choice { among: Count, positions: Bin }
 pub fn Routine.blocks(self) -> i128 {
   @steps.sum(step => i128(if step.change is :allocate(_) { step.times.count } else { 0 }))
 }
+
+pub fn Step.survivor_count(self) -> Size { @survivors?.size else 0 }
 
 pub fn count_blocks(routines: [Routine]) -> i128 { routines.sum(plan => plan.blocks()) }

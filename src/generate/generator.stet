@@ -102,7 +102,8 @@ fn Round.new(recipe: Model, start: Int, scale: Scale, take rng: Rng) -> Round {
 
   mass_deaths = recipe.mass_deaths()
   moves = Itinerary(recipe.routines else [], scale, edit rng)
-  var blocks_before = moves.all_blocks
+  shares = moves.shares
+  var blocks_before = moves.passing_blocks
   timed = mass_deaths.map(moment => MassDeath { moment, time_in_round: scale.shrink(moment) })
   var round = Round { start, scale, rng, mass_deaths: timed, moves }
   for phase in recipe.phases {
@@ -111,7 +112,7 @@ fn Round.new(recipe: Model, start: Int, scale: Scale, take rng: Rng) -> Round {
 
     for cohort in phase.cohorts {
       // Rounding the running total, and not each count, makes the counts add up exactly.
-      count = scale.shrink(blocks_before + cohort.blocks()) - scale.shrink(blocks_before)
+      count = shares.shrink(blocks_before + cohort.blocks()) - shares.shrink(blocks_before)
       blocks_before += cohort.blocks()
       if count == 0 { continue }
 

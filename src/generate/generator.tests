@@ -218,7 +218,8 @@ fn routine_of(draft: Routine) -> Routine {
     }
 
     times = Bin { ..step.times, count: step.times.count % 20 + 1 }
-    Step { ..step, from, to, nominal_size: step.nominal_size % 2, times, change }
+    survivors = step.survivors.map(all => copy all.first_items(times.count))
+    Step { ..step, from, to, nominal_size: step.nominal_size % 2, times, change, survivors }
   })
 
   Routine { ..draft, first_state: draft.first_state % 4, steps }

@@ -1,14 +1,15 @@
 // The moves of one round's large blocks: a walk through each routine in turn.
 //
 // A shortened round plays just the start of each walk, at its own pace, so that short lifetimes
-// stay as they were.
+// stay as they were. It still has all the survivors, since each may be most of the heap. The other
+// blocks are called passing.
 import random { Rng }
 import ../routine { Routine }
 import ./scale { Scale }
 import ./walk { Mix, Move, Order, Walk }
 
-// `quota` is how many large blocks the round should have by the end of this walk, and `last_mix` is
-// what the original had live then.
+// `quota` is how many passing blocks the round should have by the end of this walk, and `last_mix`
+// is those that the original had live then.
 type Leg { route: Walk, quota: Int, last_mix: Mix }
 
 // Whether the last move allocated or freed, unless a walk was cut short since the last allocation.
@@ -16,8 +17,11 @@ type Trend = rising | falling | interrupted
 
 pub type Itinerary {
   scale: Scale,
-  pub readonly all_blocks: Int = 0,  // How many the original had.
+  pub readonly shares: Scale,            // The same, with the survivors left out of both lengths.
+  pub readonly passing_blocks: Int = 0,  // How many the original had.
+  survivors_left: Int,
   legs: Deque<Leg> = Deque(),
+  closing: Deque<Move> = Deque(),  // What's left to do for the last leg.
   allocated: Int = 0,
   trend: Trend = :interrupted,
   walked_to: Int = 0,      // The last move's time in the original trace.
@@ -25,17 +29,29 @@ pub type Itinerary {
 }
 
 pub fn Itinerary.new(routines: [Routine], scale: Scale, edit rng: Rng) -> Itinerary {
-  var moves = Itinerary { scale }, mix: Mix = Map()
+  survivors = routines.sum(plan => plan.steps.sum(step => step.survivor_count()))
+  shares = scale.without(survivors)
+  var moves = Itinerary { scale, shares, survivors_left: scale.length - shares.length }
+  var passing: Mix = Map(), kept: Mix = Map()
   for plan in routines {
+    route = Walk(plan, kept)
     for step in plan.steps {
-      sign = if step.change is :free(_) { -1 } else { 1 }
-      mix.get_or_insert(step.nominal_size, 0) += sign * step.times.count
+      count = step.times.count - step.survivor_count()
+      if step.change is :allocate(_) { moves.passing_blocks += count }
+      passing.get_or_insert(step.nominal_size, 0) += if step.change is :free(_) {
+        -count
+      } else {
+        count
+      }
+
+      if step.survivor_count() > 0 {
+        kept.get_or_insert(step.nominal_size, 0) += step.survivor_count()
+      }
     }
 
-    mix.retain((_, count) => count > 0)
-    moves.all_blocks += Int(plan.blocks())
-    quota = scale.shrink(moves.all_blocks)
-    moves.legs.push_back(Leg { route: Walk(plan), quota, last_mix: mix })
+    passing.retain((_, count) => count > 0)
+    quota = shares.shrink(moves.passing_blocks)
+    moves.legs.push_back(Leg { route, quota, last_mix: passing })
   }
 
   moves.upcoming = moves.move_after(0, edit rng)
@@ -51,16 +67,18 @@ pub fn Itinerary.pop(edit self, edit rng: Rng) -> Order {
 }
 
 fn Itinerary.move_after(edit self, last_time: Int, edit rng: Rng) -> Move? {
-  while not @legs.is_empty() {
+  while @closing.is_empty() and not @legs.is_empty() {
     next = @legs[0].route.next(edit rng)
     if next is some(move) and @allows(move.order) {
       time = @time_in_round(move, last_time)
       @walked_to = move.time
-      if move.order is :allocate(_, _, _) {
-        @allocated += 1
-        @trend = :rising
-      } else if @trend is :rising {
-        @trend = :falling
+      match move.order {
+        :allocate(_, _, _) => {
+          @allocated += 1
+          @trend = :rising
+        }
+        :keep(_, _, _) => @survivors_left -= 1
+        else => if @trend is :rising { @trend = :falling }
       }
 
       return Move { ..move, time }
@@ -69,15 +87,24 @@ fn Itinerary.move_after(edit self, last_time: Int, edit rng: Rng) -> Move? {
     finished = try @legs.pop_front()
     if next is not none { @trend = :interrupted }
 
-    // This stands for the frees that were left out. The next walk frees only the blocks that it
-    // expects, so any others would pile up.
-    if @scale.length < @scale.full_length {
-      time = max(@scale.shrink(finished.route.end()), last_time)
-      return Move { time, order: :free_down_to(finished.last_mix) }
-    }
+    @close(finished, last_time)
   }
 
-  none
+  @closing.pop_front()
+}
+
+// Makes up for the steps that were left out. The next walk frees only the blocks that it expects,
+// so any others would pile up.
+fn Itinerary.close(edit self, finished: Leg, last_time: Int) {
+  time = max(@scale.shrink(finished.route.end()), last_time)
+  if @scale.length < @scale.full_length {
+    @closing.push_back(Move { time, order: :free_down_to(finished.last_mix) })
+  }
+
+  for order in finished.route.missed_survivors().first_items(@survivors_left) {
+    @closing.push_back(Move { time, order })
+    @survivors_left -= 1
+  }
 }
 
 // Waits are kept as lifetimes are, but a round that's behind hurries on to its next burst.
@@ -96,5 +123,9 @@ fn Itinerary.time_in_round(self, move: Move, last_time: Int) -> Int {
 fn Itinerary.allows(self, order: Order) -> Bool {
   (quota, total) = (@legs[0].quota, @legs[@legs.size - 1].quota)
   limit = if @trend is :rising { (quota + total).ceil_div(2) } else { quota }
-  order is not :allocate(_, _, _) or @allocated < limit
+  match order {
+    :allocate(_, _, _) => @allocated < limit
+    :keep(_, _, _) => @survivors_left > 0
+    else => true
+  }
 }

@@ -2,7 +2,7 @@
 import ./walk { Mix, Order }
 import ./writer { LiveBlock, Writer, count_id }
 
-type Held { nominal_size: Int, size: Size, block: LiveBlock }
+type Held { nominal_size: Int, size: Size, is_survivor: Bool, block: LiveBlock }
 
 pub type LargeBlocks { live: List<Held> = [] }  // The oldest is first.
 
@@ -10,6 +10,10 @@ pub spec fn LargeBlocks.holds(self, id: Int) -> Int {
   claim result >= 0
 
   @live.count(held => held.block.id == id)
+}
+
+spec fn LargeBlocks.keeps(self, id: Int) -> Int {
+  @live.count(held => held.is_survivor and held.block.id == id)
 }
 
 pub fn LargeBlocks.new() -> LargeBlocks { LargeBlocks {} }
@@ -20,11 +24,17 @@ pub fn LargeBlocks.obey(edit self, order: Order, edit out: Writer) {
     out.live(id) - @holds(id) == (old out).live(id) - (old self).holds(id)
   }
 
+  // A block that's allocated for good is kept, and no order frees one that's kept.
+  claim every id: Int {
+    @keeps(id) == (old self).keeps(id) + Int(order is :keep(_, _, _) and id == out.allocations)
+  }
+
   match order {
     // Room has to be made only if the model rounds its sizes.
-    :allocate(nominal_size, size, max_live_bytes) => {
+    :allocate(nominal_size, size, max_live_bytes) | :keep(nominal_size, size, max_live_bytes) => {
       @make_room(max(max_live_bytes - size, 0), edit out)
-      @live.push(Held { nominal_size, size, block: out.allocate(size) })
+      is_survivor = order is :keep(_, _, _)
+      @live.push(Held { nominal_size, size, is_survivor, block: out.allocate(size) })
     }
     // If there are too few, this block was never allocated, or was freed to make room.
     :free(nominal_size, among, position) => {
@@ -34,39 +44,53 @@ pub fn LargeBlocks.obey(edit self, order: Order, edit out: Writer) {
   }
 }
 
+// If a survivor has that position, this finds the next passing block, or else the last.
 fn LargeBlocks.find(self, nominal_size: Int, among: Int, position: Int) -> Int? {
-  var alike = 0, found: Int? = none
+  claim if result is some(at) { 0 <= at < @live.size and not @live[at].is_survivor }
+
+  var alike = 0, found: Int? = none, found_position = -1
   for at, held in @live {
     if held.nominal_size != nominal_size { continue }
-    if alike == position { found = at }
+    if not held.is_survivor and found_position < position {
+      found = at
+      found_position = alike
+    }
+
     alike += 1
   }
 
   if alike >= among { found } else { none }
 }
 
-// The newest go first, since the oldest may be meant to last.
+// The newest go first, since the oldest may be meant to last. The mix leaves out the survivors.
 fn LargeBlocks.free_down_to(edit self, mix: Mix, edit out: Writer) {
   proved require every id: Int { @holds(id) <= out.live(id) }
   claim every id: Int {
     out.live(id) - @holds(id) == (old out).live(id) - (old self).holds(id)
   }
 
+  claim every id: Int { @keeps(id) == (old self).keeps(id) }
+
   for at in reverse 0..@live.size {
+    if @live[at].is_survivor { continue }
     nominal_size = @live[at].nominal_size
-    alike = @live.count(held => held.nominal_size == nominal_size)
+    alike = @live.count(held => held.nominal_size == nominal_size and not held.is_survivor)
     if alike > (mix.get(nominal_size) else 0) { out.free(@live.remove(at).block) }
   }
 }
 
+// Here too, the newest go first.
 fn LargeBlocks.make_room(edit self, live_bytes: Size, edit out: Writer) {
   proved require every id: Int { @holds(id) <= out.live(id) }
   claim every id: Int {
     out.live(id) - @holds(id) == (old out).live(id) - (old self).holds(id)
   }
 
+  claim every id: Int { @keeps(id) == (old self).keeps(id) }
+
   while @live.sum(held => i128(held.size)) > live_bytes {
-    out.free(@live.remove(@live.size - 1).block)
+    newest = @live.find_last_where(held => not held.is_survivor) else return
+    out.free(@live.remove(newest).block)
   }
 }
 

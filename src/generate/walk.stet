@@ -1,12 +1,13 @@
 // Draws an order for one routine's steps, and their times.
 import random { Rng }
 import ../histogram { Bin, Urn }
-import ../routine { Choice, Routine, Step }
+import ../routine { Choice, Routine, Step, Survivor }
 
 pub data Move { time: Int, order: Order }
 
 pub type Order =
   | allocate(nominal_size: Int, size: Size, max_live_bytes: Size)
+  | keep(nominal_size: Int, size: Size, max_live_bytes: Size)  // Allocates a block for good.
   | free(nominal_size: Int, among: Int, position: Int)
   | free_down_to(Mix)
 
@@ -14,7 +15,9 @@ pub type Order =
 pub type Mix = Map<Int, Int>
 
 // A step that's still to be taken. `due` is about when the original took it next.
-type Exit { step: Step, draws: Draws, taken: Int = 0, due: Int }
+type Exit { step: Step, draws: Draws, taken: Int = 0, due: Int, unreached: List<Survivor> }
+
+type Unborn { nominal_size: Int, survivor: Survivor }
 
 // A step's Change, ready to draw from.
 type Draws = sizes(Urn) | choice(Choice)
@@ -24,9 +27,11 @@ pub type Walk {
   exits: Map<Size, List<Exit>>,  // By the state that they leave.
   state: Size,
   pace: Pace,
+  kept: Mix,                // The survivors so far, including those of earlier routines.
+  owed: List<Unborn> = [],  // Those that have been reached, and wait for an allocation.
 }
 
-pub fn Walk.new(plan: Routine) -> Walk {
+pub fn Walk.new(plan: Routine, take kept: Mix) -> Walk {
   var exits = Map<Size, List<Exit>>()
   for step in plan.steps {
     draws: Draws = match step.change {
@@ -34,7 +39,8 @@ pub fn Walk.new(plan: Routine) -> Walk {
       :free(choice) => :choice(choice)
     }
 
-    exits.get_or_insert(step.from, []).push(Exit { step, draws, due: step.times.low })
+    exit = Exit { step, draws, due: step.times.low, unreached: step.survivors else [] }
+    exits.get_or_insert(step.from, []).push(exit)
   }
 
   Walk {
@@ -45,6 +51,7 @@ pub fn Walk.new(plan: Routine) -> Walk {
       end: plan.steps.map(step => step.times.high).max() else panic("a routine has a step"),
       waits_left: plan.steps.sum(step => i128(step.waits.mean) * step.times.count),
     },
+    kept,
   }
 }
 
@@ -53,10 +60,15 @@ pub fn Walk.end(self) -> Int { @pace.end }
 // Returns none once all of the routine's blocks are allocated, and no step leads any further.
 pub fn Walk.next(edit self, edit rng: Rng) -> Move? {
   (from, at) = try @choose_exit()
+  kept_size = @survivor_at(from, at)
+
   edit exit = @exits[from][at]
   (nominal_size, time) = (exit.step.nominal_size, @pace.advance(exit.step, edit rng))
   order: Order = match edit exit.draws {
-    :sizes(sizes) => :allocate(nominal_size, sizes.draw(edit rng), @peak_bytes)
+    :sizes(sizes) => match kept_size {
+      some(size) => :keep(nominal_size, size, @peak_bytes)
+      none => :allocate(nominal_size, sizes.draw(edit rng), @peak_bytes)
+    }
     :choice(choice) => :free(nominal_size, choice.among, choice.positions.value_at(rng.float()))
   }
 
@@ -69,6 +81,48 @@ pub fn Walk.next(edit self, edit rng: Rng) -> Move? {
   }
 
   Move { time, order }
+}
+
+// Returns a survivor's size, if this exit is about to allocate one.
+fn Walk.survivor_at(edit self, from: Size, at: Int) -> Size? {
+  edit exit = @exits[from][at]
+  if exit.draws is :choice(_) { return none }
+
+  // A survivor is reached when its step is taken at about its birth, or else at the last chance.
+  (nominal_size, uses_left) = (exit.step.nominal_size, exit.step.times.count - exit.taken)
+  if exit.unreached.first() is some(next)
+      and (next.birth <= exit.due or exit.unreached.size == uses_left) {
+    @owed.push(Unborn { nominal_size, survivor: exit.unreached.remove(0) })
+  }
+
+  // It has to wait while a step remains that would need to free it. Such a step leaves fewer blocks
+  // than the routine ends with, so another allocation is sure to follow.
+  first = try @owed.find_where(unborn => unborn.nominal_size == nominal_size)
+  count = (@kept.get(nominal_size) else 0) + 1
+  if @exits.any((_, exits) => exits.any(other => other.leaves_under(count, nominal_size))) {
+    return none
+  }
+
+  @kept[nominal_size] = count
+  @owed.remove(first).survivor.size
+}
+
+fn Exit.leaves_under(self, count: Int, nominal_size: Int) -> Bool {
+  @step.nominal_size == nominal_size and @draws is :choice(choice) and choice.among <= count
+}
+
+// Returns the orders for the survivors that the walk hasn't allocated, oldest first.
+pub fn Walk.missed_survivors(self) -> List<Order> {
+  var missed = copy @owed
+  for _, exits in @exits {
+    for exit in exits {
+      nominal_size = exit.step.nominal_size
+      for survivor in exit.unreached { missed.push(Unborn { nominal_size, survivor }) }
+    }
+  }
+
+  missed.sort_by_int(unborn => unborn.survivor.birth)
+  missed.map(unborn => Order.keep(unborn.nominal_size, unborn.survivor.size, @peak_bytes))
 }
 
 // Returns a state, and a position among its exits. Only a model that was edited can strand a walk,

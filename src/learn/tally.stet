@@ -45,6 +45,8 @@ pub fn Bins.absorb(edit self, other: Bins) {
   for (key, subkey), values in other.tallies { @add(values, key, subkey) }
 }
 
+pub fn Bins.is_empty(self) -> Bool { @tallies.is_empty() }
+
 pub fn Bins.weight(self) -> F64 { @tallies.values().sum(values => values.weight) }
 
 pub fn Bins.histogram(self) -> Histogram { @tallies.map((_, values) => values.bin()) }

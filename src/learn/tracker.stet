@@ -1,5 +1,6 @@
 // Learns the routines of the blocks that are over one size.
-import ../routine { Change, Choice, Routine, Step }
+import ../histogram { Histogram }
+import ../routine { Change, Choice, Routine, Step, Survivor }
 import ../trace { Event }
 import ./cells { size_grade }
 import ./tally { Bins, Tally }
@@ -19,13 +20,15 @@ type StepKey { from: Size, nominal_size: Int, is_free: Bool }
 // blocks alike, and by then it's too late to count them.
 type Positions = [Tally; precisions.size]
 
-// A step in the making. It has no waits if all that it did was to open its routine.
+// A step in the making. It has no waits if all that it did was to open its routine. A block's
+// size is added only when it's freed, so that no passing block is given a survivor's.
 type StepDraft {
   to: Size,
   times: Tally,
   waits: Tally?,
   positions: Positions?,
   sizes: Bins = Bins(),
+  survivors: List<Survivor> = [],  // These aren't known until the trace ends.
 }
 
 fn StepDraft.add_waits(edit self, waits: Tally) { @waits = @waits?.plus(waits) else waits }
@@ -50,7 +53,8 @@ type RoutineDraft {
   steps: Map<StepKey, StepDraft> = Map(),
 }
 
-type Member { birth: Int, nominal_size: Int }
+// `from` is the state in which it was allocated.
+type Member { birth: Int, size: Int, nominal_size: Int, from: Size }
 
 pub type Tracker {
   pub floor: Int = 0,       // The caller passes only blocks that are larger than this.
@@ -90,10 +94,16 @@ fn Tracker.record(edit self, event: Event, now: Int) {
   if key.is_free {
     at = @live.partition_point(member => member.birth < block.birth)
     positions = @positions_of(at)
-    _ = @live.remove(at)
+    @step_that_allocated(@live.remove(at)).sizes.add(Tally(block.size), size_grade(block.size))
     @live_bytes -= block.size
   } else {
-    @live.push(Member { birth: block.birth, nominal_size: key.nominal_size })
+    @live.push(Member {
+      birth: block.birth,
+      size: block.size,
+      nominal_size: key.nominal_size,
+      from: @state,
+    })
+
     @live_bytes += block.size
   }
 
@@ -120,8 +130,14 @@ fn Tracker.record(edit self, event: Event, now: Int) {
     @step_count += 1
   }
 
-  if not key.is_free { step.sizes.add(Tally(block.size), size_grade(block.size)) }
   @state = step.to
+}
+
+fn Tracker.step_that_allocated(self, member: Member) -> edit StepDraft {
+  at = @drafts.partition_point(draft => draft.start <= member.birth) - 1
+  @drafts[at].steps[
+    StepKey { from: member.from, nominal_size: member.nominal_size, is_free: false }
+  ]
 }
 
 // Leaves 0 for the precisions that have been given up.
@@ -188,7 +204,12 @@ fn Tracker.renumber_states(edit self) -> List<Size> {
 
   states = mixes.map(mix => @mixes[mix])
   @state = states[@state]
-  @live = @live.map(member => Member { ..member, nominal_size: @round(member.nominal_size) })
+  @live = @live.map(member => Member {
+    ..member,
+    nominal_size: @round(member.nominal_size),
+    from: states[member.from],
+  })
+
   states
 }
 
@@ -198,17 +219,23 @@ fn Tracker.rekey(self, key: StepKey, states: [Size]) -> StepKey {
 
 pub fn Tracker.finish(take self) -> List<Routine> {
   @refile()
+  for member in copy @live {
+    @step_that_allocated(member).survivors.push(Survivor { birth: member.birth, size: member.size })
+  }
+
   @drafts.map(draft => Routine {
     first_state: draft.opening.from,
     peak_bytes: draft.peak_bytes,
-    steps: draft.steps.map((key, step) => @describe(key, step)),
+    steps: draft.steps.map((key, step) => @describe(draft, key, step)),
   })
 }
 
-fn Tracker.describe(self, key: StepKey, step: StepDraft) -> Step {
+fn Tracker.describe(self, draft: RoutineDraft, key: StepKey, step: StepDraft) -> Step {
   change: Change = if step.positions is some(positions) {
     among = @mixes.key_at(key.from).count(size => size == key.nominal_size)
     :free(Choice { among, positions: positions[@roundings].bin() })
+  } else if step.sizes.is_empty() {
+    :allocate(draft.stand_in_sizes(key.nominal_size))
   } else {
     :allocate(step.sizes.histogram())
   }
@@ -220,5 +247,18 @@ fn Tracker.describe(self, key: StepKey, step: StepDraft) -> Step {
     times: step.times.bin(),
     waits: (step.waits else Tally(0)).bin(),
     change,
+    survivors: if step.survivors.is_empty() { none } else { step.survivors },
   }
+}
+
+// A walk may take a step that had only survivors too early for one, and then it needs the size of a
+// passing block. That can't happen unless the routine has passing blocks that are alike.
+fn RoutineDraft.stand_in_sizes(self, nominal_size: Int) -> Histogram {
+  for key, step in @steps {
+    if key.nominal_size == nominal_size and not step.sizes.is_empty() {
+      return step.sizes.histogram()
+    }
+  }
+
+  [Tally(nominal_size).bin()]
 }
