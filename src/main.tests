@@ -554,6 +554,13 @@ test "buffers of too many sizes to tell apart don't take the place of tables" wi
   })
 }
 
+test "batches of 65 buffers take turns" with scenarios {
+  text = workloads.job(List.filled(65, 1_048_576) + List.filled(51, 32)).repeat(70)
+  with_tool(() => {
+    expect audit.most_live(audit.large(audit.lives(imitate(text, "--seed 7")))) == 65
+  })
+}
+
 test "buffers that took a table's place don't come before it's dropped" with scenarios {
   text = workloads.table_then_bursts()
   with_tool(() => {
