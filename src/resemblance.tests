@@ -176,3 +176,27 @@ test "tables that are freed at exit last until then, however varied the buffers 
   lives = played(learned(workloads.tables_and_buffers(each(2100, 5000)) + frees.join("")), seed)
   expect audit.of_size(lives, 65_536).map(life => life.death) == [some(lives.size); 20]
 }
+
+type BatchSize = Int where 1 <= it <= 128
+
+// Its buffers go through from 1 to 4 sizes in turn, and so may start each batch with another.
+data Batches { buffers: BatchSize, kinds: Slot, small_blocks: Pause, frees_newest_first: Bool }
+
+test "batches of up to 128 buffers have the original's peak" (program: Batches, seed: u64) {
+  var text = ""
+  count = program.buffers + program.small_blocks
+  for batch in 0..100 {
+    for at in 0..count {
+      kind = (batch * program.buffers + at) % (program.kinds + 1)
+      text += "a {at} {if at < program.buffers { 1_000_000 + 30_000 * kind } else { 32 }}\n"
+    }
+
+    for at in 0..count {
+      text += "f {if program.frees_newest_first { count - 1 - at } else { at }}\n"
+    }
+  }
+
+  (real, copied) = (audit.lives(text), played(learned(text), seed))
+  expect audit.peak(audit.large(copied)) == audit.peak(audit.large(real))
+  expect 10 * (audit.peak(copied) - audit.peak(real)).abs() <= audit.peak(real)
+}
