@@ -20,6 +20,19 @@ test "if too many are live, the smallest are left out, even those that came earl
   expect large_blocks(before + batch(129, 200_000)) == 0
 }
 
+test "a pattern of up to 2,048 steps keeps its sizes, however often it's repeated" {
+  (sizes, keeps_them) = each((1024, true), (1025, false))
+  pattern = List.filled_by(sizes, at => batch(1, 40_001 + at)).join("")
+  routines = findings_of(pattern.repeat(20)).large.routines
+  expect routine.count_blocks(routines) == 20 * sizes
+  expect routines[0].steps.any(step => step.nominal_size == 40_001) == keeps_them
+}
+
+test "deep batches of any sizes within a doubling are still large" {
+  batches = List.filled_by(200, at => batch(128, 40_000 + 100 * at))
+  expect large_blocks(batches.join("")) == 200 * 128
+}
+
 test "a regular program's routines don't grow with its trace" {
   routines = findings_of(batch(2, 5000).repeat(each(1000, 8000))).large.routines
   expect routines.map(plan => plan.steps.size) == [4; 32]

@@ -11,7 +11,7 @@ pub const max_steps = 4096
 // More blocks than this are left to the cohorts, where chance matters less the more there are.
 const max_live_blocks = 128
 
-// How many leading bits of a size count. Each time that there are too many steps, fewer do.
+// How many leading bits of a size count. Fewer do if there are too many steps.
 const precisions = [49, 5, 4, 3, 2, 1]
 
 type StepKey { from: Size, nominal_size: Int, is_free: Bool }
@@ -79,12 +79,27 @@ pub fn Tracker.observe(edit self, event: Event, now: Int) -> Bool {
   }
 
   @record(event, now)
-  while @step_count > max_steps and @roundings + 1 < precisions.size {
-    @roundings += 1
+  while @step_count > max_steps {
+    if @should_merge_routines() {
+      @time_bits += 1
+    } else if @roundings + 1 < precisions.size {
+      @roundings += 1
+    } else {
+      return false
+    }
+
     @refile()
   }
 
-  @step_count <= max_steps and @live.size <= max_live_blocks
+  @live.size <= max_live_blocks
+}
+
+// Routines that repeat each other's steps need fewer if they're longer, but they tell less of when
+// things happened. That's worth it to keep exact sizes, or else as a last resort.
+fn Tracker.should_merge_routines(self) -> Bool {
+  kinds = Set.of(@drafts.flat_map(draft => draft.steps.keys())).size
+  (@roundings == 0 and kinds <= max_steps / 2)
+    or (@roundings + 1 == precisions.size and kinds <= max_steps)
 }
 
 fn Tracker.record(edit self, event: Event, now: Int) {
