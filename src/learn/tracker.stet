@@ -18,7 +18,7 @@ type StepKey { from: Size, nominal_size: Int, is_free: Bool }
 
 // A freed block's position among those that were alike, at each precision. Rounding makes more
 // blocks alike, and by then it's too late to count them.
-type Positions = [Tally; precisions.size]
+type Positions = [Int; precisions.size]
 
 // A step in the making. It has no waits if all that it did was to open its routine. A block's
 // size is added only when it's freed, so that no passing block is given a survivor's.
@@ -26,20 +26,25 @@ type StepDraft {
   to: Size,
   times: Tally,
   waits: Tally?,
-  positions: Positions?,
+  positions: List<Tally> = [],  // One for each precision, if it frees a block.
   sizes: Bins = Bins(),
   survivors: List<Survivor> = [],  // These aren't known until the trace ends.
 }
 
 fn StepDraft.add_waits(edit self, waits: Tally) { @waits = @waits?.plus(waits) else waits }
 
+fn StepDraft.add_position(edit self, level: Int, position: Tally) {
+  if level < @positions.size {
+    @positions[level] = @positions[level].plus(position)
+  } else {
+    @positions.push(position)
+  }
+}
+
 fn StepDraft.absorb(edit self, other: StepDraft) {
   @times = @times.plus(other.times)
   if other.waits is some(waits) { @add_waits(waits) }
-  if edit @positions is some(ours) and other.positions is some(theirs) {
-    for at, position in theirs { ours[at] = ours[at].plus(position) }
-  }
-
+  for level, position in other.positions { @add_position(level, position) }
   @sizes.absorb(other.sizes)
 }
 
@@ -133,16 +138,19 @@ fn Tracker.record(edit self, event: Event, now: Int) {
   edit draft = @drafts[@drafts.size - 1]
   draft.peak_bytes = max(draft.peak_bytes, @live_bytes)
 
-  waits: Tally? = if opens_routine { none } else { Tally(wait) }
-  seen = StepDraft { to: 0, times: Tally(now), waits, positions }
   known = draft.steps.size
-  at = draft.steps.position_or_insert(key, seen)
+  at = draft.steps.position_or_insert(key, StepDraft { to: 0, times: Tally(now), waits: none })
   edit step = draft.steps.value_at(at)
   if at < known {
-    step.absorb(seen)
+    step.times = step.times.plus(Tally(now))
   } else {
     step.to = @mixes.get_or_insert(@live.map(member => member.nominal_size).sorted(), @mixes.size)
     @step_count += 1
+  }
+
+  if not opens_routine { step.add_waits(Tally(wait)) }
+  if positions is some(counts) {
+    for level, count in counts { step.add_position(level, Tally(count)) }
   }
 
   @state = step.to
@@ -157,7 +165,7 @@ fn Tracker.step_that_allocated(self, member: Member) -> edit StepDraft {
 
 // Leaves 0 for the precisions that have been given up.
 fn Tracker.positions_of(self, at: Int) -> Positions {
-  var positions = [Tally(0); precisions.size], alike = 0
+  var positions = [0; precisions.size], alike = 0
   size = @live[at].nominal_size
   for level in @roundings..precisions.size {
     // Once all are alike, they stay so.
@@ -167,7 +175,7 @@ fn Tracker.positions_of(self, at: Int) -> Positions {
       alike = @live[..at].count(member => low < member.nominal_size <= high)
     }
 
-    positions[level] = Tally(alike)
+    positions[level] = alike
   }
 
   positions
@@ -246,9 +254,9 @@ pub fn Tracker.finish(take self) -> List<Routine> {
 }
 
 fn Tracker.describe(self, draft: RoutineDraft, key: StepKey, step: StepDraft) -> Step {
-  change: Change = if step.positions is some(positions) {
+  change: Change = if key.is_free {
     among = @mixes.key_at(key.from).count(size => size == key.nominal_size)
-    :free(Choice { among, positions: positions[@roundings].bin() })
+    :free(Choice { among, positions: step.positions[@roundings].bin() })
   } else if step.sizes.is_empty() {
     :allocate(draft.stand_in_sizes(key.nominal_size))
   } else {
