@@ -46,6 +46,17 @@ test "a job's blocks keep their lifetimes and their groups, whatever comes betwe
   expect is_near(audit.mean_group_size(real), audit.mean_group_size(copied))
 }
 
+// Two requests take turns to allocate, and each frees as many blocks as a job does.
+test "a job's blocks die together among others that have such lifetimes and groups" (seed: u64) {
+  requests = List.filled_by(40, at => "a {at + 1} 48\n").join("")
+    + List.filled_by(20, at => "f {2 * at + 1}\n").join("")
+    + workloads.brief(1)
+    + List.filled_by(20, at => "f {2 * at + 2}\n").join("")
+  text = (workloads.job([24; 20]) + requests.repeat(20)).repeat(70)
+  jobs = audit.of_size(played(learned(text), seed), 24)
+  expect is_near(10.5, audit.mean_lifetime(jobs)) and is_near(20.0, audit.mean_group_size(jobs))
+}
+
 type Load = Int where 0 <= it <= 500
 type Few = Int where 0 <= it <= 2
 
