@@ -28,7 +28,7 @@ spec fn is_possible(key: CohortKey, detailed: [CohortKey], deaths: [MassDeath]) 
       :survive(_) => key.family is none
       :mass_death(moment, _) => key.family is none and deaths.any(death => death.moment == moment)
       :pooled(range) => 0 <= range < 13 and (key.family else 0) < 64
-      :after(_) | :during(_) => false
+      :after(_, _) | :during(_) => false
     })
 }
 

@@ -13,6 +13,9 @@ const era_bits = 2
 // strays. It tells a load from a slow leak.
 pub type Spread = Int where 0 <= it < 8
 
+// Runs are jobs if there are at most this many to a group.
+pub const max_runs_per_job = 1.5
+
 pub data Cell {
   births: Tally,
   deaths: Tally,
@@ -20,6 +23,7 @@ pub data Cell {
   lifetimes: Tally,
   group_sizes: Tally,  // Each group has a weight of 1, which its blocks share.
   runs: Int,
+  is_job: Bool,
   spread: Spread,  // It's 0 unless they're survivors or have a mass death.
 }
 
@@ -75,6 +79,7 @@ fn Windows.key(self, cell: Cell) -> Int {
     cell.size_grade(),
     cell.lifetime_grade(),
     cell.group_grade(),
+    Int(cell.is_job),
     cell.spread,
   ] {
     key = (key << 8) | u8(part)

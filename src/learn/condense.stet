@@ -5,7 +5,7 @@
 part bounds
 
 import ../model { Cohort, Expiry, Family, Fate, Model, Phase }
-import ./cells { Cell, Spread, Windows, size_tier }
+import ./cells { Cell, Spread, Windows, max_runs_per_job, size_tier }
 import ./families { Families, GroupCounts }
 import ./phases
 import ./survey { Findings, MassDeath }
@@ -17,9 +17,6 @@ const max_detailed_cohorts = 160
 const min_importance = 0.002
 const pooled_lifetime_grades = 8
 
-// A cohort's runs are jobs if there are at most this many to a group.
-const max_runs_per_job = 1.5
-
 const max_size_bins = 16
 const max_other_bins = 8
 
@@ -29,7 +26,7 @@ type CohortKey { phase: Int, ending: Ending, family: Size?, size_tier: Int }
 type Ending =
   | survive(Spread)
   | mass_death(moment: Int, Spread)
-  | after(lifetime_grade: Int)
+  | after(lifetime_grade: Int, is_job: Bool)
   | during(era: Int)
   | pooled(lifetime_range: Int)
 
@@ -145,8 +142,12 @@ fn draft_cohorts(found: Findings, outline: Outline) -> Map<CohortKey, Draft> {
 }
 
 fn expiry_of(cell: Cell, found: Findings) -> Ending {
-  is_long = cell.lifetimes.mean() * model.long_lives_per_trace >= found.allocations
-  if is_long { :during(found.windows.death_era(cell)) } else { :after(cell.lifetime_grade()) }
+  if is_long_lived(cell, found) { return :during(found.windows.death_era(cell)) }
+  :after(cell.lifetime_grade(), cell.is_job)
+}
+
+fn is_long_lived(cell: Cell, found: Findings) -> Bool {
+  cell.lifetimes.mean() * model.long_lives_per_trace >= found.allocations
 }
 
 fn choose_detailed(found: Findings, outline: Outline) -> Set<CohortKey> {
@@ -190,7 +191,7 @@ fn add_to_draft(edit drafts: Map<CohortKey, Draft>, key: CohortKey, cell: Cell, 
   match key.ending {
     // These all end at one moment, so their ages place the last births more finely than windows do.
     :survive(_) | :mass_death(_, _) => draft.births.add(cell.births, window, cell.lifetime_grade())
-    :after(_) | :pooled(_) => {
+    :after(_, _) | :pooled(_) => {
       draft.births.add(cell.births, window)
       draft.dues.add(cell.lifetimes, cell.lifetime_grade())
     }
@@ -219,7 +220,8 @@ fn Draft.fate(self, ending: Ending, family: Size?) -> Fate {
   match ending {
     :survive(_) => :survive
     :mass_death(moment, _) => :mass_death(moment)
-    :after(_) | :pooled(_) => :expire(Expiry { due: :after(@dues.summary(max_other_bins)), family })
+    :after(_, _) | :pooled(_) =>
+      :expire(Expiry { due: :after(@dues.summary(max_other_bins)), family })
     :during(_) => :expire(Expiry { due: :during(@dues.summary(max_other_bins)), family })
   }
 }

@@ -4,7 +4,7 @@
 import ./cells { Cell }
 
 // Fewer frees than this come together by chance too often to mean anything.
-const min_group_size = 4
+pub const min_group_size = 4
 
 // How many doublings a family reaches on each side of its commonest size.
 const reach = 2

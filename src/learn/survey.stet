@@ -2,7 +2,8 @@
 // cells. The largest groups are kept apart, since a heap's peak often depends on just when they
 // die.
 import ../trace { Block, Event }
-import ./cells { Cell, CellTable, Spread, Windows, size_tier }
+import ./cells { Cell, CellTable, Spread, Windows, max_runs_per_job, size_tier }
+import ./families { min_group_size }
 import ./large { LargeFindings, LargeSurvey }
 import ./tally { Tally }
 
@@ -148,6 +149,7 @@ fn count_runs(edit group: [Block], death: Int, edit counts: CellTable, is_ordina
 
     run = group[start..end]
     lifetimes = Tally(death - run[run.size / 2].birth)
+    is_job = group.size >= min_group_size and F64(group.size) <= max_runs_per_job * F64(run.size)
     spread: Spread = if is_ordinary { 0 } else { spread_of(group, start, run.size) }
     for at, block in run {
       starts_run = at == 0 or size_tier(block.size) != size_tier(run[at - 1].size)
@@ -158,6 +160,7 @@ fn count_runs(edit group: [Block], death: Int, edit counts: CellTable, is_ordina
         lifetimes,
         group_sizes,
         runs: Int(starts_run),
+        is_job,
         spread,
       })
     }
