@@ -117,8 +117,10 @@ fn draft_cohorts(found: Findings, outline: Outline) -> Map<CohortKey, Draft> {
   }
 
   for death in found.mass_deaths {
+    // Only blocks that built up for a long time can include a slow leak.
+    may_leak = death.cells.any(cell => is_long_lived(cell, found))
     for cell in death.cells {
-      key = outline.key(cell, :mass_death(death.moment, cell.spread))
+      key = outline.key(cell, :mass_death(death.moment, if may_leak { cell.spread } else { 0 }))
       add_to_draft(edit drafts, key, cell, found.windows)
     }
   }
