@@ -28,7 +28,7 @@ pub data Step {
     (survivors?.size else 0) <= if change is :allocate(_) { times.count } else { 0 },
     "has more survivors than blocks"
 
-// Every workload has each of these, at just this size. A step's `sizes` are for its other blocks.
+// Each round has all of these, at just these sizes. A step's `sizes` are for its other blocks.
 pub data Survivor { birth: Value, size: Value }
 
 pub type Change = allocate(sizes: Histogram) | free(Choice)

@@ -36,20 +36,18 @@ pub fn Itinerary.new(routines: [Routine], scale: Scale, edit rng: Rng) -> Itiner
   for plan in routines {
     route = Walk(plan, kept)
     for step in plan.steps {
-      count = step.times.count - step.survivor_count()
-      if step.change is :allocate(_) { moves.passing_blocks += count }
-      passing.get_or_insert(step.nominal_size, 0) += if step.change is :free(_) {
-        -count
+      (size, count) = (step.nominal_size, step.times.count - step.survivor_count())
+      if step.change is :free(_) {
+        passing.get_or_insert(size, 0) -= count
       } else {
-        count
-      }
-
-      if step.survivor_count() > 0 {
-        kept.get_or_insert(step.nominal_size, 0) += step.survivor_count()
+        passing.get_or_insert(size, 0) += count
+        kept.get_or_insert(size, 0) += step.survivor_count()
+        moves.passing_blocks += count
       }
     }
 
     passing.retain((_, count) => count > 0)
+    kept.retain((_, count) => count > 0)
     quota = shares.shrink(moves.passing_blocks)
     moves.legs.push_back(Leg { route, quota, last_mix: passing })
   }
@@ -86,7 +84,6 @@ fn Itinerary.move_after(edit self, last_time: Int, edit rng: Rng) -> Move? {
 
     finished = try @legs.pop_front()
     if next is not none { @trend = :interrupted }
-
     @close(finished, last_time)
   }
 

@@ -23,7 +23,7 @@ pub data Cell {
   lifetimes: Tally,
   group_sizes: Tally,  // Each group has a weight of 1, which its blocks share.
   runs: Int,
-  is_job: Bool,
+  is_job: Bool,    // Their runs were most of their groups.
   spread: Spread,  // It's 0 unless they're survivors or have a mass death.
 }
 
