@@ -12,22 +12,26 @@ None.
 6. The trace is read once, and is never held in memory. `learn` keeps the live blocks and a count for each kind of block, and nothing for each allocation. However long the trace is, the model has at most 12 phases, of at most 20,635 cohorts each, and at most 32 routines, with 4,096 steps in all. Its measures are a fixed number of figures. With `--measures`, `learn` also keeps the two heaps.
 7. A simulated heap never gives the same bytes to two live blocks, and never loses any.
 8. `compare`, `check` and `trial` give a verdict only on two traces that both have allocations.
-9. Within the limits in README.md's "Large blocks", large blocks that took turns in the original don't pile up in the imitation, and those that overlapped still do.
+9. Within the limits in README.md's "Large blocks", large blocks that took turns in the original don't pile up in the imitation, at any length, and those that overlapped still do.
 10. Checking a workload against a model gives exactly the figures and verdict that comparing it with the original would.
 11. What `trial` says of a seed is true of the workload that `generate` gives for that seed and length. It writes no file, and holds no workload in memory.
 12. Every command that reads a model refuses one with impossible measures, and no edit to the measures crashes a command.
 13. The allocations that `--skip` writes are exactly the last ones of the whole workload, with the same numbers and sizes, in the same order. `--skip 0` changes nothing.
+14. A permanent table is never freed to make room for a passing buffer. A large block that the original never freed lasts until its round ends.
 
 ## Other rules
 - A workload that's longer than the original plays whole rounds, and then a shortened one. Blocks that the original never freed are freed between rounds, and are left live after the last.
 - A shortened round keeps lifetimes of up to a sixteenth of its length. Longer ones shrink with it, so its peak can be lower.
-- A shortened round has its share of the large blocks, from the start of each routine. So it has fewer bursts, and some are only partly there.
-- A large block is freed early, newest first, if a new one would take them past their routine's peak. That's needed only with rounded sizes, or in a shortened round.
+- A shortened round has all the permanent large blocks, and shares out the rest of its length. Its other large blocks come from the start of each routine. So it has fewer bursts, and some are only partly there.
+- Where a routine is cut short, the newest large blocks of each size are freed, until no more are live than the original had at that routine's end.
+- A large block that isn't permanent is freed early, newest first, if a new one would take them past their routine's peak. That's needed only with rounded sizes. If only permanent ones are left, the peak is passed.
 - A generated trace's addresses are 1, 2, 3 and so on, and none is used twice. With `--skip K` they start at K + 1.
 - `--skip` leaves out both the allocation and the free of each block that it passes over, and no other line. So its output starts on an empty heap, as the owner has decided.
 - `--skip` and `--allocations` can add up to at most 2^56. A K of 2^63 or more is refused with a message that names only `--skip`, and an N over 2^56 with one that names only `--allocations`.
 - A large block needn't die with its request's small blocks.
 - A group's size leaves out its large blocks.
+- A group that isn't whole when it's due waits for at most half of its blocks' mean lifetime, and then dies as it is.
+- A run of consecutive blocks counts as a job if it's at least two thirds of its group. In a workload, it's as long as such a group was.
 - Fewer than four blocks that die together aren't modeled as a group, unless they were born together or are a mass death.
 - Up to 64 groups are mass deaths, whose exact moments are in the model. Each frees at least 1% of the peak, and twice the bytes of the 65th largest group.
 - In a workload, a mass death comes when each cohort has had the births that its histogram puts before that moment. So the moment is as exact as those histograms are.

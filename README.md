@@ -4,21 +4,21 @@ Condenses a private allocation trace into a small model, and generates new trace
 
     stet build -o tmp/heapsynth
     awk -f examples/server.awk > tmp/private.trace                        # 47 MB, made up
-    tmp/heapsynth learn tmp/private.trace -o tmp/server.model             # 50 KB
+    tmp/heapsynth learn tmp/private.trace -o tmp/server.model             # 53 KB
     tmp/heapsynth generate tmp/server.model --seed 7 -o tmp/imitation.trace
     tmp/heapsynth compare tmp/private.trace tmp/imitation.trace --tolerance 10
 
 ```
 measure                        original  imitation  difference
-peak live bytes               3,859,491  3,965,936       2.76%  ok
-first-fit peak use            4,265,856  4,365,952       2.35%  ok
-first-fit bytes in holes        149,438    157,653       5.50%  ok
-first-fit mean hole size            237        240       1.25%  ok
-first-fit holes under 32 B       17.44%     16.25%       1.20%  ok
-size-class peak use           4,747,264  4,825,088       1.64%  ok
-size-class bytes in holes       361,843    389,191       7.56%  ok
-size-class mean hole size           253        269       6.13%  ok
-size-class holes under 128 B     67.91%     69.57%       1.66%  ok
+peak live bytes               3,859,491  3,988,118       3.34%  ok
+first-fit peak use            4,265,856  4,388,400       2.88%  ok
+first-fit bytes in holes        149,438    156,441       4.69%  ok
+first-fit mean hole size            237        235       0.58%  ok
+first-fit holes under 32 B       17.44%     16.56%       0.88%  ok
+size-class peak use           4,747,264  4,857,856       2.33%  ok
+size-class bytes in holes       361,843    384,218       6.19%  ok
+size-class mean hole size           253        263       4.05%  ok
+size-class holes under 256 B     82.26%     80.92%       1.35%  ok
 
 match: every measure is within 10%
 ```
@@ -26,7 +26,7 @@ match: every measure is within 10%
 `generate --allocations N` makes a workload of any length, and `replay TRACE` measures one trace by itself. Any file can be `-`, for a pipe. The exit code is 1 for a mismatch, and 2 for bad input.
 
 - A longer workload repeats the phases, and a shorter one shrinks them.
-- A model and a seed give the same trace within one version of heapsynth only. Older models still work, but learn them again to get their large blocks right.
+- A model and a seed give the same trace within one version of heapsynth only. Older models still work, but learn them again to get their jobs, leaks and large blocks right.
 - `--out` replaces its file all at once. If it's interrupted, it may leave a hidden file beside it, whose name has `.saving~` in it. You can delete that.
 
 ## Starting partway through
@@ -51,17 +51,17 @@ match: every measure is within 10%
 
 ```
 measure                    closest  furthest
-peak live bytes              2.54%     3.31%  ok
-first-fit peak use           2.39%     2.91%  ok
-first-fit bytes in holes     2.98%     5.64%  ok
-first-fit mean hole size     0.17%     1.30%  ok
-first-fit hole shares        1.12%     1.75%  ok
-size-class peak use          1.56%     3.02%  ok
-size-class bytes in holes    2.65%    11.90%  MISMATCH on 1 of 5
-size-class mean hole size    1.11%    15.20%  MISMATCH on 1 of 5
-size-class hole shares       1.26%     4.99%  ok
+peak live bytes              2.46%     3.15%  ok
+first-fit peak use           2.25%     2.71%  ok
+first-fit bytes in holes     3.24%     6.15%  ok
+first-fit mean hole size     0.11%     1.37%  ok
+first-fit hole shares        0.72%     1.52%  ok
+size-class peak use          0.87%     3.72%  ok
+size-class bytes in holes    1.69%     9.73%  ok
+size-class mean hole size    0.03%    13.13%  MISMATCH on 1 of 5
+size-class hole shares       1.06%     5.03%  ok
 
-best seed: 1
+best seed: 4
 ```
 
 Then comes what `check` prints for the best seed, and the exit code is that check's. The best has the fewest mismatches. Ties go to the seed whose greatest difference is least, and then to the lowest. Both commands refuse a model that has no measures, and every command refuses one whose measures are impossible. They can't tell whether possible ones are honest.
@@ -86,12 +86,27 @@ Run `compare` or `trial` before you rely on a model. For four real programs, pea
 - **Exact orders aren't kept.** A program that slowly unwinds a stack, or frees every second block, can get very different holes.
 - **Near sizes can blur.** Blocks of 3,600 and 4,096 bytes are imitated by all the sizes between, which leave more small holes.
 
+## Jobs and leaks
+A *job* is four or more blocks that are allocated one after another and freed together. In a workload they still are, and their mean lifetime and the mean size of their groups are within a factor of two of the original's. For jobs of one length that are freed at once, both are usually exact. This is where it stops:
+- **A job's blocks have to be consecutive, and of one tier of sizes.** The tiers end at 512 bytes, 4 KB, 32 KB and so on. If other blocks come between them, or their tiers alternate, they're born apart in a workload. They then live up to half as long again, and unless such jobs are always going on, they die in far smaller groups, or alone.
+- **Those scattered blocks can still live far too long** if the same phase has long-lived blocks that die in groups of about the same size, since they may be grouped with those. Only the mean lifetime of them all is kept. The same can happen to jobs that are under 0.2% of both the allocations and the peak, if other blocks of about their size and lifetime die in such groups.
+- **If there are 64 jobs or fewer, each can be a mass death.** Its blocks still die together, but live up to about twice as long. In a shorter workload, those jobs and their lifetimes shrink.
+
+A *slow leak* keeps its number of blocks and its sizes, and stays spread over the run, whatever was loaded before it. That holds if it's all freed at exit, too. `learn` tells a leak from a load by how thinly their blocks were born. This is where it stops:
+- **They have to differ by a factor of 16,** to be sure of that: in the length of their runs, if those have 16 blocks or more, and otherwise in their spacing. Runs of 4,096 or more count as alike, and so do spacings of 65,536 or more. A load and a leak that are alike share a cohort, if they're in one phase and one tier. Their sizes are then mixed, and the leak can come in fewer, longer lumps.
+- **A leak's exact rhythm isn't kept,** and a shorter workload has only its share of the leak and of the load.
+
 ## Large blocks
-Within the limits below, large blocks that took turns still do in an imitation, and those that overlapped still overlap. For each of up to 32 parts of the trace, a routine records the mixes of large blocks that were live, and each *step* from one mix to another, with its waits. An imitation takes the same steps as often, in an order of its own. So at the original's length it has as many large blocks, of the same sizes and with the same peak. A longer one has that peak too, and a shorter one's can be lower. examples/buffers.awk has five such programs.
+Within the limits below, large blocks that took turns still do in an imitation, and those that overlapped still overlap. For each of up to 32 parts of the trace, a routine records the mixes of large blocks that were live, and each *step* from one mix to another, with its waits. An imitation takes the same steps as often, in an order of its own. So at the original's length it has as many large blocks, of the same sizes and with the same peak. A longer one has that peak too, and a shorter one's can be lower. At no length are more of them live at once than the original ever had. examples/buffers.awk has five such programs.
+
+A large block that was never freed, such as a permanent table, is in every round at its exact size, and lasts until that round ends. It's never freed to make room for another.
 
 **A block is large if it's over 4 KB.** That rises to 8 KB if the trace's peak live bytes are over 1 MB, to 16 KB over 2 MB, and to 32 KB over 4 MB. This is where it stops:
-- **At most 128 can be live at once.** If there are ever more, the threshold doubles, for the whole trace, until there aren't. Blocks at or under it are in cohorts, where they overlap by chance, so a queue of a few hundred buffers still gets too high a peak.
-- **There are at most 4,096 steps,** which is enough for any 2,048 large blocks, and for any number in a pattern of up to 128 steps. Past that, near sizes count as alike, up to a whole doubling, and after that the threshold doubles. Those sizes are then only similar. The large blocks' peak is still no higher than it was, but can be lower: usually by a few percent, and by 39% in the worst random trace tried.
+- **At most 128 can be live at once.** If there are ever more, the threshold doubles, for the whole trace, until there aren't. Blocks at or under it are in cohorts, where they overlap by chance, so a queue of a few hundred buffers still gets too high a peak. Batches of 128 equal buffers get their exact peak, and batches of 129 get about five times theirs. Tables count toward the 128. One that's in a cohort is still never freed, but a shorter workload may leave it out.
+- **There are at most 4,096 steps,** which is enough for any 2,048 large blocks, and for any number in a pattern of up to 2,048 steps. A batch takes two steps for each buffer. Patterns of over 128 steps get fewer, longer routines. Past that, near sizes count as alike, up to a whole doubling, and the sizes of blocks that are freed are only similar. The large blocks' peak was still no higher in any trace tried, but can be lower: usually by a few percent, and by 39% in the worst.
+- **If that still leaves too many steps, the threshold doubles,** and the peak can be several times too high, as above. Deep batches whose sizes vary at random over more than one doubling can do that. `learn` doesn't warn of either limit, so run `compare` or `trial`.
+- **A buffer can stand in for a table that's alike,** just before that table comes, if the number of such buffers varies. For that while, more buffers overlap than did, though no more large blocks do.
+- **A shorter workload plays only the start of each routine.** A table that it doesn't reach comes at that routine's end. A block that's freed at all, even at exit, isn't permanent, and may be left out. A round with fewer allocations than there are tables has only as many as fit.
 - **A large block isn't tied to the small ones around it.** They die together if all requests have the same length and one buffer, and otherwise drift apart. A small block can then land in a freed buffer's place. With the doubling buffer, peak live bytes are within 5%, but a heap's peak use can be twice the original's.
 
 ## The heaps
@@ -101,7 +116,7 @@ Within the limits below, large blocks that took turns still do in an imitation, 
 Peak use is the furthest that a heap's end reached. Holes are averaged over the moments just after each allocation. The "holes under" row shows the power of two at which the two traces' hole sizes differ most. Its difference is in percentage points, and the others are percentages of the original.
 
 ## Speed
-On a 740 MB trace of 30 million allocations, `learn` took 7 seconds and 90 MB, and `generate` and `replay` took 11 seconds each. A trace of nothing but large blocks takes about twice as long to learn. Memory grows with the live blocks and with how varied they are. One with every size up to 1 MB and every lifetime took `learn` 900 MB.
+On a 740 MB trace of 30 million allocations, `learn` took 7 seconds and 90 MB, and `generate` and `replay` took 11 seconds each. A trace of nothing but large blocks takes two or three times as long to learn. Memory grows with the live blocks and with how varied they are. One with every size up to 1 MB and every lifetime took `learn` 900 MB.
 
 `--measures` makes `learn` take about half as long again. `check` takes as long as `replay`, and `trial` as long as `generate` and `replay` for each seed.
 
@@ -114,6 +129,7 @@ Proved:
 - **A model has nothing of the addresses or labels,** with measures or without. Two traces that differ only in their addresses, labels and the text of their comments give the same model byte for byte, or are refused at the same line for the same reason. That holds for any label or comment without a carriage return.
 - **A line with a carriage return inside it is refused,** even if that's in a label or a comment.
 - **Every generated free matches one earlier allocation that's still live,** for any model, seed, length and skip. Allocations are numbered 1, 2, 3 and so on, or from K + 1 with `--skip K`. That every block which should be freed does get freed is only tested.
+- **Once the generator has allocated a large block for good, nothing that a routine does frees it,** whether that's a step, making room or cutting a round short. That the right blocks are marked as permanent, and that each is allocated and lasts until its round ends, are only tested.
 - **A `--skip K` that's too large is refused before the output is touched.** With `--allocations N`, that's when K + N is over 2^56. Without it, that's when K is the original's length or more. A workload is only ever generated with the skip, seed and length that were asked for.
 - **A measure is a mismatch exactly when it's outside the tolerance,** with nothing rounded first. Each of `compare`'s rows shows its own measure's name, figures, difference and verdict. A "holes under" row shows a power of two at which the traces differ most.
 - **`compare` says `match` and exits with 0 exactly when no measure is a mismatch.** Otherwise it says `MISMATCH` and exits with 1. If it stops with an error, it exits with 2.
@@ -121,7 +137,7 @@ Proved:
 - **`trial` judges the seeds and the length that were asked for, and names the best seed.** If any seed matches, the best one does. Each row has the least and the greatest difference, and the number of seeds that mismatched. The second table and the exit code are the best seed's. The first table's headings and row names are only tested.
 - **`compare`, `check` and `trial` give a verdict only if both sides have an allocation.** For a model's measures and a trial's workloads, that rests on the checks below.
 - **The test of whether a model's measures are possible never crashes,** whatever their figures.
-- **A model's phases have a limit that doesn't depend on the trace's length.** There are at most 12, each with at most 20,635 cohorts and 64 histograms of group sizes. A histogram of a cohort's sizes has at most 16 bins, and a phase's other histograms have at most 8. That's a loose limit, and doesn't prove that a model is small. The examples' models are under 600 KB, but a trace with sizes up to 64 GB, made to be as varied as possible, got one of 2.6 MB.
+- **A model's phases have a limit that doesn't depend on the trace's length.** There are at most 12, each with at most 20,635 cohorts and 64 histograms of group sizes. A histogram of a cohort's sizes has at most 16 bins, and a phase's other histograms have at most 8. That's a loose limit, and doesn't prove that a model is small. The examples' models are under 600 KB, but a trace with sizes up to 64 GB, made to be as varied as possible, got one of 2.6 MB from an earlier version, which had fewer kinds of cohort.
 
 Checked on every run:
 - A workload has exactly as many allocations as were asked for.
@@ -132,7 +148,9 @@ Checked on every run:
 Only tested:
 - The same model and seed give the same trace. (The compiler checks that the generator can't reach a clock, a file or outside randomness.)
 - `--skip` writes exactly the whole workload's lines for the blocks after K, with the same sizes and in the same order.
-- The imitations of a few made-up programs resemble their originals, and phases are found where they are. Blocks that die alone or in a mass death do so at the moments that a model gives, even in the middle of a long load. That test leaves out other groups, whose blocks can live far too long (see REVIEWS.md).
+- The imitations of a few made-up programs resemble their originals, and phases are found where they are. Blocks that die alone or in a mass death do so at the moments that a model gives, even in the middle of a long load.
+- Jobs of 4 to 200 blocks keep their lifetimes and groups, and dying in groups never makes a family's mean lifetime more than half as long again, plus one allocation. Slow leaks keep their sizes and stay spread out.
+- At any length, large blocks don't pile up and every table lasts, on generated programs with exact sizes and with rounded ones. Batches of up to 128 buffers have their exact peak. test/right_blocks.sh runs five such programs of up to 2 million allocations, and slow/right_blocks.sh tries 20 seeds.
 - Large blocks keep their number, sizes and peak. For each program in examples/buffers.awk, peak live bytes are within 10%, at its length and at ten times that, and the 1 MB buffers' mean lifetime is within 20%. slow/buffers.sh tries 20 seeds.
 - `check` says just what `compare` does, on generated pairs of traces and in the largest heap. All that `trial` prints follows from running `generate` and `check` for each seed.
 - Measures leave the rest of a model and its workloads as they were, and take under 7 KB at their largest. Impossible ones are refused. Neither an edit to any one number nor the most extreme possible measures crash a command.

@@ -1,4 +1,5 @@
 # Reviews
+Each is as it was written. Bugs 1, 2, 4, 5 and 6 have since been fixed, within the limits in README.md. Bug 3 is open.
 
 ## 2027-01-08, at fc2fce2
 Three bugs, worst first. All are in how well a workload imitates its original.
