@@ -160,4 +160,4 @@ Only tested:
 - A long trace can be piped in. The model of examples/server.awk is under 100 KB. That of examples/varied.awk, which is made to be irregular, is under 600 KB at 200,000 allocations and at 2 million.
 - Once a steady trace of small blocks has settled, learning more of its lines allocates nothing.
 
-Measured by hand, and neither proved nor tested: the memory of a whole command. `learn` took 13 MB on a steady trace, at 1 million allocations and at 64 million. On examples/varied.awk it took 135 MB at 1 million, 250 MB at 4 million and 340 MB at 16 million, as it met more kinds of block. `trial` took under 2 MB for 50 million allocations with one block live, and 165 MB for five seeds of examples/server.awk at 30 million.
+Measured by hand, and neither proved nor tested: the memory of a whole command. `learn` took 13 MB on a steady trace, at 1 million allocations and at 64 million. On examples/varied.awk it took 150 MB at 1 million, 270 MB at 4 million and 370 MB at 16 million, as it met more kinds of block. `trial` took under 2 MB for 50 million allocations with one block live, and 165 MB for five seeds of examples/server.awk at 30 million.
