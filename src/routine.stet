@@ -4,6 +4,8 @@
 // that to chance. So a routine is a state machine. Each state stands for one mix of live large
 // blocks, and each step for an allocation or a free that led from one mix to another. Any walk that
 // takes each step as often as the original did reaches all of the original's mixes, and no others.
+//
+// A survivor is a block that the original never freed. The others are called passing blocks.
 import ./histogram { Bin, Count, Histogram, Value }
 
 // What the large blocks did in one part of the trace.

@@ -223,7 +223,7 @@ fn Round.between_mass_deaths(self, birth: Int) -> (Int, Int) {
 }
 
 // Makes the large blocks' moves that are due, taking the time to be within these limits. The two
-// clocks differ a little, and a block that took a table's place mustn't come before it's dropped.
+// clocks differ a little, and a block that a mass death made room for mustn't come before it.
 fn Round.play_large<E>(
   edit self,
   earliest: Int,

@@ -1,8 +1,7 @@
 // The moves of one round's large blocks: a walk through each routine in turn.
 //
 // A shortened round plays just the start of each walk, at its own pace, so that short lifetimes
-// stay as they were. It still has all the survivors, since each may be most of the heap. The other
-// blocks are called passing.
+// stay as they were. It still has all the survivors, since each may be most of the heap.
 import random { Rng }
 import ../routine { Routine }
 import ./scale { Scale }
@@ -22,7 +21,7 @@ pub type Itinerary {
   survivors_left: Int,
   legs: Deque<Leg> = Deque(),
   closing: Deque<Move> = Deque(),  // What's left to do for the last leg.
-  allocated: Int = 0,
+  passing_allocated: Int = 0,
   trend: Trend = :interrupted,
   walked_to: Int = 0,      // The last move's time in the original trace.
   upcoming: Move? = none,  // Its time is counted from the start of the round.
@@ -71,11 +70,11 @@ fn Itinerary.move_after(edit self, last_time: Int, edit rng: Rng) -> Move? {
       time = @time_in_round(move, last_time)
       @walked_to = move.time
       match move.order {
-        :allocate(_, _, _) => {
-          @allocated += 1
+        :allocate(allocation) if allocation.is_survivor => @survivors_left -= 1
+        :allocate(_) => {
+          @passing_allocated += 1
           @trend = :rising
         }
-        :keep(_, _, _) => @survivors_left -= 1
         else => if @trend is :rising { @trend = :falling }
       }
 
@@ -98,8 +97,8 @@ fn Itinerary.close(edit self, finished: Leg, last_time: Int) {
     @closing.push_back(Move { time, order: :free_down_to(finished.last_mix) })
   }
 
-  for order in finished.route.missed_survivors().first_items(@survivors_left) {
-    @closing.push_back(Move { time, order })
+  for survivor in finished.route.pending_survivors().first_items(@survivors_left) {
+    @closing.push_back(Move { time, order: :allocate(survivor) })
     @survivors_left -= 1
   }
 }
@@ -110,19 +109,20 @@ fn Itinerary.time_in_round(self, move: Move, last_time: Int) -> Int {
   paced = min(last_time + @scale.shrink_lifetime(move.time - @walked_to), @scale.length)
   max(earliest, match (@trend, move.order) {
     (:interrupted, _) => earliest
-    (:falling, :allocate(_, _, _)) => min(paced, @scale.shrink(@legs[0].route.end()))
+    (:falling, :allocate(allocation)) if not allocation.is_survivor =>
+      min(paced, @scale.shrink(@legs[0].route.end()))
     else => paced
   })
 }
 
 // A leg may pass its quota to finish a burst, and the next ones then have less to do. It leaves
-// them half, since these blocks may turn out to be a table that's being loaded.
+// them half, since these blocks may turn out to be a long load and not a burst.
 fn Itinerary.allows(self, order: Order) -> Bool {
   (quota, total) = (@legs[0].quota, @legs[@legs.size - 1].quota)
   limit = if @trend is :rising { (quota + total).ceil_div(2) } else { quota }
   match order {
-    :allocate(_, _, _) => @allocated < limit
-    :keep(_, _, _) => @survivors_left > 0
+    :allocate(allocation) if allocation.is_survivor => @survivors_left > 0
+    :allocate(_) => @passing_allocated < limit
     else => true
   }
 }

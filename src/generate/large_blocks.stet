@@ -1,5 +1,5 @@
 // Holds the live blocks that routines allocated.
-import ./walk { Mix, Order }
+import ./walk { Allocation, Mix, Order }
 import ./writer { LiveBlock, Writer, count_id }
 
 type Held { nominal_size: Int, size: Size, is_survivor: Bool, block: LiveBlock }
@@ -12,7 +12,7 @@ pub spec fn LargeBlocks.holds(self, id: Int) -> Int {
   @live.count(held => held.block.id == id)
 }
 
-spec fn LargeBlocks.keeps(self, id: Int) -> Int {
+spec fn LargeBlocks.holds_survivor(self, id: Int) -> Int {
   @live.count(held => held.is_survivor and held.block.id == id)
 }
 
@@ -24,16 +24,17 @@ pub fn LargeBlocks.obey(edit self, order: Order, edit out: Writer) {
     out.live(id) - @holds(id) == (old out).live(id) - (old self).holds(id)
   }
 
-  // A block that's allocated for good is kept, and no order frees one that's kept.
+  // A survivor is held from when it's allocated, and no order frees one.
+  spec adds_survivor = order is :allocate(allocation) and allocation.is_survivor
   claim every id: Int {
-    @keeps(id) == (old self).keeps(id) + Int(order is :keep(_, _, _) and id == out.allocations)
+    @holds_survivor(id)
+      == (old self).holds_survivor(id) + Int(adds_survivor and id == out.allocations)
   }
 
   match order {
     // Room has to be made only if the model rounds its sizes.
-    :allocate(nominal_size, size, max_live_bytes) | :keep(nominal_size, size, max_live_bytes) => {
+    :allocate(Allocation { nominal_size, size, max_live_bytes, is_survivor }) => {
       @make_room(max(max_live_bytes - size, 0), edit out)
-      is_survivor = order is :keep(_, _, _)
       @live.push(Held { nominal_size, size, is_survivor, block: out.allocate(size) })
     }
     // If there are too few, this block was never allocated, or was freed to make room.
@@ -69,7 +70,7 @@ fn LargeBlocks.free_down_to(edit self, mix: Mix, edit out: Writer) {
     out.live(id) - @holds(id) == (old out).live(id) - (old self).holds(id)
   }
 
-  claim every id: Int { @keeps(id) == (old self).keeps(id) }
+  claim every id: Int { @holds_survivor(id) == (old self).holds_survivor(id) }
 
   for at in reverse 0..@live.size {
     if @live[at].is_survivor { continue }
@@ -86,7 +87,7 @@ fn LargeBlocks.make_room(edit self, live_bytes: Size, edit out: Writer) {
     out.live(id) - @holds(id) == (old out).live(id) - (old self).holds(id)
   }
 
-  claim every id: Int { @keeps(id) == (old self).keeps(id) }
+  claim every id: Int { @holds_survivor(id) == (old self).holds_survivor(id) }
 
   while @live.sum(held => i128(held.size)) > live_bytes {
     newest = @live.find_last_where(held => not held.is_survivor) else return

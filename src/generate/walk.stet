@@ -1,23 +1,31 @@
 // Draws an order for one routine's steps, and their times.
 import random { Rng }
 import ../histogram { Bin, Urn }
-import ../routine { Choice, Routine, Step, Survivor }
+import ../routine { Choice, Routine, Step }
 
 pub data Move { time: Int, order: Order }
 
 pub type Order =
-  | allocate(nominal_size: Int, size: Size, max_live_bytes: Size)
-  | keep(nominal_size: Int, size: Size, max_live_bytes: Size)  // Allocates a block for good.
+  | allocate(Allocation)
   | free(nominal_size: Int, among: Int, position: Int)
   | free_down_to(Mix)
+
+pub data Allocation { nominal_size: Int, size: Size, max_live_bytes: Size, is_survivor: Bool }
 
 // How many blocks there are of each nominal size.
 pub type Mix = Map<Int, Int>
 
 // A step that's still to be taken. `due` is about when the original took it next.
-type Exit { step: Step, draws: Draws, taken: Int = 0, due: Int, unreached: List<Survivor> }
+type Exit {
+  step: Step,
+  draws: Draws,
+  taken: Int = 0,
+  due: Int,
+  later_survivors: List<PendingSurvivor>,  // Those of the step's that aren't due yet.
+}
 
-type Unborn { nominal_size: Int, survivor: Survivor }
+// A survivor that's still to be allocated.
+type PendingSurvivor { birth: Int, allocation: Allocation }
 
 // A step's Change, ready to draw from.
 type Draws = sizes(Urn) | choice(Choice)
@@ -27,20 +35,14 @@ pub type Walk {
   exits: Map<Size, List<Exit>>,  // By the state that they leave.
   state: Size,
   pace: Pace,
-  kept: Mix,                // The survivors so far, including those of earlier routines.
-  owed: List<Unborn> = [],  // Those that have been reached, and wait for an allocation.
+  live_survivors: Mix,                        // These include those of earlier routines.
+  due_survivors: List<PendingSurvivor> = [],  // Any step that allocates their nominal size will do.
 }
 
-pub fn Walk.new(plan: Routine, take kept: Mix) -> Walk {
+pub fn Walk.new(plan: Routine, take live_survivors: Mix) -> Walk {
   var exits = Map<Size, List<Exit>>()
   for step in plan.steps {
-    draws: Draws = match step.change {
-      :allocate(sizes) => :sizes(Urn(sizes))
-      :free(choice) => :choice(choice)
-    }
-
-    exit = Exit { step, draws, due: step.times.low, unreached: step.survivors else [] }
-    exits.get_or_insert(step.from, []).push(exit)
+    exits.get_or_insert(step.from, []).push(Exit(step, plan.peak_bytes))
   }
 
   Walk {
@@ -51,8 +53,23 @@ pub fn Walk.new(plan: Routine, take kept: Mix) -> Walk {
       end: plan.steps.map(step => step.times.high).max() else panic("a routine has a step"),
       waits_left: plan.steps.sum(step => i128(step.waits.mean) * step.times.count),
     },
-    kept,
+    live_survivors,
   }
+}
+
+fn Exit.new(step: Step, max_live_bytes: Size) -> Exit {
+  draws: Draws = match step.change {
+    :allocate(sizes) => :sizes(Urn(sizes))
+    :free(choice) => :choice(choice)
+  }
+
+  nominal_size = step.nominal_size
+  later_survivors = (step.survivors else []).map(survivor => PendingSurvivor {
+    birth: survivor.birth,
+    allocation: Allocation { nominal_size, size: survivor.size, max_live_bytes, is_survivor: true },
+  })
+
+  Exit { step, draws, due: step.times.low, later_survivors }
 }
 
 pub fn Walk.end(self) -> Int { @pace.end }
@@ -60,14 +77,21 @@ pub fn Walk.end(self) -> Int { @pace.end }
 // Returns none once all of the routine's blocks are allocated, and no step leads any further.
 pub fn Walk.next(edit self, edit rng: Rng) -> Move? {
   (from, at) = try @choose_exit()
-  kept_size = @survivor_at(from, at)
+  if @exits[from][at].has_due_survivor() {
+    @due_survivors.push(@exits[from][at].later_survivors.remove(0))
+  }
+
+  survivor = @find_survivor_for(@exits[from][at].step)
 
   edit exit = @exits[from][at]
   (nominal_size, time) = (exit.step.nominal_size, @pace.advance(exit.step, edit rng))
   order: Order = match edit exit.draws {
-    :sizes(sizes) => match kept_size {
-      some(size) => :keep(nominal_size, size, @peak_bytes)
-      none => :allocate(nominal_size, sizes.draw(edit rng), @peak_bytes)
+    :sizes(sizes) => if survivor is some(position) {
+      @live_survivors.increment(nominal_size)
+      :allocate(@due_survivors.remove(position).allocation)
+    } else {
+      size = sizes.draw(edit rng)
+      :allocate(Allocation { nominal_size, size, max_live_bytes: @peak_bytes, is_survivor: false })
     }
     :choice(choice) => :free(nominal_size, choice.among, choice.positions.value_at(rng.float()))
   }
@@ -83,46 +107,38 @@ pub fn Walk.next(edit self, edit rng: Rng) -> Move? {
   Move { time, order }
 }
 
-// Returns a survivor's size, if this exit is about to allocate one.
-fn Walk.survivor_at(edit self, from: Size, at: Int) -> Size? {
-  edit exit = @exits[from][at]
-  if exit.draws is :choice(_) { return none }
+// A survivor is due when its step is taken at about its birth, or else at the last chance.
+fn Exit.has_due_survivor(self) -> Bool {
+  @later_survivors.first() is some(next)
+    and (next.birth <= @due or @later_survivors.size == @step.times.count - @taken)
+}
 
-  // A survivor is reached when its step is taken at about its birth, or else at the last chance.
-  (nominal_size, uses_left) = (exit.step.nominal_size, exit.step.times.count - exit.taken)
-  if exit.unreached.first() is some(next)
-      and (next.birth <= exit.due or exit.unreached.size == uses_left) {
-    @owed.push(Unborn { nominal_size, survivor: exit.unreached.remove(0) })
-  }
+// Returns the position of the due survivor that this step should allocate. A survivor has to wait
+// while a step remains that would need to free it. Such a step leaves fewer blocks than the routine
+// ends with, so another allocation is sure to follow.
+fn Walk.find_survivor_for(self, step: Step) -> Int? {
+  if step.change is :free(_) { return none }
 
-  // It has to wait while a step remains that would need to free it. Such a step leaves fewer blocks
-  // than the routine ends with, so another allocation is sure to follow.
-  first = try @owed.find_where(unborn => unborn.nominal_size == nominal_size)
-  count = (@kept.get(nominal_size) else 0) + 1
-  if @exits.any((_, exits) => exits.any(other => other.leaves_under(count, nominal_size))) {
-    return none
-  }
-
-  @kept[nominal_size] = count
-  @owed.remove(first).survivor.size
+  nominal_size = step.nominal_size
+  first = try @due_survivors.find_where(due => due.allocation.nominal_size == nominal_size)
+  count = (@live_survivors.get(nominal_size) else 0) + 1
+  must_wait = @exits.any((_, exits) => exits.any(exit => exit.leaves_under(count, nominal_size)))
+  if must_wait { none } else { first }
 }
 
 fn Exit.leaves_under(self, count: Int, nominal_size: Int) -> Bool {
   @step.nominal_size == nominal_size and @draws is :choice(choice) and choice.among <= count
 }
 
-// Returns the orders for the survivors that the walk hasn't allocated, oldest first.
-pub fn Walk.missed_survivors(self) -> List<Order> {
-  var missed = copy @owed
+// Returns the survivors that the walk hasn't allocated, oldest first.
+pub fn Walk.pending_survivors(self) -> List<Allocation> {
+  var pending = copy @due_survivors
   for _, exits in @exits {
-    for exit in exits {
-      nominal_size = exit.step.nominal_size
-      for survivor in exit.unreached { missed.push(Unborn { nominal_size, survivor }) }
-    }
+    for exit in exits { pending.extend(exit.later_survivors) }
   }
 
-  missed.sort_by_int(unborn => unborn.survivor.birth)
-  missed.map(unborn => Order.keep(unborn.nominal_size, unborn.survivor.size, @peak_bytes))
+  pending.sort_by_int(survivor => survivor.birth)
+  pending.map(survivor => survivor.allocation)
 }
 
 // Returns a state, and a position among its exits. Only a model that was edited can strand a walk,
