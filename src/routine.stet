@@ -43,6 +43,10 @@ pub fn Routine.blocks(self) -> i128 {
   @steps.sum(step => i128(if step.change is :allocate(_) { step.times.count } else { 0 }))
 }
 
+pub fn Routine.survivor_count(self) -> Int { @steps.sum(step => step.survivor_count()) }
+
+pub fn Routine.passing_count(self) -> Int { Int(@blocks()) - @survivor_count() }
+
 pub fn Step.survivor_count(self) -> Size { @survivors?.size else 0 }
 
 pub fn count_blocks(routines: [Routine]) -> i128 { routines.sum(plan => plan.blocks()) }

@@ -4,8 +4,9 @@
 // stay as they were. It still has all the survivors, since each may be most of the heap.
 import random { Rng }
 import ../routine { Routine }
+import ./mixes { Mix, Mixes }
 import ./scale { Scale }
-import ./walk { Mix, Move, Order, Walk }
+import ./walk { Move, Order, Walk }
 
 // `quota` is how many passing blocks the round should have by the end of this walk, and `last_mix`
 // is those that the original had live then.
@@ -28,27 +29,15 @@ pub type Itinerary {
 }
 
 pub fn Itinerary.new(routines: [Routine], scale: Scale, edit rng: Rng) -> Itinerary {
-  survivors = routines.sum(plan => plan.steps.sum(step => step.survivor_count()))
-  shares = scale.without(survivors)
+  shares = scale.without(routines.sum(plan => plan.survivor_count()))
   var moves = Itinerary { scale, shares, survivors_left: scale.length - shares.length }
-  var passing: Mix = Map(), kept: Mix = Map()
+  var live = Mixes {}
   for plan in routines {
-    route = Walk(plan, kept)
-    for step in plan.steps {
-      (size, count) = (step.nominal_size, step.times.count - step.survivor_count())
-      if step.change is :free(_) {
-        passing.get_or_insert(size, 0) -= count
-      } else {
-        passing.get_or_insert(size, 0) += count
-        kept.get_or_insert(size, 0) += step.survivor_count()
-        moves.passing_blocks += count
-      }
-    }
-
-    passing.retain((_, count) => count > 0)
-    kept.retain((_, count) => count > 0)
+    route = Walk(plan, live.survivors)
+    live.advance_past(plan)
+    moves.passing_blocks += plan.passing_count()
     quota = shares.shrink(moves.passing_blocks)
-    moves.legs.push_back(Leg { route, quota, last_mix: passing })
+    moves.legs.push_back(Leg { route, quota, last_mix: live.passing })
   }
 
   moves.upcoming = moves.move_after(0, edit rng)

@@ -1,5 +1,6 @@
 // Holds the live blocks that routines allocated.
-import ./walk { Allocation, Mix, Order }
+import ./mixes { Mix }
+import ./walk { Allocation, Order }
 import ./writer { LiveBlock, Writer, count_id }
 
 type Held { nominal_size: Int, size: Size, is_survivor: Bool, block: LiveBlock }

@@ -2,6 +2,7 @@
 import random { Rng }
 import ../histogram { Bin, Urn }
 import ../routine { Choice, Routine, Step }
+import ./mixes { Mix }
 
 pub data Move { time: Int, order: Order }
 
@@ -11,9 +12,6 @@ pub type Order =
   | free_down_to(Mix)
 
 pub data Allocation { nominal_size: Int, size: Size, max_live_bytes: Size, is_survivor: Bool }
-
-// How many blocks there are of each nominal size.
-pub type Mix = Map<Int, Int>
 
 // A step that's still to be taken. `due` is about when the original took it next.
 type Exit {
