@@ -18,10 +18,13 @@ const max_heap_ratio = 128
 pub data LargeFindings { floor: Int, routines: List<Routine> }
   where routines.size <= max_routines and routines.sum(plan => plan.steps.size) <= max_steps
 
+// Its tracker follows the blocks that are over `floor`.
+type Candidate { floor: Int, tracker: Tracker }
+
 pub type LargeSurvey {
   pub readonly floor: Int = lowest_floor,
-  live_bytes: Int = 0,           // Those of all blocks.
-  trackers: List<Tracker> = [],  // In order of their floors.
+  live_bytes: Int = 0,               // Those of all blocks.
+  candidates: List<Candidate> = [],  // In order of their floors.
 }
 
 pub fn LargeSurvey.new() -> LargeSurvey { LargeSurvey {} }
@@ -37,10 +40,10 @@ pub inline fn LargeSurvey.observe(edit self, event: Event, now: Int) {
 }
 
 fn LargeSurvey.track(edit self, event: Event, size: Int, now: Int) {
-  own = @tracker_for(1 << ((size - 1).bit_width() - 1))
+  own = @candidate_for(1 << ((size - 1).bit_width() - 1))
   for at in reverse 0..own + 1 {
-    if not @trackers[at].observe(event, now) {
-      @raise_floor(2 * @trackers[at].floor)
+    if not @candidates[at].tracker.observe(event, now) {
+      @raise_floor(2 * @candidates[at].floor)
       return
     }
   }
@@ -48,23 +51,26 @@ fn LargeSurvey.track(edit self, event: Event, size: Int, now: Int) {
 
 fn LargeSurvey.raise_floor(edit self, floor: Int) {
   @floor = floor
-  @trackers.retain(kept => kept.floor >= floor)
+  @candidates.retain(kept => kept.floor >= floor)
 }
 
 // Returns its position. Until now, a new tracker would have seen just what the next one up has.
-fn LargeSurvey.tracker_for(edit self, floor: Int) -> Int {
-  at = @trackers.partition_point(other => other.floor < floor)
-  if @trackers.get(at)?.floor != floor {
-    var added = copy @trackers.get(at) else Tracker()
-    added.floor = floor
-    @trackers.insert(at, added)
+fn LargeSurvey.candidate_for(edit self, floor: Int) -> Int {
+  at = @candidates.partition_point(other => other.floor < floor)
+  if @candidates.get(at)?.floor != floor {
+    tracker = @candidates.get(at)?.tracker else Tracker()
+    @candidates.insert(at, Candidate { floor, tracker })
   }
 
   at
 }
 
 pub fn LargeSurvey.finish(take self) -> LargeFindings {
-  routines: List<Routine> = if @trackers.is_empty() { [] } else { @trackers.remove(0).finish() }
+  routines: List<Routine> = if @candidates.is_empty() {
+    []
+  } else {
+    @candidates.remove(0).tracker.finish()
+  }
 
   // allow(slow-guard): This happens once for each trace.
   LargeFindings { floor: @floor, routines }

@@ -62,7 +62,6 @@ type RoutineDraft {
 type Member { birth: Int, size: Int, nominal_size: Int, from: Size }
 
 pub type Tracker {
-  pub floor: Int = 0,       // The caller passes only blocks that are larger than this.
   live: List<Member> = [],  // The oldest is first.
   live_bytes: Size = 0,
   mixes: Map<List<Int>, Size> = Map.of_pairs([([], 0)]),  // Sorted nominal sizes, and their state.
@@ -241,7 +240,9 @@ fn Tracker.rekey(self, key: StepKey, states: [Size]) -> StepKey {
 }
 
 pub fn Tracker.finish(take self) -> List<Routine> {
+  // States are numbered as they're found, but a model's frees each have to lead to a lower one.
   @refile()
+
   for member in copy @live {
     @step_that_allocated(member).survivors.push(Survivor { birth: member.birth, size: member.size })
   }
