@@ -3,6 +3,8 @@ import ../histogram { Histogram }
 import ../routine { Change, Choice, Routine, Step, Survivor }
 import ../trace { Event }
 import ./cells { size_grade }
+import ./precision { Precision }
+import ./states { Renumbering, States }
 import ./tally { Bins, Tally }
 
 pub const max_routines = 32
@@ -11,14 +13,16 @@ pub const max_steps = 4096
 // More blocks than this are left to the cohorts, where chance matters less the more there are.
 const max_live_blocks = 128
 
-// How many leading bits of a size count. Fewer do if there are too many steps.
-const precisions = [49, 5, 4, 3, 2, 1]
-
 type StepKey { from: Size, nominal_size: Int, is_free: Bool }
+
+fn StepKey.renumbered(self, renumbering: Renumbering) -> StepKey {
+  nominal_size = renumbering.precision.round(@nominal_size)
+  StepKey { ..self, from: renumbering.states[@from], nominal_size }
+}
 
 // A freed block's position among those that were alike, at each precision. Rounding makes more
 // blocks alike, and by then it's too late to count them.
-type Positions = [Int; precisions.size]
+type Positions = [Int; Precision.all.size]
 
 // A step in the making. It has no waits if all that it did was to open its routine. A block's
 // size is added only when it's freed, so that no passing block is given a survivor's.
@@ -33,9 +37,9 @@ type StepDraft {
 
 fn StepDraft.add_waits(edit self, waits: Tally) { @waits = @waits?.plus(waits) else waits }
 
-fn StepDraft.add_position(edit self, level: Int, position: Tally) {
-  if level < @positions.size {
-    @positions[level] = @positions[level].plus(position)
+fn StepDraft.add_position(edit self, precision: Precision, position: Tally) {
+  if edit @positions.get(Int(precision)) is some(earlier) {
+    earlier = earlier.plus(position)
   } else {
     @positions.push(position)
   }
@@ -44,7 +48,7 @@ fn StepDraft.add_position(edit self, level: Int, position: Tally) {
 fn StepDraft.absorb(edit self, other: StepDraft) {
   @times = @times.plus(other.times)
   if other.waits is some(waits) { @add_waits(waits) }
-  for level, position in other.positions { @add_position(level, position) }
+  for at, position in other.positions { @add_position(Precision.all[at], position) }
   @sizes.absorb(other.sizes)
 }
 
@@ -64,13 +68,13 @@ type Member { birth: Int, size: Int, nominal_size: Int, from: Size }
 pub type Tracker {
   live: List<Member> = [],  // The oldest is first.
   live_bytes: Size = 0,
-  mixes: Map<List<Int>, Size> = Map.of_pairs([([], 0)]),  // Sorted nominal sizes, and their state.
+  states: States = States(),
   state: Size = 0,
   last_time: Int = 0,
   drafts: List<RoutineDraft> = [],
   step_count: Int = 0,
-  time_bits: Int = 0,   // A routine's times differ only in this many low bits.
-  roundings: Size = 0,  // A position in `precisions`.
+  time_bits: Int = 0,             // A routine's times differ only in this many low bits.
+  precision: Precision = :exact,  // It gets coarser if there are too many steps.
 }
 
 pub fn Tracker.new() -> Tracker { Tracker {} }
@@ -86,8 +90,8 @@ pub fn Tracker.observe(edit self, event: Event, now: Int) -> Bool {
   while @step_count > max_steps {
     if @should_merge_routines() {
       @time_bits += 1
-    } else if @roundings + 1 < precisions.size {
-      @roundings += 1
+    } else if @precision.coarser() is some(coarser) {
+      @precision = coarser
     } else {
       return false
     }
@@ -102,13 +106,18 @@ pub fn Tracker.observe(edit self, event: Event, now: Int) -> Bool {
 // things happened. That's worth it to keep exact sizes, or else as a last resort.
 fn Tracker.should_merge_routines(self) -> Bool {
   kinds = Set.of(@drafts.flat_map(draft => draft.steps.keys())).size
-  (@roundings == 0 and kinds <= max_steps / 2)
-    or (@roundings + 1 == precisions.size and kinds <= max_steps)
+  (@precision is :exact and kinds <= max_steps / 2)
+    or (@precision.coarser() is none and kinds <= max_steps)
 }
 
 fn Tracker.record(edit self, event: Event, now: Int) {
   :allocate(block) | :free(block) = event
-  key = StepKey { from: @state, nominal_size: @round(block.size), is_free: event is :free(_) }
+  key = StepKey {
+    from: @state,
+    nominal_size: @precision.round(block.size),
+    is_free: event is :free(_),
+  }
+
   var positions: Positions? = none
   if key.is_free {
     at = @live.partition_point(member => member.birth < block.birth)
@@ -143,13 +152,13 @@ fn Tracker.record(edit self, event: Event, now: Int) {
   if at < known {
     step.times = step.times.plus(Tally(now))
   } else {
-    step.to = @mixes.get_or_insert(@live.map(member => member.nominal_size).sorted(), @mixes.size)
+    step.to = @states.find_or_add(@live.map(member => member.nominal_size))
     @step_count += 1
   }
 
   if not opens_routine { step.add_waits(Tally(wait)) }
   if positions is some(counts) {
-    for level, count in counts { step.add_position(level, Tally(count)) }
+    for precision in Precision.all { step.add_position(precision, Tally(counts[Int(precision)])) }
   }
 
   @state = step.to
@@ -164,35 +173,33 @@ fn Tracker.step_that_allocated(self, member: Member) -> edit StepDraft {
 
 // Leaves 0 for the precisions that have been given up.
 fn Tracker.positions_of(self, at: Int) -> Positions {
-  var positions = [0; precisions.size], alike = 0
+  var positions = [0; Precision.all.size], alike = 0
   size = @live[at].nominal_size
-  for level in @roundings..precisions.size {
+  for precision in Precision.all[Int(@precision)..] {
     // Once all are alike, they stay so.
     if alike < at {
-      unit = rounding_unit(size, precisions[level])
+      unit = precision.unit(size)
       (low, high) = (size.round_up(unit) - unit, size.round_up(unit))
       alike = @live[..at].count(member => low < member.nominal_size <= high)
     }
 
-    positions[level] = alike
+    positions[Int(precision)] = alike
   }
 
   positions
 }
 
-fn Tracker.round(self, size: Int) -> Int {
-  size.round_up(rounding_unit(size, precisions[@roundings]))
-}
-
-fn rounding_unit(size: Int, precision: Int) -> Int {
-  1 << max((size - 1).bit_width() - precision, 0)
-}
-
 // Merges the states, steps and routines that can no longer be told apart.
 fn Tracker.refile(edit self) {
-  states = @renumber_states()
+  renumbering = @states.renumber(@precision)
+  @state = renumbering.states[@state]
+  for edit member in @live {
+    member.nominal_size = @precision.round(member.nominal_size)
+    member.from = renumbering.states[member.from]
+  }
+
   for draft in take replace(edit @drafts, []) {
-    opening = @rekey(draft.opening, states)
+    opening = draft.opening.renumbered(renumbering)
     is_merged =
       @drafts.last() is some(last) and last.start >> @time_bits == draft.start >> @time_bits
     if not is_merged {
@@ -200,7 +207,10 @@ fn Tracker.refile(edit self) {
     }
 
     steps = draft.steps.map(
-      (key, step) => (@rekey(key, states), StepDraft { ..step, to: states[step.to] })
+      (key, step) => (
+        key.renumbered(renumbering),
+        StepDraft { ..step, to: renumbering.states[step.to] },
+      )
     )
     edit whole = @drafts[@drafts.size - 1]
     whole.peak_bytes = max(whole.peak_bytes, draft.peak_bytes)
@@ -216,27 +226,6 @@ fn Tracker.refile(edit self) {
   }
 
   @step_count = @drafts.sum(draft => draft.steps.size)
-}
-
-// Numbers the states in order of how many blocks they have, and returns each one's new number.
-fn Tracker.renumber_states(edit self) -> List<Size> {
-  mixes = @mixes.keys().map(mix => mix.map(size => @round(size)))
-  @mixes.clear()
-  for mix in mixes.sorted_by(mix => mix.size) { _ = @mixes.get_or_insert(mix, @mixes.size) }
-
-  states = mixes.map(mix => @mixes[mix])
-  @state = states[@state]
-  @live = @live.map(member => Member {
-    ..member,
-    nominal_size: @round(member.nominal_size),
-    from: states[member.from],
-  })
-
-  states
-}
-
-fn Tracker.rekey(self, key: StepKey, states: [Size]) -> StepKey {
-  StepKey { ..key, from: states[key.from], nominal_size: @round(key.nominal_size) }
 }
 
 pub fn Tracker.finish(take self) -> List<Routine> {
@@ -256,8 +245,8 @@ pub fn Tracker.finish(take self) -> List<Routine> {
 
 fn Tracker.describe(self, draft: RoutineDraft, key: StepKey, step: StepDraft) -> Step {
   change: Change = if key.is_free {
-    among = @mixes.key_at(key.from).count(size => size == key.nominal_size)
-    :free(Choice { among, positions: step.positions[@roundings].bin() })
+    among = @states.count_alike(key.from, key.nominal_size)
+    :free(Choice { among, positions: step.positions[Int(@precision)].bin() })
   } else if step.sizes.is_empty() {
     :allocate(draft.stand_in_sizes(key.nominal_size))
   } else {
