@@ -1,11 +1,9 @@
 // Learns the routines of the blocks that are over one size.
-import ../histogram { Histogram }
-import ../routine { Change, Choice, Routine, Step, Survivor }
-import ../trace { Event }
-import ./cells { size_grade }
+import ../routine { Routine, Survivor }
+import ../trace { Block, Event }
 import ./precision { Precision }
-import ./states { Renumbering, States }
-import ./tally { Bins, Tally }
+import ./routine_draft { Positions, RoutineDraft, StepKey, Use }
+import ./states { States }
 
 pub const max_routines = 32
 pub const max_steps = 4096
@@ -13,57 +11,9 @@ pub const max_steps = 4096
 // More blocks than this are left to the cohorts, where chance matters less the more there are.
 const max_live_blocks = 128
 
-type StepKey { from: Size, nominal_size: Int, is_free: Bool }
+type Member { birth: Int, size: Int, allocated_by: StepKey }
 
-fn StepKey.renumbered(self, renumbering: Renumbering) -> StepKey {
-  nominal_size = renumbering.precision.round(@nominal_size)
-  StepKey { ..self, from: renumbering.states[@from], nominal_size }
-}
-
-// A freed block's position among those that were alike, at each precision. Rounding makes more
-// blocks alike, and by then it's too late to count them.
-type Positions = [Int; Precision.all.size]
-
-// A step in the making. It has no waits if all that it did was to open its routine. A block's
-// size is added only when it's freed, so that no passing block is given a survivor's.
-type StepDraft {
-  to: Size,
-  times: Tally,
-  waits: Tally?,
-  positions: List<Tally> = [],  // One for each precision, if it frees a block.
-  sizes: Bins = Bins(),
-  survivors: List<Survivor> = [],  // These aren't known until the trace ends.
-}
-
-fn StepDraft.add_waits(edit self, waits: Tally) { @waits = @waits?.plus(waits) else waits }
-
-fn StepDraft.add_position(edit self, precision: Precision, position: Tally) {
-  if edit @positions.get(Int(precision)) is some(earlier) {
-    earlier = earlier.plus(position)
-  } else {
-    @positions.push(position)
-  }
-}
-
-fn StepDraft.absorb(edit self, other: StepDraft) {
-  @times = @times.plus(other.times)
-  if other.waits is some(waits) { @add_waits(waits) }
-  for at, position in other.positions { @add_position(Precision.all[at], position) }
-  @sizes.absorb(other.sizes)
-}
-
-// The wait before a routine's first step is kept apart, since it may be far longer than the
-// routine.
-type RoutineDraft {
-  start: Int,
-  opening: StepKey,
-  opening_wait: Int,
-  peak_bytes: Size = 0,
-  steps: Map<StepKey, StepDraft> = Map(),
-}
-
-// `from` is the state in which it was allocated.
-type Member { birth: Int, size: Int, nominal_size: Int, from: Size }
+fn Member.nominal_size(self) -> Int { @allocated_by.nominal_size }
 
 pub type Tracker {
   live: List<Member> = [],  // The oldest is first.
@@ -86,7 +36,11 @@ pub fn Tracker.observe(edit self, event: Event, now: Int) -> Bool {
     @refile()
   }
 
-  @record(event, now)
+  match event {
+    :allocate(block) => @allocate(block, now)
+    :free(block) => @free(block, now)
+  }
+
   while @step_count > max_steps {
     if @should_merge_routines() {
       @time_bits += 1
@@ -105,82 +59,67 @@ pub fn Tracker.observe(edit self, event: Event, now: Int) -> Bool {
 // Routines that repeat each other's steps need fewer if they're longer, but they tell less of when
 // things happened. That's worth it to keep exact sizes, or else as a last resort.
 fn Tracker.should_merge_routines(self) -> Bool {
-  kinds = Set.of(@drafts.flat_map(draft => draft.steps.keys())).size
+  kinds = Set.of(@drafts.flat_map(draft => draft.step_keys())).size
   (@precision is :exact and kinds <= max_steps / 2)
     or (@precision.coarser() is none and kinds <= max_steps)
 }
 
-fn Tracker.record(edit self, event: Event, now: Int) {
-  :allocate(block) | :free(block) = event
-  key = StepKey {
-    from: @state,
-    nominal_size: @precision.round(block.size),
-    is_free: event is :free(_),
-  }
-
-  var positions: Positions? = none
-  if key.is_free {
-    at = @live.partition_point(member => member.birth < block.birth)
-    positions = @positions_of(at)
-    @step_that_allocated(@live.remove(at)).sizes.add(Tally(block.size), size_grade(block.size))
-    @live_bytes -= block.size
-  } else {
-    @live.push(Member {
-      birth: block.birth,
-      size: block.size,
-      nominal_size: key.nominal_size,
-      from: @state,
-    })
-
-    @live_bytes += block.size
-  }
-
-  wait = now - @last_time
-  opens_routine = @drafts.is_empty() or now >> @time_bits != @last_time >> @time_bits
-  if opens_routine {
-    @drafts.push(RoutineDraft { start: now, opening: key, opening_wait: wait })
-  }
-
-  @last_time = now
-
-  edit draft = @drafts[@drafts.size - 1]
-  draft.peak_bytes = max(draft.peak_bytes, @live_bytes)
-
-  known = draft.steps.size
-  at = draft.steps.position_or_insert(key, StepDraft { to: 0, times: Tally(now), waits: none })
-  edit step = draft.steps.value_at(at)
-  if at < known {
-    step.times = step.times.plus(Tally(now))
-  } else {
-    step.to = @states.find_or_add(@live.map(member => member.nominal_size))
-    @step_count += 1
-  }
-
-  if not opens_routine { step.add_waits(Tally(wait)) }
-  if positions is some(counts) {
-    for precision in Precision.all { step.add_position(precision, Tally(counts[Int(precision)])) }
-  }
-
-  @state = step.to
+fn Tracker.allocate(edit self, block: Block, now: Int) {
+  key = StepKey { from: @state, nominal_size: @precision.round(block.size), is_free: false }
+  @live.push(Member { birth: block.birth, size: block.size, allocated_by: key })
+  @live_bytes += block.size
+  @take_step(key, now, positions: none)
 }
 
-fn Tracker.step_that_allocated(self, member: Member) -> edit StepDraft {
-  at = @drafts.partition_point(draft => draft.start <= member.birth) - 1
-  @drafts[at].steps[
-    StepKey { from: member.from, nominal_size: member.nominal_size, is_free: false }
-  ]
+fn Tracker.free(edit self, block: Block, now: Int) {
+  at = @live.partition_point(member => member.birth < block.birth)
+  positions = @positions_of(at)
+  freed = @live.remove(at)
+  @live_bytes -= freed.size
+  @draft_at(freed.birth).add_passing_size(freed.allocated_by, freed.size)
+
+  key = StepKey { from: @state, nominal_size: freed.nominal_size(), is_free: true }
+  @take_step(key, now, positions)
+}
+
+// Call this once the live blocks are as the step left them.
+fn Tracker.take_step(edit self, key: StepKey, now: Int, positions: Positions?) {
+  wait = now - @last_time
+  opens_routine = @drafts.is_empty() or not @is_one_routine(@last_time, now)
+  if opens_routine { @drafts.push(RoutineDraft(now, key, wait)) }
+  @last_time = now
+
+  used = Use {
+    time: now,
+    wait: if opens_routine { none } else { wait },
+    live_bytes: @live_bytes,
+    positions,
+  }
+
+  edit draft = @drafts[@drafts.size - 1]
+  steps_before = draft.step_count()
+  @state = draft.add_use(key, used, () => @states.find_or_add(@live.map(Member.nominal_size)))
+  @step_count += draft.step_count() - steps_before
+}
+
+fn Tracker.is_one_routine(self, earlier: Int, later: Int) -> Bool {
+  earlier >> @time_bits == later >> @time_bits
+}
+
+fn Tracker.draft_at(self, time: Int) -> edit RoutineDraft {
+  @drafts[@drafts.partition_point(draft => draft.start <= time) - 1]
 }
 
 // Leaves 0 for the precisions that have been given up.
 fn Tracker.positions_of(self, at: Int) -> Positions {
   var positions = [0; Precision.all.size], alike = 0
-  size = @live[at].nominal_size
+  size = @live[at].nominal_size()
   for precision in Precision.all[Int(@precision)..] {
     // Once all are alike, they stay so.
     if alike < at {
       unit = precision.unit(size)
       (low, high) = (size.round_up(unit) - unit, size.round_up(unit))
-      alike = @live[..at].count(member => low < member.nominal_size <= high)
+      alike = @live[..at].count(member => low < member.nominal_size() <= high)
     }
 
     positions[Int(precision)] = alike
@@ -194,38 +133,18 @@ fn Tracker.refile(edit self) {
   renumbering = @states.renumber(@precision)
   @state = renumbering.states[@state]
   for edit member in @live {
-    member.nominal_size = @precision.round(member.nominal_size)
-    member.from = renumbering.states[member.from]
+    member.allocated_by = member.allocated_by.renumbered(renumbering)
   }
 
-  for draft in take replace(edit @drafts, []) {
-    opening = draft.opening.renumbered(renumbering)
-    is_merged =
-      @drafts.last() is some(last) and last.start >> @time_bits == draft.start >> @time_bits
-    if not is_merged {
-      @drafts.push(RoutineDraft { start: draft.start, opening, opening_wait: draft.opening_wait })
+  for draft in replace(edit @drafts, []) {
+    if @drafts.last() is some(last) and @is_one_routine(last.start, draft.start) {
+      @drafts[@drafts.size - 1].absorb(draft, renumbering)
+    } else {
+      @drafts.push(draft.renumbered(renumbering))
     }
-
-    steps = draft.steps.map(
-      (key, step) => (
-        key.renumbered(renumbering),
-        StepDraft { ..step, to: renumbering.states[step.to] },
-      )
-    )
-    edit whole = @drafts[@drafts.size - 1]
-    whole.peak_bytes = max(whole.peak_bytes, draft.peak_bytes)
-    for (key, step) in take steps {
-      if edit whole.steps.get(key) is some(same) {
-        same.absorb(step)
-      } else {
-        whole.steps[key] = step
-      }
-    }
-
-    if is_merged { whole.steps[opening].add_waits(Tally(draft.opening_wait)) }
   }
 
-  @step_count = @drafts.sum(draft => draft.steps.size)
+  @step_count = @drafts.sum(draft => draft.step_count())
 }
 
 pub fn Tracker.finish(take self) -> List<Routine> {
@@ -233,45 +152,9 @@ pub fn Tracker.finish(take self) -> List<Routine> {
   @refile()
 
   for member in copy @live {
-    @step_that_allocated(member).survivors.push(Survivor { birth: member.birth, size: member.size })
+    survivor = Survivor { birth: member.birth, size: member.size }
+    @draft_at(member.birth).add_survivor(member.allocated_by, survivor)
   }
 
-  @drafts.map(draft => Routine {
-    first_state: draft.opening.from,
-    peak_bytes: draft.peak_bytes,
-    steps: draft.steps.map((key, step) => @describe(draft, key, step)),
-  })
-}
-
-fn Tracker.describe(self, draft: RoutineDraft, key: StepKey, step: StepDraft) -> Step {
-  change: Change = if key.is_free {
-    among = @states.count_alike(key.from, key.nominal_size)
-    :free(Choice { among, positions: step.positions[Int(@precision)].bin() })
-  } else if step.sizes.is_empty() {
-    :allocate(draft.stand_in_sizes(key.nominal_size))
-  } else {
-    :allocate(step.sizes.histogram())
-  }
-
-  Step {
-    from: key.from,
-    to: step.to,
-    nominal_size: key.nominal_size,
-    times: step.times.bin(),
-    waits: (step.waits else Tally(0)).bin(),
-    change,
-    survivors: if step.survivors.is_empty() { none } else { step.survivors },
-  }
-}
-
-// A walk may take a step that had only survivors too early for one, and then it needs the size of a
-// passing block. That can't happen unless the routine has passing blocks that are alike.
-fn RoutineDraft.stand_in_sizes(self, nominal_size: Int) -> Histogram {
-  for key, step in @steps {
-    if key.nominal_size == nominal_size and not step.sizes.is_empty() {
-      return step.sizes.histogram()
-    }
-  }
-
-  [Tally(nominal_size).bin()]
+  @drafts.map(draft => draft.describe(@states, @precision))
 }
