@@ -2,16 +2,13 @@
 //
 // The trace's length isn't known until it ends, so time is cut into a fixed number of windows,
 // which double in width whenever they run out. That bounds the number of cells.
+import ./spread { Spread, spread_count }
 import ./tally { Tally }
 
 const max_windows = 128
 
 // Deaths are kept in eras of four windows.
 const era_bits = 2
-
-// How thinly blocks that all end at one moment were born, from the longest runs to the rarest
-// strays. It tells a load from a slow leak.
-pub type Spread = Int where 0 <= it < 8
 
 // Runs are jobs if there are at most this many to a group.
 pub const max_runs_per_job = 1.5
@@ -23,8 +20,7 @@ pub data Cell {
   lifetimes: Tally,
   group_sizes: Tally,  // Each group has a weight of 1, which its blocks share.
   runs: Int,
-  is_job: Bool,    // Their runs were most of their groups.
-  spread: Spread,  // It's 0 unless they're survivors or have a mass death.
+  is_job: Bool,  // Their runs were most of their groups.
 }
 
 pub fn Cell.absorb(edit self, other: Cell) {
@@ -64,6 +60,13 @@ pub fn size_tier(size: Int) -> Int { ((size >> 9).bit_width() + 2) / 3 }
 
 pub type Windows { bits: Int = 0 }
 
+// Returns the narrowest windows that reach this time.
+fn Windows.reaching(time: Int) -> Windows {
+  var windows = Windows {}
+  while time > max_windows * windows.width() { windows.bits += 1 }
+  windows
+}
+
 pub fn Windows.width(self) -> Int { 1 << @bits }
 
 pub fn Windows.birth_window(self, cell: Cell) -> Int { cell.births.low >> @bits }
@@ -80,7 +83,6 @@ fn Windows.key(self, cell: Cell) -> Int {
     cell.lifetime_grade(),
     cell.group_grade(),
     Int(cell.is_job),
-    cell.spread,
   ] {
     key = (key << 8) | u8(part)
   }
@@ -115,8 +117,7 @@ fn CellTable.merge(edit self, cell: Cell) {
 
 // The cells are merged in place, since they can be most of the program's memory.
 fn CellTable.widen(edit self, now: Int) {
-  while now > max_windows * @windows.width() { @windows.bits += 1 }
-
+  @windows = Windows.reaching(now)
   @positions.clear()
   for old_position in 0..@cells.size {
     (cell, kept) = (@cells[old_position], @positions.size)
@@ -126,3 +127,24 @@ fn CellTable.widen(edit self, now: Int) {
 
   @cells.truncate(@positions.size)
 }
+
+// Only survivors and the blocks of a mass death have a spread.
+pub data SpreadCell { spread: Spread, cell: Cell }
+
+// Counts blocks that all end at one moment, so its windows never have to widen.
+pub type SpreadTable { windows: Windows, cells: Map<Int, SpreadCell> = Map() }
+
+pub fn SpreadTable.new(moment: Int) -> SpreadTable {
+  SpreadTable { windows: Windows.reaching(moment) }
+}
+
+pub fn SpreadTable.add(edit self, spread: Spread, cell: Cell) {
+  key = @windows.key(cell) * spread_count + spread
+  if edit @cells.get(key) is some(same) {
+    same.cell.absorb(cell)
+  } else {
+    @cells[key] = SpreadCell { spread, cell }
+  }
+}
+
+pub fn SpreadTable.list(self) -> List<SpreadCell> { @cells.values() }

@@ -5,9 +5,10 @@
 part bounds
 
 import ../model { Cohort, Expiry, Family, Fate, Model, Phase }
-import ./cells { Cell, Spread, Windows, max_runs_per_job, size_tier }
+import ./cells { Cell, Windows, max_runs_per_job, size_tier }
 import ./families { Families, GroupCounts }
 import ./phases
+import ./spread { Spread }
 import ./survey { Findings, MassDeath }
 import ./tally { Bins }
 
@@ -25,7 +26,7 @@ type CohortKey { phase: Int, ending: Ending, family: Size?, size_tier: Int }
 
 type Ending =
   | survive(Spread)
-  | mass_death(moment: Int, Spread)
+  | mass_death(moment: Int, Spread?)  // It's divided by spread only if it may include a leak.
   | after(lifetime_grade: Int, is_job: Bool)
   | during(era: Int)
   | pooled(lifetime_range: Int)
@@ -103,7 +104,9 @@ fn describe_families(found: Findings, outline: Outline, phase: Int) -> List<Fami
 }
 
 fn draft_cohorts(found: Findings, outline: Outline) -> Map<CohortKey, Draft> {
-  claim every phase: Int { result.keys().count(key => key.phase == phase) <= 20_635 }
+  claim every phase: Int {
+    result.keys().count(key => key.phase == phase) <= max_cohorts
+  }
 
   detailed = choose_detailed(found, outline)
   var drafts = Map<CohortKey, Draft>()
@@ -117,39 +120,42 @@ fn draft_cohorts(found: Findings, outline: Outline) -> Map<CohortKey, Draft> {
   }
 
   for death in found.mass_deaths {
-    // Only blocks that built up for a long time can include a slow leak.
-    may_leak = death.cells.any(cell => is_long_lived(cell, found))
-    for cell in death.cells {
-      key = outline.key(cell, :mass_death(death.moment, if may_leak { cell.spread } else { 0 }))
-      add_to_draft(edit drafts, key, cell, found.windows)
+    is_divided = may_include_leak(death, found.allocations)
+    for entry in death.cells {
+      spread: Spread? = if is_divided { entry.spread } else { none }
+      key = outline.key(entry.cell, :mass_death(death.moment, spread))
+      add_to_draft(edit drafts, key, entry.cell, found.windows)
     }
   }
 
-  for cell in found.survivors {
-    invariant every key, _ in drafts { is_possible(key, detailed.keys(), found.mass_deaths) }
+  for entry in found.survivors {
+    invariant every key, _ in drafts { is_possible(key, detailed.keys(), found) }
 
-    add_to_draft(edit drafts, outline.key(cell, :survive(cell.spread)), cell, found.windows)
+    key = outline.key(entry.cell, :survive(entry.spread))
+    add_to_draft(edit drafts, key, entry.cell, found.windows)
   }
 
-  prove every phase: Int { drafts.keys().count(key => key.phase == phase) <= 20_635 } by {
-    few_are_possible(
-      drafts.keys().filter(key => key.phase == phase),
-      phase,
-      detailed.keys(),
-      found.mass_deaths,
-    )
+  prove every phase: Int {
+    drafts.keys().count(key => key.phase == phase) <= max_cohorts
+  } by {
+    few_are_possible(drafts.keys().filter(key => key.phase == phase), phase, detailed.keys(), found)
   }
 
   drafts
 }
 
 fn expiry_of(cell: Cell, found: Findings) -> Ending {
-  if is_long_lived(cell, found) { return :during(found.windows.death_era(cell)) }
+  if is_long_lived(cell, found.allocations) { return :during(found.windows.death_era(cell)) }
   :after(cell.lifetime_grade(), cell.is_job)
 }
 
-fn is_long_lived(cell: Cell, found: Findings) -> Bool {
-  cell.lifetimes.mean() * model.long_lives_per_trace >= found.allocations
+// Only blocks that built up for a long time can.
+fn may_include_leak(death: MassDeath, allocations: Int) -> Bool {
+  death.cells.any(entry => is_long_lived(entry.cell, allocations))
+}
+
+fn is_long_lived(cell: Cell, allocations: Int) -> Bool {
+  cell.lifetimes.mean() * model.long_lives_per_trace >= allocations
 }
 
 fn choose_detailed(found: Findings, outline: Outline) -> Set<CohortKey> {

@@ -2,9 +2,10 @@
 // cells. The largest groups are kept apart, since a heap's peak often depends on just when they
 // die.
 import ../trace { Block, Event }
-import ./cells { Cell, CellTable, Spread, Windows, max_runs_per_job, size_tier }
+import ./cells { Cell, CellTable, SpreadCell, SpreadTable, Windows, max_runs_per_job, size_tier }
 import ./families { min_group_size }
 import ./large { LargeFindings, LargeSurvey }
+import ./spread { spread_of }
 import ./tally { Tally }
 
 const max_mass_deaths = 64
@@ -12,12 +13,7 @@ const max_mass_deaths = 64
 // A mass death frees at least this percentage of the peak.
 const min_mass_death_percent = 1
 
-// A spread reaches 16 times as far as the last. A run is long if it has that many blocks, and the
-// spacing around a shorter one is averaged over that many.
-const spread_bits = 4
-const long_run = 1 << spread_bits
-
-pub data MassDeath { moment: Int, bytes: Int, cells: List<Cell> }
+pub data MassDeath { moment: Int, bytes: Int, cells: List<SpreadCell> }
 
 // Each block of the trace is counted in exactly one of these cells.
 pub data Findings {
@@ -26,25 +22,25 @@ pub data Findings {
   windows: Windows,
   expired: List<Cell>,
   mass_deaths: List<MassDeath>,
-  survivors: List<Cell>,  // These are counted as if they died at the end.
+  survivors: List<SpreadCell>,  // These are counted as if they died at the end.
   large: LargeFindings,
 } where mass_deaths.size <= max_mass_deaths
 
 pub fn Findings.each_cell(self, visit: fn(Cell)) {
   for cell in @expired { visit(cell) }
   for death in @mass_deaths {
-    for cell in death.cells { visit(cell) }
+    for entry in death.cells { visit(entry.cell) }
   }
 
-  for cell in @survivors { visit(cell) }
+  for entry in @survivors { visit(entry.cell) }
 }
 
 // Leaves the cells that no routine describes.
 pub fn Findings.drop_large_cells(edit self) {
   floor = @large.floor
   @expired.retain(cell => cell.sizes.high <= floor)
-  for edit death in @mass_deaths { death.cells.retain(cell => cell.sizes.high <= floor) }
-  @survivors.retain(cell => cell.sizes.high <= floor)
+  for edit death in @mass_deaths { death.cells.retain(entry => entry.cell.sizes.high <= floor) }
+  @survivors.retain(entry => entry.cell.sizes.high <= floor)
 }
 
 pub type Survey {
@@ -95,7 +91,7 @@ fn Survey.close_group(edit self) {
 
   bytes = @dying.sum(block => block.size)
   if bytes <= @largest_ordinary_bytes {
-    count_group(edit @dying, @now, @large.floor, edit @ordinary, is_ordinary: true)
+    each_run(edit @dying, @large.floor, run => run.each_cell(@now, cell => @ordinary.add(cell)))
   } else {
     @candidates.push(
       MassDeath { moment: @now, bytes, cells: tabulate(edit @dying, @now, @large.floor) },
@@ -110,77 +106,63 @@ fn Survey.close_group(edit self) {
 fn Survey.demote_smallest(edit self) {
   smallest = @candidates.pop(is_smaller) else panic("the caller saw a candidate")
   @largest_ordinary_bytes = smallest.bytes
-  for cell in smallest.cells { @ordinary.add(Cell { ..cell, spread: 0 }) }
+  for entry in smallest.cells { @ordinary.add(entry.cell) }
 }
 
 fn is_smaller(a: MassDeath, b: MassDeath) -> Bool { (a.bytes, a.moment) < (b.bytes, b.moment) }
 
-fn tabulate(edit group: [Block], death: Int, large_floor: Int) -> List<Cell> {
-  var counts = CellTable()
-  count_group(edit group, death, large_floor, edit counts, is_ordinary: false)
-  counts.into_cells()
+fn tabulate(edit group: [Block], death: Int, large_floor: Int) -> List<SpreadCell> {
+  var counts = SpreadTable(death)
+  each_run(edit group, large_floor, run => {
+    spread = spread_of(run.group, run.start, run.end - run.start)
+    run.each_cell(death, cell => counts.add(spread, cell))
+  })
+
+  counts.list()
 }
 
+// Those of a group's blocks that were born one after another. The group is in order of birth.
+type GroupRun { group: [Block], start: Size, end: Size }
+
 // Large blocks will be freed by their routines, so a family mustn't wait for them to fill a group.
-fn count_group(
-  edit group: [Block],
-  death: Int,
-  large_floor: Int,
-  edit counts: CellTable,
-  is_ordinary: Bool,
-) {
+// They count as a group of their own.
+fn each_run(edit group: [Block], large_floor: Int, visit: fn(GroupRun)) {
   small = group.count(block => block.size <= large_floor)
   if small < group.size {
     group.sort_by_int(block => Int(block.size > large_floor))
-    count_runs(edit group[small..], death, edit counts, is_ordinary)
+    split_into_runs(edit group[small..], visit)
   }
 
-  count_runs(edit group[..small], death, edit counts, is_ordinary)
+  split_into_runs(edit group[..small], visit)
 }
 
-// Blocks that were born one after another, and die together, leave one large hole. So they're
-// counted as a run, and all get the lifetime of the middle one.
-fn count_runs(edit group: [Block], death: Int, edit counts: CellTable, is_ordinary: Bool) {
+fn split_into_runs(edit group: [Block], visit: fn(GroupRun)) {
   group.sort_by_int(block => block.birth)
-  group_sizes = Tally(group.size, 1.0 / F64(group.size))
-  var start = 0
+  var start: Size = 0
   for end in 1..=group.size {
     if end < group.size and group[end].birth == group[end - 1].birth + 1 { continue }
-
-    run = group[start..end]
-    lifetimes = Tally(death - run[run.size / 2].birth)
-    is_job = group.size >= min_group_size and F64(group.size) <= max_runs_per_job * F64(run.size)
-    spread: Spread = if is_ordinary { 0 } else { spread_of(group, start, run.size) }
-    for at, block in run {
-      starts_run = at == 0 or size_tier(block.size) != size_tier(run[at - 1].size)
-      counts.add(Cell {
-        births: Tally(block.birth),
-        deaths: Tally(death),
-        sizes: Tally(block.size),
-        lifetimes,
-        group_sizes,
-        runs: Int(starts_run),
-        is_job,
-        spread,
-      })
-    }
-
+    visit(GroupRun { group, start, end })
     start = end
   }
 }
 
-// The first three spreads are for long runs, by their length. The others go by the spacing on a
-// run's more crowded side, so that a load with other blocks among it still has sharp ends.
-fn spread_of(group: [Block], run_start: Int, run_size: Int) -> Spread {
-  if run_size >= long_run { return 3 - min(scale_of(run_size), 3) }
-
-  reach = min(long_run, group.size - 1)
-  (left, right) = (max(run_start - reach, 0), min(run_start, group.size - 1 - reach))
-  span = min(
-    group[left + reach].birth - group[left].birth,
-    group[right + reach].birth - group[right].birth,
-  )
-  3 + min(scale_of(span / max(reach, 1)), 4)
+// Makes a cell for each block. They leave one large hole, so all get the lifetime of the middle
+// one.
+fn GroupRun.each_cell(self, death: Int, visit: fn(Cell)) {
+  run = @group[@start..@end]
+  lifetimes = Tally(death - run[run.size / 2].birth)
+  group_sizes = Tally(@group.size, 1.0 / F64(@group.size))
+  is_job = @group.size >= min_group_size and F64(@group.size) <= max_runs_per_job * F64(run.size)
+  for at, block in run {
+    starts_run = at == 0 or size_tier(block.size) != size_tier(run[at - 1].size)
+    visit(Cell {
+      births: Tally(block.birth),
+      deaths: Tally(death),
+      sizes: Tally(block.size),
+      lifetimes,
+      group_sizes,
+      runs: Int(starts_run),
+      is_job,
+    })
+  }
 }
-
-fn scale_of(amount: Int) -> Int { max(amount.bit_width() - 1, 0) / spread_bits }

@@ -10,7 +10,7 @@ test "equal groups are ordinary, and one that stands out is a mass death" {
   found = findings_of("a 999 7\n" + batch(10, 16).repeat(100) + batch(50, 16))
   expect found.allocations == 1051 and found.windows.width() == 16
   expect found.mass_deaths.map(death => (death.moment, death.bytes)) == [(1051, 800)]
-  expect combined(found.survivors).sizes == Tally(7)
+  expect combined(found.survivors.map(entry => entry.cell)).sizes == Tally(7)
 
   ordinary = combined(found.expired)
   expect ordinary.blocks() == 1000.0 and ordinary.runs == 100
@@ -20,7 +20,7 @@ test "equal groups are ordinary, and one that stands out is a mass death" {
 
 test "a run ends at a block that dies at another time, or is far larger" {
   found = findings_of("a 1 8\na 2 8\na 3 8\na 4 8\na 5 9000\nf 5\nf 1\nf 4\nf 2\n")
-  expect combined(found.mass_deaths[0].cells).runs == 3
+  expect combined(found.mass_deaths[0].cells.map(entry => entry.cell)).runs == 3
 }
 
 test "the cells don't grow with the trace" {
