@@ -10,9 +10,6 @@ const max_windows = 128
 // Deaths are kept in eras of four windows.
 const era_bits = 2
 
-// Runs are jobs if there are at most this many to a group.
-pub const max_runs_per_job = 1.5
-
 pub data Cell {
   births: Tally,
   deaths: Tally,

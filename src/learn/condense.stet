@@ -5,8 +5,9 @@
 part bounds
 
 import ../model { Cohort, Expiry, Family, Fate, Model, Phase }
-import ./cells { Cell, Windows, max_runs_per_job, size_tier }
+import ./cells { Cell, Windows, size_tier }
 import ./families { Families, GroupCounts }
+import ./jobs
 import ./phases
 import ./spread { Spread }
 import ./survey { Findings, MassDeath }
@@ -214,7 +215,7 @@ fn Draft.cohort(self, key: CohortKey) -> Cohort {
   claim has_few_bins(result)
 
   runs = max(@runs, 1)  // Its only run may have begun in another cohort.
-  has_jobs = key.family is not none and F64(runs) <= max_runs_per_job * @group_sizes.weight()
+  has_jobs = key.family is not none and jobs.are_jobs(runs, @group_sizes.weight())
   Cohort {
     births: @births.summary(max_other_bins),
     runs,

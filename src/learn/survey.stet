@@ -2,8 +2,8 @@
 // cells. The largest groups are kept apart, since a heap's peak often depends on just when they
 // die.
 import ../trace { Block, Event }
-import ./cells { Cell, CellTable, SpreadCell, SpreadTable, Windows, max_runs_per_job, size_tier }
-import ./families { min_group_size }
+import ./cells { Cell, CellTable, SpreadCell, SpreadTable, Windows, size_tier }
+import ./jobs
 import ./large { LargeFindings, LargeSurvey }
 import ./spread { spread_of }
 import ./tally { Tally }
@@ -152,7 +152,7 @@ fn GroupRun.each_cell(self, death: Int, visit: fn(Cell)) {
   run = @group[@start..@end]
   lifetimes = Tally(death - run[run.size / 2].birth)
   group_sizes = Tally(@group.size, 1.0 / F64(@group.size))
-  is_job = @group.size >= min_group_size and F64(@group.size) <= max_runs_per_job * F64(run.size)
+  is_job = jobs.is_job(run.size, @group.size)
   for at, block in run {
     starts_run = at == 0 or size_tier(block.size) != size_tier(run[at - 1].size)
     visit(Cell {
