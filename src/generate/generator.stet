@@ -137,7 +137,7 @@ fn Round.schedule(edit self, player: Size) {
   edit cohort = @players[player].source
   if cohort.next_run(edit @rng) is some(run) {
     @agenda.push(Turn { time: run.middle, action: :allocate(run.length), player }, is_earlier)
-  } else if cohort.ending is :mass_death(moment) {
+  } else if cohort.fate is :mass_death(moment) {
     @agenda.push(Turn { time: moment, action: :free_held, player }, is_earlier)
   }
 }
@@ -186,7 +186,7 @@ fn Round.allocate_run<E>(
   (earliest, latest) = @between_mass_deaths(run.middle)
   @play_large(earliest, latest, edit out, write)
 
-  lifetime: Int? = if edit @players[index].source.ending is :expire(lifetimes) {
+  lifetime: Int? = if edit @players[index].source.fate is :expire(lifetimes) {
     @scale.shrink_lifetime(lifetimes.draw(run.middle, edit @rng))
   } else {
     none

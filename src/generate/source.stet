@@ -10,7 +10,7 @@ pub type Source {
   births: Histogram,
   sizes: Urn,
   job_sizes: Urn?,
-  pub ending: Ending,
+  pub fate: FateDraws,
   count: Int,
   ranks_per_block: F64,  // How many of the original's blocks each of these stands for.
   stops: List<Int>,      // How many of these are born before each mass death, in order.
@@ -21,7 +21,7 @@ pub type Source {
 }
 
 // A cohort's Fate, ready to draw from.
-pub type Ending = survive | mass_death(Int) | expire(Lifetimes)
+pub type FateDraws = survive | mass_death(Int) | expire(Lifetimes)
 pub type Lifetimes = after(Urn) | during(Urn)
 
 // Consecutive allocations. `middle` is the time of the middle one in the original trace.
@@ -43,7 +43,7 @@ pub fn Source.new(cohort: Cohort, count: Int, mass_deaths: [Int]) -> Source {
     births: cohort.births,
     sizes: Urn(cohort.sizes),
     job_sizes: cohort.job_sizes.map(bins => Urn(bins)),
-    ending: match cohort.fate {
+    fate: match cohort.fate {
       :survive => :survive
       :mass_death(moment) => :mass_death(moment)
       :expire(expiry) => match expiry.due {

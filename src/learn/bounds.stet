@@ -28,7 +28,7 @@ spec fn has_few_bins(cohort: Cohort) -> Bool {
 
 spec fn is_possible(key: CohortKey, detailed: [CohortKey], found: Findings) -> Bool {
   detailed.has(key)
-    or (0 <= key.size_tier < 15 and match key.ending {
+    or (0 <= key.size_tier < 15 and match key.fate {
       :survive(_) => key.family is none
       :mass_death(moment, spread) =>
         key.family is none and find_death(found, moment, spread) is not none
@@ -51,7 +51,7 @@ spec fn find_death(found: Findings, moment: Int, spread: Spread?) -> Int? {
 // the blocks that die alone.
 spec fn number_of(key: CohortKey, detailed: [CohortKey], found: Findings) -> Int {
   if detailed.find(key) is some(at) { return at }
-  (row, column) = match key.ending {
+  (row, column) = match key.fate {
     :survive(spread) => (spread, 64)
     :mass_death(moment, spread) => (spread else 0, find_death(found, moment, spread) else 64)
     :pooled(range) => (range + 8, key.family else 64)

@@ -23,9 +23,10 @@ const max_size_bins = 16
 const max_other_bins = 8
 
 // What the cells of one cohort have in common.
-type CohortKey { phase: Int, ending: Ending, family: Size?, size_tier: Int }
+type CohortKey { phase: Int, fate: FateKey, family: Size?, size_tier: Int }
 
-type Ending =
+// What the cells' deaths have in common. It becomes their cohort's Fate.
+type FateKey =
   | survive(Spread)
   | mass_death(moment: Int, Spread?)  // It's divided by spread only if it may include a leak.
   | after(lifetime_grade: Int, is_job: Bool)
@@ -75,20 +76,16 @@ fn Outline.phase_of(self, cell: Cell) -> Int {
   @starts.partition_point(start => start <= cell.births.low) - 1
 }
 
-fn Outline.key(self, cell: Cell, ending: Ending) -> CohortKey {
-  claim result.ending == ending and 0 <= result.size_tier < 15
+fn Outline.key(self, cell: Cell, fate: FateKey) -> CohortKey {
+  claim result.fate == fate and 0 <= result.size_tier < 15
   claim if result.family is some(family) {
-    family < 64 and ending is not :survive(_) | :mass_death(_, _)
+    family < 64 and fate is not :survive(_) | :mass_death(_, _)
   }
 
   phase = @phase_of(cell)
-  family = if ending is :survive(_) | :mass_death(_, _) {
-    none
-  } else {
-    @families[phase].find(cell)
-  }
+  family = if fate is :survive(_) | :mass_death(_, _) { none } else { @families[phase].find(cell) }
 
-  CohortKey { phase, ending, family, size_tier: size_tier(cell.sizes.mean()) }
+  CohortKey { phase, fate, family, size_tier: size_tier(cell.sizes.mean()) }
 }
 
 fn describe_families(found: Findings, outline: Outline, phase: Int) -> List<Family> {
@@ -114,7 +111,7 @@ fn draft_cohorts(found: Findings, outline: Outline) -> Map<CohortKey, Draft> {
   for cell in found.expired {
     var key = outline.key(cell, expiry_of(cell, found))
     if not detailed.has(key) {
-      key.ending = :pooled(cell.lifetime_grade() / pooled_lifetime_grades)
+      key.fate = :pooled(cell.lifetime_grade() / pooled_lifetime_grades)
     }
 
     add_to_draft(edit drafts, key, cell, found.windows)
@@ -145,7 +142,7 @@ fn draft_cohorts(found: Findings, outline: Outline) -> Map<CohortKey, Draft> {
   drafts
 }
 
-fn expiry_of(cell: Cell, found: Findings) -> Ending {
+fn expiry_of(cell: Cell, found: Findings) -> FateKey {
   if is_long_lived(cell, found.allocations) { return :during(found.windows.death_era(cell)) }
   :after(cell.lifetime_grade(), cell.is_job)
 }
@@ -197,7 +194,7 @@ fn add_to_draft(edit drafts: Map<CohortKey, Draft>, key: CohortKey, cell: Cell, 
   draft.group_sizes.add(cell.group_sizes, cell.group_grade())
 
   window = windows.birth_window(cell)
-  match key.ending {
+  match key.fate {
     // These all end at one moment, so their ages place the last births more finely than windows do.
     :survive(_) | :mass_death(_, _) => draft.births.add(cell.births, window, cell.lifetime_grade())
     :after(_, _) | :pooled(_) => {
@@ -220,13 +217,13 @@ fn Draft.cohort(self, key: CohortKey) -> Cohort {
     births: @births.summary(max_other_bins),
     runs,
     sizes: @sizes.summary(max_size_bins),
-    fate: @fate(key.ending, key.family),
+    fate: @fate(key.fate, key.family),
     job_sizes: if has_jobs { @group_sizes.summary(max_other_bins) } else { none },
   }
 }
 
-fn Draft.fate(self, ending: Ending, family: Size?) -> Fate {
-  match ending {
+fn Draft.fate(self, fate: FateKey, family: Size?) -> Fate {
+  match fate {
     :survive(_) => :survive
     :mass_death(moment, _) => :mass_death(moment)
     :after(_, _) | :pooled(_) =>
