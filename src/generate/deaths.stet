@@ -5,8 +5,7 @@ import ./writer { LiveBlock, Writer }
 
 pub data Doomed { due: Int, block: LiveBlock }
 
-// A block's id is one more than its birth.
-fn Doomed.lifetime(self) -> Int { @due - (@block.id - 1) }
+fn Doomed.lifetime(self) -> Int { @due - @block.birth() }
 
 // Ties go by id, so that neighbors end up in the same group.
 fn is_sooner(a: Doomed, b: Doomed) -> Bool { (a.due, a.block.id) < (b.due, b.block.id) }

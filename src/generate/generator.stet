@@ -4,7 +4,7 @@
 // their times in the original trace. Lifetimes are counted in the allocations that are written, so
 // that a block which lived for one allocation still does. Large blocks go by that second clock too.
 import random { Rng }
-import ../model { Model }
+import ../model { Cohort, Model }
 import ./deaths { Doomed, GroupQueue, LoneQueue }
 import ./itinerary { Itinerary }
 import ./large_blocks { LargeBlocks }
@@ -54,7 +54,21 @@ pub fn generate<E>(
 }
 
 // A cohort as it's being played. `held` has its live blocks, unless they expire.
-type Player { source: Source, family: Size?, held: List<LiveBlock> = [] }
+type Player { source: Source, company: Company, held: List<LiveBlock> = [] }
+
+// Which other blocks an expiring run dies with.
+type Company =
+  | alone
+  | job           // It's a whole group by itself, so it has no need of its cohort's family.
+  | family(Size)  // A position in the round's list.
+
+fn company_of(cohort: Cohort, first_family: Size) -> Company {
+  if cohort.job_sizes is not none { return :job }
+  if cohort.family() is some(at) { :family(first_family + at) } else { :alone }
+}
+
+// Where one run's blocks wait to be freed.
+type Holder = player(Size) | loners(due: Int) | family(Size, lifetime: Int)
 
 // The next thing that one player does, at a time in the original trace.
 type Turn { time: Int, action: Action, player: Size }
@@ -116,14 +130,9 @@ fn Round.new(recipe: Model, start: Int, scale: Scale, take rng: Rng) -> Round {
       blocks_before += cohort.blocks()
       if count == 0 { continue }
 
-      family: Size? = if cohort.family() is some(at) and cohort.job_sizes is none {
-        first_family + at
-      } else {
-        none
-      }
-
-      if family is some(at) { round.families[at].enroll(count) }
-      round.players.push(Player { source: Source(cohort, count, mass_deaths), family })
+      company = company_of(cohort, first_family)
+      if company is :family(at) { round.families[at].enroll(count) }
+      round.players.push(Player { source: Source(cohort, count, mass_deaths), company })
       round.schedule(round.players.size - 1)
     }
   }
@@ -167,8 +176,6 @@ fn Round.step<E>(edit self, edit out: Writer, write: fn([u8]) fails E) -> Bool {
   true
 }
 
-// Neighbors in a run died together, so they share a lifetime. A family gathers its members into
-// groups by itself, and other runs are due all at once.
 fn Round.allocate_run<E>(
   edit self,
   index: Size,
@@ -186,32 +193,64 @@ fn Round.allocate_run<E>(
   (earliest, latest) = @between_mass_deaths(run.middle)
   @play_large(earliest, latest, edit out, write)
 
-  lifetime: Int? = if edit @players[index].source.fate is :expire(lifetimes) {
-    @scale.shrink_lifetime(lifetimes.draw(run.middle, edit @rng))
-  } else {
-    none
-  }
-
-  middle_birth = out.allocations + run.length / 2
-
-  // A job's blocks can't die together until they've all been born.
-  soonest = if @players[index].source.has_jobs() { out.allocations + run.length } else { 0 }
+  holder = @draw_holder(index, run, out.allocations)
   for _ in 0..run.length {
     invariant every id: Int { @holds(id) <= out.live(id) }
 
-    edit player = @players[index]
-    birth = out.allocations
-    block = out.allocate(player.source.draw_size(edit @rng))
-    match (lifetime, player.family) {
-      (none, _) => player.held.push(block)
-      (some(span), none) => @loners.add(Doomed { due: max(middle_birth + span, soonest), block })
-      (some(span), some(at)) => @families[at].add(Doomed { due: birth + span, block }, edit @rng)
-    }
-
-    @loners.free_due(out.allocations, edit out)
-    free_due_groups(edit @families, edit @rng, edit out)
+    @hold(out.allocate(@players[index].source.draw_size(edit @rng)), holder)
+    @free_due(edit out)
     if @moves.is_due(out.allocations - @start) { @play_large(earliest, latest, edit out, write) }
     out.flush_if_full(write)
+  }
+}
+
+// Neighbors in a run died together, so they share a lifetime. A family gathers its members into
+// groups by itself, and other runs are due all at once.
+fn Round.draw_holder(edit self, index: Size, run: Run, first_birth: Int) -> Holder {
+  claim every id: Int { @holds(id) == (old self).holds(id) }
+
+  edit player = @players[index]
+  :expire(lifetimes) = edit player.source.fate else return :player(index)
+  lifetime = @scale.shrink_lifetime(lifetimes.draw(run.middle, edit @rng))
+  due = first_birth + run.length / 2 + lifetime
+  match player.company {
+    :alone => :loners(due)
+    // A job's blocks can't die together until they've all been born.
+    :job => :loners(max(due, first_birth + run.length))
+    :family(at) => :family(at, lifetime)
+  }
+}
+
+fn Round.hold(edit self, take block: LiveBlock, holder: Holder) {
+  claim every id: Int { @holds(id) == (old self).holds(id) + Int(id == block.id) }
+
+  match holder {
+    :player(index) => @players[index].held.push(block)
+    :loners(due) => @loners.add(Doomed { due, block })
+    :family(at, lifetime) =>
+      @families[at].add(Doomed { due: block.birth() + lifetime, block }, edit @rng)
+  }
+}
+
+fn Round.free_due(edit self, edit out: Writer) {
+  proved require every id: Int { @holds(id) <= out.live(id) }
+  claim every id: Int { @holds(id) <= out.live(id) }
+
+  @loners.free_due(out.allocations, edit out)
+  free_due_groups(edit @families, edit @rng, edit out)
+}
+
+fn free_due_groups(edit families: [GroupQueue], edit rng: Rng, edit out: Writer) {
+  proved require every id: Int { families_hold(families, id) <= out.live(id) }
+  claim every id: Int {
+    out.live(id) - families_hold(families, id)
+      == (old out).live(id) - families_hold(old families, id)
+  }
+
+  claim out.skipped == old out.skipped and out.flushed == old out.flushed
+
+  for edit family in families {
+    if family.is_due(out.allocations) { family.free_group(edit rng, edit out) }
   }
 }
 
@@ -242,23 +281,8 @@ fn Round.play_large<E>(
     invariant every id: Int { @holds(id) <= out.live(id) }
 
     @large.obey(@moves.pop(edit @rng), edit out)
-    @loners.free_due(out.allocations, edit out)
-    free_due_groups(edit @families, edit @rng, edit out)
+    @free_due(edit out)
     out.flush_if_full(write)
-  }
-}
-
-fn free_due_groups(edit families: [GroupQueue], edit rng: Rng, edit out: Writer) {
-  proved require every id: Int { families_hold(families, id) <= out.live(id) }
-  claim every id: Int {
-    out.live(id) - families_hold(families, id)
-      == (old out).live(id) - families_hold(old families, id)
-  }
-
-  claim out.skipped == old out.skipped and out.flushed == old out.flushed
-
-  for edit family in families {
-    if family.is_due(out.allocations) { family.free_group(edit rng, edit out) }
   }
 }
 

@@ -59,8 +59,6 @@ pub fn Source.new(cohort: Cohort, count: Int, mass_deaths: [Int]) -> Source {
   }
 }
 
-pub fn Source.has_jobs(self) -> Bool { @job_sizes is not none }
-
 // The runs' lengths add up to exactly `count`.
 pub fn Source.next_run(edit self, edit rng: Rng) -> Run? {
   if @planned.is_empty() { @plan_batch(edit rng) }

@@ -11,6 +11,8 @@ const flush_bytes = 1 << 16
 
 pub unique type LiveBlock { pub readonly id: Size }
 
+pub fn LiveBlock.birth(self) -> Int { @id - 1 }
+
 pub spec fn count_id(blocks: [LiveBlock], id: Int) -> Int { blocks.count(block => block.id == id) }
 
 // The first `skipped` blocks are allocated and freed like any others, but neither line is written.
