@@ -232,7 +232,7 @@ fn Round.hold(edit self, take block: LiveBlock, holder: Holder) {
   }
 }
 
-fn Round.free_due(edit self, edit out: Writer) {
+inline fn Round.free_due(edit self, edit out: Writer) {
   proved require every id: Int { @holds(id) <= out.live(id) }
   claim every id: Int { @holds(id) <= out.live(id) }
 

@@ -75,14 +75,13 @@ pub fn Walk.end(self) -> Int { @pace.end }
 // Returns none once all of the routine's blocks are allocated, and no step leads any further.
 pub fn Walk.next(edit self, edit rng: Rng) -> Move? {
   (from, at) = try @choose_exit()
-  if @exits[from][at].has_due_survivor() {
-    @due_survivors.push(@exits[from][at].later_survivors.remove(0))
-  }
+  edit chosen = @exits.value_at(from)[at]
+  if chosen.has_due_survivor() { @due_survivors.push(chosen.later_survivors.remove(0)) }
+  nominal_size = chosen.step.nominal_size
+  survivor = if chosen.draws is :sizes(_) { @find_survivor(nominal_size) } else { none }
 
-  survivor = @find_survivor_for(@exits[from][at].step)
-
-  edit exit = @exits[from][at]
-  (nominal_size, time) = (exit.step.nominal_size, @pace.advance(exit.step, edit rng))
+  edit exit = @exits.value_at(from)[at]
+  time = @pace.advance(exit.step, edit rng)
   order: Order = match edit exit.draws {
     :sizes(sizes) => if survivor is some(position) {
       @live_survivors.increment(nominal_size)
@@ -99,7 +98,7 @@ pub fn Walk.next(edit self, edit rng: Rng) -> Move? {
   if exit.taken < exit.step.times.count {
     exit.due = draw_due(exit.step.times, exit.taken, edit rng)
   } else {
-    _ = @exits[from].swap_remove(at)
+    _ = @exits.value_at(from).swap_remove(at)
   }
 
   Move { time, order }
@@ -111,13 +110,10 @@ fn Exit.has_due_survivor(self) -> Bool {
     and (next.birth <= @due or @later_survivors.size == @step.times.count - @taken)
 }
 
-// Returns the position of the due survivor that this step should allocate. A survivor has to wait
-// while a step remains that would need to free it. Such a step leaves fewer blocks than the routine
-// ends with, so another allocation is sure to follow.
-fn Walk.find_survivor_for(self, step: Step) -> Int? {
-  if step.change is :free(_) { return none }
-
-  nominal_size = step.nominal_size
+// Returns the position of a due survivor that can be allocated now. One has to wait while a step
+// remains that would need to free it. Such a step leaves fewer blocks than the routine ends with,
+// so another allocation is sure to follow.
+fn Walk.find_survivor(self, nominal_size: Int) -> Int? {
   first = try @due_survivors.find_where(due => due.allocation.nominal_size == nominal_size)
   count = (@live_survivors.get(nominal_size) else 0) + 1
   must_wait = @exits.any((_, exits) => exits.any(exit => exit.leaves_under(count, nominal_size)))
@@ -139,12 +135,19 @@ pub fn Walk.pending_survivors(self) -> List<Allocation> {
   pending.map(survivor => survivor.allocation)
 }
 
-// Returns a state, and a position among its exits. Only a model that was edited can strand a walk,
-// which then skips to an allocation, so that the workload still has its length.
-fn Walk.choose_exit(self) -> (Size, Int)? {
-  if @exits.get(@state)?.find_min_by(exit => exit.due) is some(at) { return (@state, at) }
-  for from, exits in @exits {
-    if exits.find_where(exit => exit.draws is :sizes(_)) is some(at) { return (from, at) }
+// Returns a state's position in the map, which saves looking it up again, and a position among its
+// exits. Only a model that was edited can strand a walk, which then skips to an allocation, so that
+// the workload still has its length.
+fn Walk.choose_exit(self) -> (Int, Int)? {
+  if @exits.position(@state) is some(from)
+      and @exits.value_at(from).find_min_by(exit => exit.due) is some(at) {
+    return (from, at)
+  }
+
+  for from in 0..@exits.size {
+    if @exits.value_at(from).find_where(exit => exit.draws is :sizes(_)) is some(at) {
+      return (from, at)
+    }
   }
 
   none
