@@ -2,6 +2,7 @@
 import big { Integer }
 import ./fraction { Fraction, Total, whole }
 import ./heaps/census { Holes, band_count }
+import ./measure_kind { MeasureKind, measure_kinds }
 import ./replay { HeapUsage, Usage }
 
 pub type Percent = Decimal(2)
@@ -51,16 +52,24 @@ pub fn Comparison.mismatch_count(self) -> Int {
   Int(@peak_live.is_mismatch) + @first_fit.mismatch_count() + @size_class.mismatch_count()
 }
 
-// Returns the measures in the order that they're shown.
-pub fn Comparison.list(self) -> List<Measure> {
-  claim result == @measures()
-
-  var all: List<Measure> = [@peak_live]
-  for heap in [@first_fit, @size_class] {
-    all.extend([heap.peak, heap.hole_bytes, heap.hole_size, heap.hole_shares])
+pub fn Comparison.measure(self, kind: MeasureKind) -> Measure {
+  :of_heap(heap, aspect) = kind else return @peak_live
+  compared = match heap {
+    :first_fit => @first_fit
+    :size_class => @size_class
   }
 
-  all
+  match aspect {
+    :peak => compared.peak
+    :hole_bytes => compared.hole_bytes
+    :hole_size => compared.hole_size
+    :hole_shares => compared.hole_shares
+  }
+}
+
+// The kinds name each of a comparison's measures once, in order.
+claim every compared: Comparison {
+  measure_kinds.map(kind => compared.measure(kind)) == compared.measures()
 }
 
 fn HeapComparison.mismatch_count(self) -> Int {

@@ -2,26 +2,37 @@
 import unicode
 import ./comparison { Comparison, HeapComparison, Measure, Tolerance, Unit }
 import ./fraction { Fraction, Total }
-import ./replay { HeapUsage, Usage }
-import ./trial { Comparisons, Difference, Seed, Spread }
+import ./measure_kind { MeasureKind, measure_kinds }
+import ./replay { Usage }
+import ./trial { Comparisons, Difference, Seed, Summary }
 
 type Row = List<Text>
 
 const alignments: List<unicode.Align> = [:left, :right, :right, :right]
 
 pub fn usage_table(usage: Usage) -> Text {
-  var rows: List<Row> = [["peak live bytes", usage.peak_live_bytes.with_commas()]]
-  rows.append(usage_rows("first-fit", usage.first_fit))
-  rows.append(usage_rows("size-class", usage.size_class))
+  var rows = List<Row>()
+  for kind in measure_kinds {
+    if bytes_of(usage, kind) is some(bytes) { rows.push([kind.title(), bytes.with_commas()]) }
+  }
+
   unicode.format_table(rows, [:left, :right])
 }
 
-fn usage_rows(heap: Str, usage: HeapUsage) -> List<Row> {
-  [
-    ["{heap} peak use", usage.peak_bytes.with_commas()],
-    ["{heap} bytes in holes", usage.holes.mean_total_bytes.rounded_up().with_commas()],
-    ["{heap} mean hole size", usage.holes.mean_size.rounded_up().with_commas()],
-  ]
+// Hole shares have no one figure until they're compared.
+fn bytes_of(usage: Usage, kind: MeasureKind) -> Int? {
+  :of_heap(heap, aspect) = kind else return usage.peak_live_bytes
+  used = match heap {
+    :first_fit => usage.first_fit
+    :size_class => usage.size_class
+  }
+
+  match aspect {
+    :peak => used.peak_bytes
+    :hole_bytes => used.holes.mean_total_bytes.rounded_up()
+    :hole_size => used.holes.mean_size.rounded_up()
+    :hole_shares => none
+  }
 }
 
 pub fn comparison_table(compared: Comparison, tolerance: Tolerance) -> Text {
@@ -51,27 +62,22 @@ fn verdict(mismatches: Int, tolerance: Tolerance) -> Text {
 
 fn comparison_rows(compared: Comparison) -> List<Row> {
   // Each measure has one row, under its own name.
-  claim result.size == 10 and result[0] == ["measure", "original", "imitation", "difference"]
+  claim result.size == 1 + measure_kinds.size
+    and result[0] == ["measure", "original", "imitation", "difference"]
   claim shows(result[1], "peak live bytes", compared.peak_live)
   claim shows_heap(result[2..6], "first-fit", compared.first_fit)
   claim shows_heap(result[6..], "size-class", compared.size_class)
 
   var rows: List<Row> = [["measure", "original", "imitation", "difference"]]
-  rows.push(measure_row("peak live bytes", compared.peak_live))
-  rows.append(heap_rows("first-fit", compared.first_fit))
-  rows.append(heap_rows("size-class", compared.size_class))
+  rows.append(
+    measure_kinds.map(kind => measure_row(comparison_title(kind), compared.measure(kind)))
+  )
   rows
 }
 
-fn heap_rows(heap: Str, compared: HeapComparison) -> List<Row> {
-  claim shows_heap(result, heap, compared)
-
-  [
-    measure_row("{heap} peak use", compared.peak),
-    measure_row("{heap} bytes in holes", compared.hole_bytes),
-    measure_row("{heap} mean hole size", compared.hole_size),
-    measure_row("{heap} holes", compared.hole_shares),
-  ]
+// A comparison shows just one of the hole shares, and its row goes on to say which.
+fn comparison_title(kind: MeasureKind) -> Text {
+  if kind is :of_heap(heap, :hole_shares) { "{heap.title} holes" } else { kind.title() }
 }
 
 fn measure_row(title: Str, measure: Measure) -> Row {
@@ -90,18 +96,6 @@ fn measure_row(title: Str, measure: Measure) -> Row {
 
 const trial_alignments: List<unicode.Align> = [:left, :right, :right]
 
-const trial_titles: List<Text> = [
-  "peak live bytes",
-  "first-fit peak use",
-  "first-fit bytes in holes",
-  "first-fit mean hole size",
-  "first-fit hole shares",
-  "size-class peak use",
-  "size-class bytes in holes",
-  "size-class mean hole size",
-  "size-class hole shares",
-]
-
 pub fn trial_report(compared: Comparisons, best: Seed, tolerance: Tolerance) -> Text {
   require best <= compared.size
 
@@ -117,27 +111,27 @@ pub fn trial_report(compared: Comparisons, best: Seed, tolerance: Tolerance) -> 
 }
 
 fn trial_rows(compared: Comparisons) -> List<Row> {
-  claim result.size == 10
-  claim every at in 0..9 {
-    shows_spread(result[at + 1], trial_titles[at], trial.spread(compared, at), compared.size)
+  claim result.size == 1 + measure_kinds.size
+  claim every at, kind in measure_kinds {
+    shows_summary(result[at + 1], kind.title(), trial.summarize(compared, kind), compared.size)
   }
 
   var rows: List<Row> = [["measure", "closest", "furthest"]]
-  for at, title in trial_titles {
-    rows.push(spread_row(title, trial.spread(compared, at), compared.size))
+  for kind in measure_kinds {
+    rows.push(summary_row(kind.title(), trial.summarize(compared, kind), compared.size))
   }
 
   rows
 }
 
-fn spread_row(title: Str, spread: Spread, seeds: Size) -> Row {
-  claim shows_spread(result, title, spread, seeds)
+fn summary_row(title: Str, summary: Summary, seeds: Size) -> Row {
+  claim shows_summary(result, title, summary, seeds)
 
   [
     title,
-    difference_text(spread.closest),
-    difference_text(spread.furthest),
-    if spread.mismatches == 0 { "ok" } else { "MISMATCH on {spread.mismatches} of {seeds}" },
+    difference_text(summary.closest),
+    difference_text(summary.furthest),
+    if summary.mismatches == 0 { "ok" } else { "MISMATCH on {summary.mismatches} of {seeds}" },
   ]
 }
 
@@ -178,16 +172,16 @@ spec fn shows(row: Row, title: [u8], measure: Measure) -> Bool {
     and row[4] == if measure.is_mismatch { "MISMATCH" } else { "ok" }
 }
 
-spec fn shows_spread(row: Row, title: [u8], spread: Spread, seeds: Int) -> Bool {
+spec fn shows_summary(row: Row, title: [u8], summary: Summary, seeds: Int) -> Bool {
   row.size == 4
     and row[0] == title
-    and row[1] == percent_or_infinite(spread.closest)
-    and row[2] == percent_or_infinite(spread.furthest)
+    and row[1] == percent_or_infinite(summary.closest)
+    and row[2] == percent_or_infinite(summary.furthest)
     and row[3]
-      == if spread.mismatches == 0 {
+      == if summary.mismatches == 0 {
         "ok"
       } else {
-        "MISMATCH on " + signed_decimal(spread.mismatches) + " of " + signed_decimal(seeds)
+        "MISMATCH on " + signed_decimal(summary.mismatches) + " of " + signed_decimal(seeds)
       }
 }
 

@@ -1,6 +1,7 @@
 // Judges the workloads of several seeds against a model's measures, and finds the best.
 import ./comparison { Comparison, Measure, Tolerance }
 import ./generate/generator
+import ./measure_kind { MeasureKind, measure_kinds }
 import ./model { Model }
 import ./replay { Replay, Usage }
 import ./trace
@@ -88,23 +89,20 @@ fn greatest(differences: [Difference]) -> Difference {
 }
 
 // How all the seeds did on one measure.
-pub data Spread { closest: Difference, furthest: Difference, mismatches: Int }
+pub data Summary { closest: Difference, furthest: Difference, mismatches: Int }
 
-// `at` is the measure's position in a comparison's list.
-pub fn spread(compared: Comparisons, at: Int) -> Spread {
-  require 0 <= at < 9
-
+pub fn summarize(compared: Comparisons, kind: MeasureKind) -> Summary {
   claim every one in compared {
-    is_at_most(result.closest, shown(one, at)) and is_at_most(shown(one, at), result.furthest)
+    is_at_most(result.closest, shown(one, kind)) and is_at_most(shown(one, kind), result.furthest)
   }
 
-  claim any one in compared { shown(one, at) == result.closest }
-  claim any one in compared { shown(one, at) == result.furthest }
-  claim result.mismatches == compared.count(one => one.measures()[at].is_mismatch)
+  claim any one in compared { shown(one, kind) == result.closest }
+  claim any one in compared { shown(one, kind) == result.furthest }
+  claim result.mismatches == compared.count(one => one.measure(kind).is_mismatch)
 
-  found = compared.map(each_seed => each_seed.list()[at])
+  found = compared.map(each_seed => each_seed.measure(kind))
   differences = found.map(difference_of)
-  Spread {
+  Summary {
     closest: least(differences),
     furthest: greatest(differences),
     mismatches: found.count(measure => measure.is_mismatch),
@@ -112,10 +110,10 @@ pub fn spread(compared: Comparisons, at: Int) -> Spread {
 }
 
 fn greatest_difference(compared: Comparison) -> Difference {
-  claim every at in 0..9 { is_at_most(shown(compared, at), result) }
-  claim any at in 0..9 { shown(compared, at) == result }
+  claim every kind in measure_kinds { is_at_most(shown(compared, kind), result) }
+  claim any kind in measure_kinds { shown(compared, kind) == result }
 
-  greatest(compared.list().map(difference_of))
+  greatest(measure_kinds.map(kind => difference_of(compared.measure(kind))))
 }
 
 pub fn best_seed(compared: Comparisons) -> Seed {
@@ -147,10 +145,8 @@ spec fn is_at_most(first: Difference, second: Difference) -> Bool {
   second is none or (first is some(low) and second is some(high) and low <= high)
 }
 
-spec fn shown(compared: Comparison, at: Int) -> Difference {
-  require 0 <= at < 9
-
-  measure = compared.measures()[at]
+spec fn shown(compared: Comparison, kind: MeasureKind) -> Difference {
+  measure = compared.measure(kind)
   comparison.difference(measure.unit, measure.original, measure.imitation)
 }
 

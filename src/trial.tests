@@ -32,11 +32,14 @@ test "differences that are shown alike are a tie, which the lowest seed wins" {
   expect best_seed([peaks((0, 2)), peaks((0, 1))]) == 1
 }
 
-test "a spread has the least and greatest difference, and counts the mismatches" {
+test "a summary has the least and greatest difference, and counts the mismatches" {
   compared: Comparisons = [peaks((100, 50)), peaks((0, 1)), peaks((100, 103))]
-  expect spread(compared, 1) == Spread { closest: 300, furthest: none, mismatches: 2 }
-  expect spread(compared, 5) == Spread { closest: 0, furthest: 0, mismatches: 0 }
-  expect spread([peaks((0, 1))], 1) == Spread { closest: none, furthest: none, mismatches: 1 }
+  expect summarize(compared, :of_heap(:first_fit, :peak))
+    == Summary { closest: 300, furthest: none, mismatches: 2 }
+  expect summarize(compared, :of_heap(:size_class, :peak))
+    == Summary { closest: 0, furthest: 0, mismatches: 0 }
+  expect summarize([peaks((0, 1))], :of_heap(:first_fit, :peak))
+    == Summary { closest: none, furthest: none, mismatches: 1 }
 }
 
 const small: Str = embed "../test/data/small.model"
