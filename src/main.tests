@@ -2,14 +2,14 @@
 import random
 import server/scenarios { CommandResult, check_all_or_nothing, read_file, run_command, write_file }
 import ./audit
+import ./helpers { small }
 import ./workloads
 
 // Frees the middle one of three blocks, and then allocates one that's too large for the hole.
 const holed = "a 0x10 100\na 0x20 200\na 0x30 100\nf 0x20\na 0x40 300\n"
 
-const small: Str = embed "../test/data/small.model"
-
-const brief: Str = embed "../test/data/brief.model"
+// An earlier version wrote this model, so its routines have `last_bytes`.
+const older: Str = embed "../test/data/older.model"
 
 const churn: Str = embed "../test/data/churn.trace"
 
@@ -216,40 +216,40 @@ test "generate refuses a bad model or length, and won't overwrite its model" wit
 }
 
 // Returns what `generate` prints, with a comma after each line.
-fn brief_workload(options: Str) -> Text {
-  outcome = run_command("generate - {options}", input: brief)
+fn older_workload(options: Str) -> Text {
+  outcome = run_command("generate - {options}", input: older)
   expect outcome.exit_code == 0 and outcome.stderr.is_empty()
   outcome.stdout.replace("\n", ",")
 }
 
 test "generate begins after the allocations that it skips" with scenarios {
   with_tool(() => {
-    expect brief_workload("--skip 11")
+    expect older_workload("--skip 11")
       == "a 12 100,a 13 100,f 12,f 13,a 14 8192,a 15 24,f 15,f 14,a 16 64,"
-    expect brief_workload("--skip 0")
+    expect older_workload("--skip 0")
       == "a 1 100,f 1,a 2 100,a 3 24,a 4 48,f 2,f 3,f 4,a 5 100,a 6 100,f 5,f 6,a 7 100,f 7,"
         + "a 8 48,f 8,a 9 100,a 10 24,f 9,f 10,a 11 100,f 11,a 12 100,a 13 100,f 12,f 13,"
         + "a 14 8192,a 15 24,f 15,f 14,a 16 64,"
-    expect brief_workload("--seed 7 --skip 1")
+    expect older_workload("--seed 7 --skip 1")
       == "a 2 48,a 3 24,a 4 100,f 2,f 3,f 4,a 5 100,a 6 100,f 5,f 6,a 7 100,f 7,a 8 48,f 8,"
         + "a 9 24,a 10 100,f 9,f 10,a 11 100,f 11,a 12 100,a 13 100,f 12,f 13,a 14 8192,a 15 24,"
         + "f 15,f 14,a 16 64,"
-    expect brief_workload("--skip 2 --allocations 10")
+    expect older_workload("--skip 2 --allocations 10")
       == "a 3 100,f 3,a 4 100,f 4,a 5 48,f 5,a 6 24,a 7 100,f 6,f 7,a 8 100,f 8,a 9 100,f 9,"
         + "a 10 8192,a 11 24,f 11,a 12 64,f 10,"
-    expect brief_workload("--skip 20 -n 10")
+    expect older_workload("--skip 20 -n 10")
       == "a 21 100,a 22 100,f 21,f 22,a 23 100,f 23,a 24 48,f 24,a 25 100,f 25,a 26 100,"
         + "a 27 100,f 26,f 27,a 28 8192,a 29 24,f 29,f 28,a 30 64,"
-    expect brief_workload("--skip 4 -n 0") == ""
+    expect older_workload("--skip 4 -n 0") == ""
   })
 }
 
 // Blocks 2 and 3 die with 4, and the large block 14 dies with 15.
 test "generate frees no block that it skipped" with scenarios {
   with_tool(() => {
-    expect brief_workload("--skip 3").starts_with("a 4 48,f 4,a 5 100,")
-    expect brief_workload("--skip 14") == "a 15 24,f 15,a 16 64,"
-    expect brief_workload("--skip 15") == "a 16 64,"
+    expect older_workload("--skip 3").starts_with("a 4 48,f 4,a 5 100,")
+    expect older_workload("--skip 14") == "a 15 24,f 15,a 16 64,"
+    expect older_workload("--skip 15") == "a 16 64,"
   })
 }
 
@@ -490,8 +490,7 @@ test "large blocks overlap as much as they did, whatever their pattern" (
 }
 
 test "a buffer dies with its request's small blocks, if all requests are as long" with scenarios {
-  births = List.filled_by(21, id => "a {id} {if id == 0 { 1_000_000 } else { 32 }}\n")
-  text = (births + List.filled_by(21, id => "f {id}\n")).join("").repeat(200)
+  text = workloads.batch([1_000_000] + List.filled(20, 32), frees_oldest_first: true).repeat(200)
   with_tool(() => {
     expect audit.lives(imitate(text, "-s 1")) == audit.lives(text)
   })
@@ -555,7 +554,8 @@ test "buffers of too many sizes to tell apart don't take the place of tables" wi
 }
 
 test "batches of 65 buffers take turns" with scenarios {
-  text = workloads.job(List.filled(65, 1_048_576) + List.filled(51, 32)).repeat(70)
+  text = workloads.batch(List.filled(65, 1_048_576) + List.filled(51, 32), frees_oldest_first: true)
+    .repeat(70)
   with_tool(() => {
     expect audit.most_live(audit.large(audit.lives(imitate(text, "--seed 7")))) == 65
   })
@@ -577,7 +577,7 @@ test "a large block that followed a mass death still does" with scenarios {
 }
 
 test "a job's blocks die together, and don't wait for the next job's" with scenarios {
-  text = (workloads.job([24; 4]) + workloads.brief(40)).repeat(100)
+  text = (workloads.batch([24; 4], frees_oldest_first: true) + workloads.brief(40)).repeat(100)
   with_tool(() => {
     jobs = audit.of_size(audit.lives(imitate(text, "--seed 7")), 24)
     expect 1.25 <= audit.mean_lifetime(jobs) <= 5.0

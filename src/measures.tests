@@ -1,10 +1,8 @@
 import json
-import ./model { Model }
-import ./replaying { usage_of }
-import ./report
 import ./comparison
-
-const small: Str = embed "../test/data/small.model"
+import ./helpers { small, usage_of }
+import ./model { Model }
+import ./report
 
 // A free's number chooses among the live blocks. A size is shifted down, so that all are likely.
 type Step = allocate(trace.BlockSize, shift: u8) | free(Size)

@@ -1,4 +1,4 @@
-const small: Str = embed "../test/data/small.model"
+import ./helpers { small }
 
 test "a model is written as it was read" {
   expect encode(decode(small)) == small

@@ -1,6 +1,6 @@
 // Each test draws programs of one kind, and says what their workloads have to keep of them.
 import ./audit { Life }
-import ./generate/generator
+import ./helpers { generated }
 import ./learn/learner { Learner }
 import ./model { Model }
 import ./workloads
@@ -9,13 +9,6 @@ fn learned(text: Str) -> Model {
   var reader = Learner()
   for line in text.lines() { reader.read_line(line) }
   model.decode(reader.finish() else panic("it has allocations"))
-}
-
-fn played(recipe: Model, seed: u64, length: Size? = none) -> List<Life> {
-  var bytes = List<u8>()
-  allocations = length else recipe.allocations()
-  generator.generate(recipe, seed, allocations, skipped: 0, piece => bytes.extend(piece))
-  audit.lives(bytes.into_text() else panic("a trace is ASCII"))
 }
 
 fn is_near(original: F64, imitation: F64) -> Bool { original / 2.0 <= imitation <= original * 2.0 }
@@ -32,7 +25,8 @@ test "a job's blocks keep their lifetimes and their groups, whatever comes betwe
 ) {
   var text = ""
   for round in 0..70 {
-    text += workloads.job(List.filled(blocks, 24)) + workloads.brief(pause + 2)
+    text += workloads.batch(List.filled(blocks, 24), frees_oldest_first: true)
+      + workloads.brief(pause + 2)
     if not has_sessions { continue }
 
     ids = List.filled_by(blocks, at => 1000 * (round % 5 + 1) + at)
@@ -40,8 +34,8 @@ test "a job's blocks keep their lifetimes and their groups, whatever comes betwe
     text += ids.map(id => "a {id} 48\n").join("") + workloads.brief(2)
   }
 
-  (real, copied) =
-    (audit.of_size(audit.lives(text), 24), audit.of_size(played(learned(text), seed), 24))
+  real = audit.of_size(audit.lives(text), 24)
+  copied = audit.of_size(audit.lives(generated(learned(text), seed)), 24)
   expect is_near(audit.mean_lifetime(real), audit.mean_lifetime(copied))
   expect is_near(audit.mean_group_size(real), audit.mean_group_size(copied))
 }
@@ -52,8 +46,8 @@ test "a job's blocks die together among others that have such lifetimes and grou
     + List.filled_by(20, at => "f {2 * at + 1}\n").join("")
     + workloads.brief(1)
     + List.filled_by(20, at => "f {2 * at + 2}\n").join("")
-  text = (workloads.job([24; 20]) + requests.repeat(20)).repeat(70)
-  jobs = audit.of_size(played(learned(text), seed), 24)
+  text = (workloads.batch([24; 20], frees_oldest_first: true) + requests.repeat(20)).repeat(70)
+  jobs = audit.of_size(audit.lives(generated(learned(text), seed)), 24)
   expect is_near(10.5, audit.mean_lifetime(jobs)) and is_near(20.0, audit.mean_group_size(jobs))
 }
 
@@ -98,7 +92,8 @@ test "a slow leak keeps its size and stays spread out, whatever was loaded befor
   if program.frees_at_exit { text += List.filled_by(ids, at => "f {at + 1}\n").join("") }
 
   // Brief blocks come at a steady rate in a workload, so its startup can take twice as long.
-  after_startup = played(learned(text), seed)[2 * program.load * (1 + program.load_pause)..]
+  after_startup =
+    audit.lives(generated(learned(text), seed))[2 * program.load * (1 + program.load_pause)..]
   leaked = after_startup.filter(life => life.size != 32)
   real = ids - program.load
   expect real * 8 / 10 <= leaked.size <= real * 12 / 10 and audit.places(leaked) >= 50
@@ -151,7 +146,7 @@ test "at any length, large blocks don't pile up, and every table is there to the
   text = program.trace(600, (size, _) => 100_000 * (size + 1))
   (recipe, real) = (learned(text), audit.large(audit.lives(text)))
   allocations = Int(length) % (2 * recipe.allocations()) + 1
-  copied = audit.large(played(recipe, seed, allocations))
+  copied = audit.large(audit.lives(generated(recipe, seed, allocations)))
   expect audit.most_live(copied) <= audit.most_live(real) and audit.peak(copied) <= audit.peak(real)
 
   last_round = (allocations - 1) % recipe.allocations() + 1
@@ -163,7 +158,7 @@ fn check_tables(program: Server, is_shortened: Bool, seed: u64) {
   text = program.trace(8000, (size, now) => 100_000 * (size + 1) - 1 - now * 7919 % 20_000)
   (recipe, real) = (learned(text), audit.large(audit.lives(text)))
   allocations = if is_shortened { recipe.allocations() * 2 / 3 } else { recipe.allocations() }
-  copied = audit.large(played(recipe, seed, allocations))
+  copied = audit.large(audit.lives(generated(recipe, seed, allocations)))
   expect kept_sizes(copied) == kept_sizes(real)
   expect copied.all(life => life.size % 100_000 != 0 or life.death is none)
   expect audit.most_live(copied) <= audit.most_live(real) and audit.peak(copied) <= audit.peak(real)
@@ -184,30 +179,30 @@ test "a buffer that stands in for a table has a buffer's size" {
 // These tables aren't permanent, so only their age tells them from the buffers.
 test "tables that are freed at exit last until then, however varied the buffers are" (seed: u64) {
   frees = List.filled_by(20, at => "f {at + 2}\n")
-  lives = played(learned(workloads.tables_and_buffers(each(2100, 5000)) + frees.join("")), seed)
+  lives = audit.lives(
+    generated(learned(workloads.tables_and_buffers(each(2100, 5000)) + frees.join("")), seed)
+  )
   expect audit.of_size(lives, 65_536).map(life => life.death) == [some(lives.size); 20]
 }
 
 type BatchSize = Int where 1 <= it <= 128
 
 // Its buffers go through from 1 to 4 sizes in turn, and so may start each batch with another.
-data Batches { buffers: BatchSize, kinds: Slot, small_blocks: Pause, frees_newest_first: Bool }
+data Batches { buffers: BatchSize, kinds: Slot, small_blocks: Pause, frees_oldest_first: Bool }
 
 test "batches of up to 128 buffers have the original's peak" (program: Batches, seed: u64) {
   var text = ""
-  count = program.buffers + program.small_blocks
-  for batch in 0..100 {
-    for at in 0..count {
-      kind = (batch * program.buffers + at) % (program.kinds + 1)
-      text += "a {at} {if at < program.buffers { 1_000_000 + 30_000 * kind } else { 32 }}\n"
-    }
+  for round in 0..100 {
+    buffers = List.filled_by(program.buffers, at => {
+      kind = (round * program.buffers + at) % (program.kinds + 1)
+      1_000_000 + 30_000 * kind
+    })
 
-    for at in 0..count {
-      text += "f {if program.frees_newest_first { count - 1 - at } else { at }}\n"
-    }
+    sizes = buffers + List.filled(program.small_blocks, 32)
+    text += workloads.batch(sizes, program.frees_oldest_first)
   }
 
-  (real, copied) = (audit.lives(text), played(learned(text), seed))
+  (real, copied) = (audit.lives(text), audit.lives(generated(learned(text), seed)))
   expect audit.peak(audit.large(copied)) == audit.peak(audit.large(real))
   expect 10 * (audit.peak(copied) - audit.peak(real)).abs() <= audit.peak(real)
 }

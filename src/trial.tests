@@ -1,6 +1,6 @@
-import ./fraction { whole }
-import ./replaying
 import ./comparison { HeapComparison }
+import ./fraction { whole }
+import ./helpers { generated, small, usage_of }
 
 // Only the two heaps' peaks differ. Each is given as the original's and the imitation's.
 fn peaks(first_fit: (Size, Size), size_class: (Size, Size) = (1, 1)) -> Comparison {
@@ -42,11 +42,7 @@ test "a summary has the least and greatest difference, and counts the mismatches
     == Summary { closest: none, furthest: none, mismatches: 1 }
 }
 
-const small: Str = embed "../test/data/small.model"
-
 test "a workload is measured as its whole text is, however many pieces it comes in" {
   (recipe, allocations) = (model.decode(small), each(1, 16, 20_000))
-  var text = List<u8>()
-  generator.generate(recipe, 3, allocations, skipped: 0, piece => text.extend(piece))
-  expect measure_workload(recipe, 3, allocations) == replaying.usage_of(text.utf8_lossy())
+  expect measure_workload(recipe, 3, allocations) == usage_of(generated(recipe, 3, allocations))
 }

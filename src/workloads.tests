@@ -1,4 +1,4 @@
-// Made-up programs, whose traces the tests imitate.
+// Made-up programs, whose traces the tests imitate. This file has no tests of its own.
 import random { Rng }
 
 type Program { rng: Rng, text: Text = "", now: Int = 0, deaths: Map<Int, List<Int>> = Map() }
@@ -127,8 +127,8 @@ pub fn three_phases() -> Text {
   program.text
 }
 
-// Blocks of 32 bytes, which are each freed at once.
-pub fn brief(count: Int) -> Text { "a 0 32\nf 0\n".repeat(count) }
+// Blocks that are each freed at once.
+pub fn brief(count: Int, size: Int = 32) -> Text { "a 0 {size}\nf 0\n".repeat(count) }
 
 // Takes 20 tables of 64 KB and one brief block of 1 MB. Then each request has a buffer of a size of
 // its own, and frees it at once.
@@ -139,7 +139,8 @@ pub fn tables_and_buffers(requests: Int) -> Text {
 }
 
 // Allocates these blocks one after another, and then frees them all.
-pub fn job(sizes: [Int]) -> Text {
+pub fn batch(sizes: [Int], frees_oldest_first: Bool = false) -> Text {
   births = List.filled_by(sizes.size, at => "a {at + 1} {sizes[at]}\n")
-  (births + List.filled_by(sizes.size, at => "f {at + 1}\n")).join("")
+  frees = List.filled_by(sizes.size, at => "f {at + 1}\n")
+  (births + if frees_oldest_first { frees } else { frees.reversed() }).join("")
 }

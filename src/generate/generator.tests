@@ -1,19 +1,10 @@
 import codec
 import sha256
 import ../audit
-import ../histogram { Bin, Histogram, Value }
+import ../helpers { exactly, generated, small }
+import ../histogram { Bin, Value }
 import ../model { Cohort, Expiry, Family, Fate, Phase }
 import ../routine { Change, Choice, Routine, Step }
-
-const small: Str = embed "../../test/data/small.model"
-
-fn generated(recipe: Model, seed: u64, allocations: Size, skipped: Size = 0) -> Text {
-  var bytes = List<u8>()
-  generate(recipe, seed, allocations, skipped, piece => bytes.extend(piece))
-  bytes.into_text() else panic("a trace is ASCII")
-}
-
-fn always_is(value: Value) -> Histogram { [Bin { low: value, mean: value, high: value, count: 1 }] }
 
 // A thousand blocks, which each live for `lifetime`.
 fn steady(lifetime: Value, take families: List<Family> = []) -> Model {
@@ -21,8 +12,8 @@ fn steady(lifetime: Value, take families: List<Family> = []) -> Model {
   cohort = Cohort {
     births: [Bin { low: 0, mean: 500, high: 999, count: 1000 }],
     runs: 1000,
-    sizes: always_is(8),
-    fate: :expire(Expiry { due: :after(always_is(lifetime)), family }),
+    sizes: [exactly(8)],
+    fate: :expire(Expiry { due: :after([exactly(lifetime)]), family }),
   }
 
   Model { phases: [Phase { start: 0, families, cohorts: [cohort] }] }
@@ -101,27 +92,27 @@ fn loading(tables: [Table]) -> Model {
     births = evenly(now, loaded.half_length)
     now += births.count
     death = now + loaded.delay
-    expiry = Expiry { due: :during(always_is(death)), family: none }
+    expiry = Expiry { due: :during([exactly(death)]), family: none }
     cohorts.push(
       if loaded.is_mass_death {
         Cohort {
           births: [births],
           runs: loaded.runs.pow(2),
-          sizes: always_is(death),
+          sizes: [exactly(death)],
           fate: :mass_death(death),
         }
       } else {
         Cohort {
           births: [births],
           runs: loaded.runs,
-          sizes: always_is(death),
+          sizes: [exactly(death)],
           fate: :expire(expiry),
         }
       }
     )
   }
 
-  cohorts.push(Cohort { births: [evenly(now, 128)], runs: 1, sizes: always_is(0), fate: :survive })
+  cohorts.push(Cohort { births: [evenly(now, 128)], runs: 1, sizes: [exactly(0)], fate: :survive })
   Model { phases: [Phase { start: 0, families: [], cohorts }] }
 }
 
@@ -135,9 +126,7 @@ test "a block dies at the moment that the model gives, whatever is being born" (
   seed: u64,
 ) {
   recipe = loading(tables)
-  for life in audit.lives(generated(recipe, seed, recipe.allocations())) {
-    expect (life.death else 0) == life.size
-  }
+  for life in audit.lives(generated(recipe, seed)) { expect (life.death else 0) == life.size }
 }
 
 test "a shorter workload keeps short lifetimes, and shrinks long ones" {
@@ -146,12 +135,12 @@ test "a shorter workload keeps short lifetimes, and shrinks long ones" {
 }
 
 test "a family that fills and empties in turn makes a sawtooth" {
-  lives = audit.lives(generated(steady(5, [Family { group_sizes: always_is(10) }]), 1, 995))
+  lives = audit.lives(generated(steady(5, [Family { group_sizes: [exactly(10)] }]), 1, 995))
   for life in lives { expect life.death == min(life.birth / 10 * 10 + 10, 995) }
 }
 
 test "dying in groups leaves the mean lifetime as it was" {
-  lives = audit.lives(generated(steady(50, [Family { group_sizes: always_is(11) }]), 1, 1000))
+  lives = audit.lives(generated(steady(50, [Family { group_sizes: [exactly(11)] }]), 1, 1000))
   for life in lives[..880] { expect life.death == life.birth / 11 * 11 + 5 + 50 }
 }
 
@@ -163,15 +152,15 @@ test "dying in groups never makes the mean lifetime more than half as long again
   rarity: FewBlocks,
   seed: u64,
 ) {
-  var recipe = steady(lifetime, [Family { group_sizes: always_is(group_size) }])
+  var recipe = steady(lifetime, [Family { group_sizes: [exactly(group_size)] }])
   recipe.phases[0].cohorts[0].runs = 1000 / run_length
 
   var others = steady(1).phases[0].cohorts[0]
   others.births[0].count = 200 * rarity
-  others.sizes = always_is(32)
+  others.sizes = [exactly(32)]
   recipe.phases[0].cohorts.push(others)
 
-  members = audit.of_size(audit.lives(generated(recipe, seed, recipe.allocations())), 8)
+  members = audit.of_size(audit.lives(generated(recipe, seed)), 8)
   expect audit.mean_lifetime(members) <= 1.5 * F64(lifetime) + 1.0
 }
 
@@ -185,8 +174,8 @@ test "only survivors are left at the end" (seed: u64, length: u8) {
 fn taking_turns() -> Model {
   births = Bin { low: 0, mean: 455, high: 909, count: 10 }
   deaths = Bin { low: 101, mean: 556, high: 1010, count: 10 }
-  (zero, lifetime) = (always_is(0)[0], always_is(101)[0])
-  allocate: Change = :allocate(always_is(5000))
+  (zero, lifetime) = (exactly(0), exactly(101))
+  allocate: Change = :allocate([exactly(5000)])
   free: Change = :free(Choice { among: 1, positions: zero })
   steps: List<Step> = [
     Step { from: 0, to: 1, nominal_size: 5000, times: births, waits: zero, change: allocate },
@@ -213,7 +202,7 @@ fn routine_of(draft: Routine) -> Routine {
       :allocate(sizes) => :allocate(sizes)
       :free(choice) => {
         among = choice.among % 3 + 1
-        :free(Choice { among, positions: always_is(choice.positions.low % among)[0] })
+        :free(Choice { among, positions: exactly(choice.positions.low % among) })
       }
     }
 
@@ -270,7 +259,7 @@ test "rounds that are all skipped take no time" {
 
 // Each of these is played with no break between one cohort's runs and the next.
 fn unbroken_models() -> List<Model> {
-  var one_run = steady(5, [Family { group_sizes: always_is(10) }])
+  var one_run = steady(5, [Family { group_sizes: [exactly(10)] }])
   one_run.phases[0].cohorts[0].runs = 1
   one_run.phases[0].cohorts[0].births[0].count = 30_000
 

@@ -1,4 +1,5 @@
-import ./surveying { batch, findings_of }
+import ../helpers { findings_of }
+import ../workloads { batch }
 
 fn combined(parts: [Cell]) -> Cell {
   var whole = parts[0]
@@ -7,7 +8,7 @@ fn combined(parts: [Cell]) -> Cell {
 }
 
 test "equal groups are ordinary, and one that stands out is a mass death" {
-  found = findings_of("a 999 7\n" + batch(10, 16).repeat(100) + batch(50, 16))
+  found = findings_of("a 999 7\n" + batch([16; 10]).repeat(100) + batch([16; 50]))
   expect found.allocations == 1051 and found.windows.width() == 16
   expect found.mass_deaths.map(death => (death.moment, death.bytes)) == [(1051, 800)]
   expect combined(found.survivors.map(entry => entry.cell)).sizes == Tally(7)
@@ -24,11 +25,13 @@ test "a run ends at a block that dies at another time, or is far larger" {
 }
 
 test "the cells don't grow with the trace" {
-  expect findings_of(batch(1, 8).repeat(each(1000, 8000))).expired.size <= 160
+  expect findings_of(batch([8]).repeat(each(1000, 8000))).expired.size <= 160
 }
 
 test "every block is counted once" (batches: List<(u8, u16)>) {
-  found = findings_of(batches.map(((count, size)) => batch(count % 8, size)).join("").repeat(10))
+  found = findings_of(
+    batches.map(((count, size)) => batch(List.filled(count % 8, Int(size)))).join("").repeat(10)
+  )
   var blocks = 0.0, bytes = 0.0
   found.each_cell(cell => {
     blocks += cell.blocks()
