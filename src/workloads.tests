@@ -1,5 +1,6 @@
 // Made-up programs, whose traces the tests imitate. This file has no tests of its own.
 import random { Rng }
+import ./trace
 
 type Program { rng: Rng, text: Text = "", now: Int = 0, deaths: Map<Int, List<Int>> = Map() }
 
@@ -143,4 +144,34 @@ pub fn batch(sizes: [Int], frees_oldest_first: Bool = false) -> Text {
   births = List.filled_by(sizes.size, at => "a {at + 1} {sizes[at]}\n")
   frees = List.filled_by(sizes.size, at => "f {at + 1}\n")
   (births + if frees_oldest_first { frees } else { frees.reversed() }).join("")
+}
+
+// The most live bytes allowed, and then a block of 0 bytes, which still takes room.
+pub fn largest_heap() -> Text {
+  List.filled_by(256, name => "a {name} {trace.max_block_size}\n").join("") + "a 256 0\n"
+}
+
+// There are few names, so that a trace often uses one again.
+type Name = Int where 0 <= it < 6
+pub type Step = allocate(Name, trace.BlockSize) | free(Name)
+
+// Writes the steps as a trace, with addresses and labels that the seed chooses.
+pub fn disguised(steps: [Step], seed: u64) -> Text {
+  var rng = random.new(seed), live = Set<Name>()
+  addresses = List.filled_by(6, _ => rng.next())
+  var text = "# {rng.next()}\na {rng.next()} 1\n"
+  for step in steps {
+    match step {
+      :allocate(name, size) => if not live.has(name) {
+        live.add(name)
+        text.add("a 0x{addresses[name].hex(1)} {size} site_{rng.below(3)}\n")
+      }
+      :free(name) => {
+        live.swap_remove(name)
+        text.add("f {addresses[name]} {rng.next()}\n")
+      }
+    }
+  }
+
+  text
 }
