@@ -150,7 +150,7 @@ Only tested:
 - `--skip` writes exactly the whole workload's lines for the blocks after K, with the same sizes and in the same order.
 - The imitations of a few made-up programs resemble their originals, and phases are found where they are. Blocks that die alone or in a mass death do so at the moments that a model gives, even in the middle of a long load.
 - Jobs of 4 to 200 blocks keep their lifetimes and groups, and dying in groups never makes a family's mean lifetime more than half as long again, plus one allocation. Slow leaks keep their sizes and stay spread out.
-- At any length, large blocks don't pile up and every table lasts, on generated programs with exact sizes and with rounded ones. Batches of up to 128 buffers have their exact peak. test/right_blocks.sh runs five such programs of up to 2 million allocations, and slow/right_blocks.sh tries 20 seeds.
+- At any length, large blocks don't pile up and every table lasts, on generated programs with exact sizes and with rounded ones. Batches of up to 128 buffers have their exact peak. test/resemblance.sh runs five such programs of up to 2 million allocations, and slow/resemblance.sh tries 20 seeds.
 - Large blocks keep their number, sizes and peak. For each program in examples/buffers.awk, peak live bytes are within 10%, at its length and at ten times that, and the 1 MB buffers' mean lifetime is within 20%. slow/buffers.sh tries 20 seeds.
 - `check` says just what `compare` does, on generated pairs of traces and in the largest heap. All that `trial` prints follows from running `generate` and `check` for each seed.
 - Measures leave the rest of a model and its workloads as they were, and take under 7 KB at their largest. Impossible ones are refused. Neither an edit to any one number nor the most extreme possible measures crash a command.
