@@ -345,7 +345,7 @@ fn Server.trace(self, act_count: Int, size_of: fn(Slot, Int) -> Int) -> Text {
   text + live.map(slot => "f {slot + 1}\n").join("")
 }
 
-fn kept_sizes(blocks: [Life]) -> List<Int> { audit.sizes(audit.survivors(blocks)).sorted() }
+fn survivor_sizes(blocks: [Life]) -> List<Int> { audit.sizes(audit.survivors(blocks)).sorted() }
 
 test "at any length, large blocks don't pile up, and every table is there to the end" (
   program: Server,
@@ -359,7 +359,9 @@ test "at any length, large blocks don't pile up, and every table is there to the
   expect audit.most_live(copied) <= audit.most_live(real) and audit.peak(copied) <= audit.peak(real)
 
   last_round = (allocations - 1) % recipe.allocations() + 1
-  if last_round >= kept_sizes(real).size { expect kept_sizes(copied) == kept_sizes(real) }
+  if last_round >= survivor_sizes(real).size {
+    expect survivor_sizes(copied) == survivor_sizes(real)
+  }
 }
 
 // No buffer has just a table's size, but they're near enough to count as alike.
@@ -368,7 +370,7 @@ fn check_tables(program: Server, is_shortened: Bool, seed: u64) {
   (recipe, real) = (learned(text), audit.large(audit.lives(text)))
   allocations = if is_shortened { recipe.allocations() * 2 / 3 } else { recipe.allocations() }
   copied = audit.large(audit.lives(generated(recipe, seed, allocations)))
-  expect kept_sizes(copied) == kept_sizes(real)
+  expect survivor_sizes(copied) == survivor_sizes(real)
   expect copied.all(life => life.size % 100_000 != 0 or life.death is none)
   expect audit.most_live(copied) <= audit.most_live(real) and audit.peak(copied) <= audit.peak(real)
 }
@@ -385,7 +387,7 @@ test "a buffer that stands in for a table has a buffer's size" {
   check_tables(Server { acts: [:toggle(0, 0), :toggle(1, 1)], tables: [(142, 1)] }, false, seed: 8)
 }
 
-// These tables aren't permanent, so only their age tells them from the buffers.
+// These tables aren't survivors, so only their age tells them from the buffers.
 test "tables that are freed at exit last until then, however varied the buffers are" (seed: u64) {
   frees = List.filled_by(20, at => "f {at + 2}\n")
   lives = audit.lives(
