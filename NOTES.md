@@ -15,7 +15,7 @@ None.
 9. However long the trace is, the model has at most 12 phases, of at most 20,635 cohorts each, and at most 32 routines, with 4,096 steps in all. Its measures are a fixed number of figures.
 10. A simulated heap never gives the same bytes to two live blocks, and never loses any.
 11. Within README.md's limits, large blocks that took turns in the original don't pile up in a workload of any length, and those that overlapped still do.
-12. A large block that the original never freed lasts until its round ends. It's never freed to make room for another.
+12. A large survivor, which is a large block that the original never freed, lasts until its round ends. It's never freed to make room for another.
 
 ## Other rules
 
@@ -28,16 +28,22 @@ None.
 - A phase is at least 1/64 of the trace, and starts on a grid of at most 128 equal windows.
 - A group's size leaves out its large blocks. Fewer than four blocks that die together aren't modeled as a group, unless they were born together or are a mass death.
 - A run of consecutive blocks counts as a job if it's at least two thirds of its group. In a workload, it's as long as such a group was.
+- Jobs that are under 0.2% of both the allocations and the peak may be pooled with other blocks of about their size and lifetime. Like scattered blocks, they can then be grouped with long-lived ones, and only the mean lifetime of them all is kept.
+- A leak is told from a load by the length of their runs, if those have 16 blocks or more, and otherwise by their spacing. Runs of 4,096 or more count as alike, and so do spacings of 65,536 or more. Those that are alike share a cohort, if they're in one phase and one tier.
 - A mass death frees at least 1% of the peak, and twice the bytes of the 65th largest group.
+- A pattern of large blocks that has over 128 steps gets fewer, longer routines. Past 2,048 steps, sizes count as alike within up to a whole doubling, and only survivors keep theirs exactly.
+- The measures are the model's last three lines, and are exact. They have the trace's `allocations` and `peak_live_bytes`, and each heap's `peak_bytes`. A heap's holes are counted after every allocation, and those counts are added up. `count` is how many that makes (or 1 if there were none), and `counts_below` is how many were under 1, 2, 4 and so on bytes, up to 2^63. The two means are fractions, whose `total` is those holes' bytes.
 
 ### Generating
-- Blocks that the original never freed are freed between rounds, and are left live after the last.
+- Survivors are freed between rounds, and are left live after the last.
 - A shortened round keeps lifetimes of up to a sixteenth of its length, and longer ones shrink with it. The blocks of a mass death are an exception. Its moment moves with the round's length, so their lifetimes shrink however short they were.
 - A mass death comes when each cohort has had the births that its histogram puts before that moment. So the moment is as exact as those histograms are.
 - A group that isn't whole when it's due waits for at most half of its blocks' mean lifetime, and then dies as it is.
-- A shortened round sets aside the large blocks that were never freed, and shares out the rest of its length. It has fewer bursts of large blocks, and some are only partly there.
+- A shortened round sets aside the large survivors, or as many as fit, and shares out the rest of its length. It plays only the start of each routine, so it has fewer bursts of large blocks, and some are only partly there. A survivor that it doesn't reach comes at that routine's end.
 - Large blocks that the original freed can be freed early, newest first, in two cases. Where a routine is cut short, each size is brought down to as many as the original had at that routine's end. And with rounded sizes, room is made for a block that would pass its routine's peak. If nothing can be freed, the peak is passed.
-- `--skip` leaves out both the allocation and the free of each block that it passes over, and no other line. The owner has decided on the empty heap that this starts with.
+- A large block dies with its request's small blocks if all requests have the same length and one buffer. Otherwise they can drift apart.
+- `--skip` leaves out both the allocation and the free of each block that it passes over, and no other line. The owner has decided on the empty heap that this starts with. `check` and `compare` judge it against the whole original.
+- However large a `--skip` is, it takes at most about as long as generating one round.
 - A `--skip` of 2^63 or more is refused with a message that names only that option, and so is an `--allocations` of over 2^56.
 
 ### The heaps
@@ -51,4 +57,5 @@ None.
 - Measures are impossible if a figure is negative or beyond the largest trace, or if they contradict each other: a share over 100% or one that falls as the size rises, a heap that's smaller than its live bytes or its holes, or holes whose sizes can't add up to their bytes. They aren't compared with the rest of the model.
 - `compare` refuses an original with no allocations before it reads the imitation.
 - `check` warns only of TRACE's unmatched frees. `learn` warned of the original's, and the model doesn't record them.
+- A trial's best seed has the fewest mismatches. Ties go to the seed whose greatest difference is least, and then to the lowest.
 - If a seed's workload has over 2^56 bytes live, `check` would refuse it, so `trial` names that seed, prints no table and exits with 2.
