@@ -83,7 +83,7 @@ Large blocks that took turns still do, and those that overlapped still overlap. 
     tmp/heapsynth generate tmp/server.model --seed 4 | tmp/heapsynth check tmp/server.model -
     tmp/heapsynth trial tmp/server.model --seeds 5
 
-`trial MODEL` tells bad luck from a poor model. It checks the workloads of seeds 1 to `--seeds`, which is 5 by default and at most 100, and takes `--allocations` and `--tolerance` too. It prints each measure's closest and furthest difference, and names the best seed. Then it prints that seed's `check`, and exits with its code. Both commands refuse a model that has no measures.
+`trial MODEL` tells bad luck from a poor model. It checks the workloads of seeds 1 to `--seeds`, which is 5 by default and at most 100, and takes `--allocations` and `--tolerance` too. It prints a table of each measure's closest and furthest difference, and names the best seed. Then it prints that seed's `check`, and exits with its code. Both commands refuse a model that has no measures.
 
 ## Starting partway through
 `generate --skip K` passes over a workload's first K allocations. Blocks keep their numbers, so the first is K + 1, and each can be looked up in the whole workload. To begin at a phase, skip its `start` in the model:
@@ -103,7 +103,7 @@ A trace is a text file, with a line for each allocation and each free.
 `a` allocates that many bytes, and `f` frees them. An address is a 64-bit number, in decimal or in hex after `0x`. Write a realloc as a free and an allocation. A free that matches nothing is skipped with a warning, and allocating a live address is an error. Lines end in LF or CRLF, and any other carriage return is an error, even in a label or a comment. `learn`, `compare` and `check` refuse a trace with no allocations, and `replay` shows zeros for it.
 
 ## The model
-A model is a JSON file, which src/model.stet, src/routine.stet and src/measures.stet describe. Time is counted in allocations, and a *group* is the blocks that are freed with no allocation between them.
+A model is a JSON file, which src/model.stet, src/routine.stet and src/measures.stet describe. Its size has no cap. Time is counted in allocations, and a *group* is the blocks that are freed with no allocation between them.
 
 `learn` finds up to 12 phases, and divides each one's blocks into *cohorts*, which have histograms of their births, sizes and lifetimes. A cohort's blocks die alone, in groups of some usual size, never, or all at one moment, which is a *mass death*.
 
