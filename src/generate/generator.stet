@@ -206,7 +206,7 @@ fn Round.allocate_run<E>(
 
 // Neighbors in a run died together, so they share a lifetime. A family gathers its members into
 // groups by itself, and other runs are due all at once.
-fn Round.draw_holder(edit self, index: Size, run: Run, first_birth: Int) -> Holder {
+inline fn Round.draw_holder(edit self, index: Size, run: Run, first_birth: Int) -> Holder {
   claim every id: Int { @holds(id) == (old self).holds(id) }
 
   edit player = @players[index]
@@ -221,7 +221,7 @@ fn Round.draw_holder(edit self, index: Size, run: Run, first_birth: Int) -> Hold
   }
 }
 
-fn Round.hold(edit self, take block: LiveBlock, holder: Holder) {
+inline fn Round.hold(edit self, take block: LiveBlock, holder: Holder) {
   claim every id: Int { @holds(id) == (old self).holds(id) + Int(id == block.id) }
 
   match holder {
